@@ -1,0 +1,38 @@
+# Notes
+
+## Open questions about the spec
+
+1. **May nothing remain after subtracting?** Read to the letter, a remainder of nobody is "fewer people than the minimum". It exposes nobody, so it's allowed: a department that is exactly its two large teams shows all three figures.
+2. **Should a unanimous average be withheld?** An average of 1.0 says what everyone who replied said, however many they are. It's published, because withholding a figure for its value would give that value away too.
+3. **Should the minimum allow for insiders?** Whoever knows some of a group's ratings can take them out: a manager their own, or an administrator those of accounts that they made up. The app counts replies and can't tell. So the minimum is never below 3, and the administrator is trusted to list real people.
+4. **May an administrator see results?** The spec gives them to managers, so an administrator sees only the branches that they manage. They can appoint themselves, which shows on the chart.
+5. **Whose branch is it after a reorganization?** Results follow the chart as it was when the survey opened. They're shown to whoever manages each of those teams today.
+
+## Rules that must always hold
+
+**Who may do what**
+- A visitor can only sign in or reset a password. Everyone joins by invitation.
+- An employee can answer the open surveys that they were asked, and see whether they have.
+- A manager is an employee who is named on a team. They see closed surveys' figures for that team and those under it, and nothing outside that branch.
+- Only an administrator changes the chart, the people or the surveys. They see how many people have replied in all, and never who.
+
+**The chart**
+- The teams form one tree. No team is under itself.
+- Each person is in at most one team, and that team exists.
+
+**Surveys and replies**
+- A survey goes from draft to open to closed, and never back.
+- Once it's open, its questions, its minimum and its copy of the chart don't change.
+- Each person replies at most once, for themselves, while the survey is open. A reply can't be changed or taken back.
+- A reply adds at most one rating to each question, in its author's own team.
+
+**Results**
+- No screen shows one person's ratings, not even to that person.
+- Nobody sees a figure before the survey closes, and no figure changes afterward.
+- Counting each question separately, no published figure covers fewer people than the minimum.
+- What remains of a published figure, after subtracting its published subgroups, covers nobody or at least the minimum.
+- The same figures are withheld from every manager, so comparing screens uncovers nothing.
+
+## Other rules that a user would notice
+
+- Ratings run from 1 (strongly disagree) to 5 (strongly agree). Any question can be skipped, but not all of them.
