@@ -36,3 +36,4 @@
 ## Other rules that a user would notice
 
 - Ratings run from 1 (strongly disagree) to 5 (strongly agree). Any question can be skipped, but not all of them.
+- When subtraction would uncover a small group, the neighbor with the fewest replies to that question is withheld too, and the first by name if there's a tie. If its own teams would add up to it, one of them is withheld in turn.

@@ -1,0 +1,141 @@
+// Decides which teams' figures may be published for one question. It's given only how many people
+// replied, so what it withholds says nothing about how they rated.
+
+// A team. Its `replies` are those of its own members, and of all the teams under it.
+pub type Group { team: Text, replies: Size, subgroups: List<Group> }
+  claim @replies >= @subgroups.sum(it => it.replies)
+
+pub fn Group.new(team: Str, own_replies: Size, take subgroups: List<Group>) -> Group {
+  Group { team, replies: own_replies + subgroups.sum(it => it.replies), subgroups }
+}
+
+// A team that's `shielding` has enough replies, but subtracting its figure would uncover too few.
+pub type Verdict = published | too_few | shielding
+
+pub data Ruling { team: Text, replies: Size, verdict: Verdict, subgroups: List<Ruling> }
+
+pub fn decide(top: Group, minimum: Size) -> Ruling {
+  claim is_about(result, top)
+  claim is_safe(result, minimum)
+
+  // Withholding everything would be safe too.
+  claim (result.verdict is :published) == (top.replies >= minimum)
+
+  rule_on(top, minimum, exposed: 0)
+}
+
+// `exposed` counts the replies that subtraction would uncover if this group were published. To hide
+// them it's withheld, which pools them with its own loose replies: those that aren't in a subgroup
+// large enough to publish. If the pool is still too small, one of those subgroups is withheld too.
+fn rule_on(group: Group, minimum: Size, exposed: Size) -> Ruling {
+  claim is_about(result, group) and is_safe(result, minimum)
+  claim (result.verdict is :published) == (group.replies >= minimum and exposed == 0)
+  claim if group.replies < minimum { published_in(result) == 0 }
+  claim if result.verdict is :shielding {
+    exposed + group.replies - published_in(result) >= minimum
+  }
+
+  pool = exposed + group.replies - group.subgroups.sum(it => it.publishable(minimum))
+  shield = if 0 < pool < minimum { smallest_publishable(group.subgroups, minimum) } else { none }
+  var subgroups = List<Ruling>()
+  for at, subgroup in group.subgroups {
+    subgroups.push(rule_on(subgroup, minimum, exposed: if shield == at { pool } else { 0 }))
+  }
+
+  verdict = verdict_for(has_enough: group.replies >= minimum, is_shield: exposed > 0)
+  Ruling { team: group.team, replies: group.replies, verdict, subgroups }
+}
+
+table verdict_for(has_enough: Bool, is_shield: Bool) -> Verdict {
+  false | _     => :too_few
+  true  | true  => :shielding
+  true  | false => :published
+}
+
+fn Group.publishable(self, minimum: Size) -> Int {
+  if @replies >= minimum { @replies } else { 0 }
+}
+
+// Withholding the smallest costs the fewest people their figure. The first one wins a tie.
+fn smallest_publishable(groups: [Group], minimum: Size) -> Int? {
+  claim if result is some(at) {
+    0 <= at < groups.size and groups[at].replies >= minimum
+  } else {
+    every group in groups { group.replies < minimum }
+  }
+
+  var smallest: Int? = none
+  for at, group in groups {
+    if group.replies < minimum { continue }
+    if smallest is some(other) and groups[other].replies <= group.replies { continue }
+    smallest = at
+  }
+
+  smallest
+}
+
+// ## What the claims mean
+
+// The ruling has the group's teams, in the same places and with the same counts.
+spec fn is_about(ruling: Ruling, group: Group) -> Bool {
+  ruling.team == group.team
+    and ruling.replies == group.replies
+    and ruling.subgroups.size == group.subgroups.size
+    and every at in 0..ruling.subgroups.size { is_about(ruling.subgroups[at], group.subgroups[at]) }
+}
+
+// This is the rule in SPEC.md, for every team in the tree.
+spec fn is_safe(ruling: Ruling, minimum: Int) -> Bool {
+  remainder = ruling.replies - ruling.subgroups.sum(it => published_in(it))
+  (ruling.verdict is :too_few) == (ruling.replies < minimum)
+    and (ruling.verdict is not :published or remainder == 0 or remainder >= minimum)
+    and every subgroup in ruling.subgroups { is_safe(subgroup, minimum) }
+}
+
+// How many of a team's replies are in a published figure, whether its own or one further down.
+spec fn published_in(ruling: Ruling) -> Int {
+  if ruling.verdict is :published {
+    ruling.replies
+  } else {
+    ruling.subgroups.sum(it => published_in(it))
+  }
+}
+
+// ## The harm
+
+// A curious manager needn't subtract all the published subgroups, or the nearest ones. Whichever
+// they pick, at any depth, they're left with nobody or with at least the minimum.
+pub proof fn no_subtraction_uncovers_a_few(ruling: Ruling, minimum: Size, picked: Set<Text>) {
+  require is_safe(ruling, minimum)
+
+  spec left = published_in(ruling) - ruling.subgroups.sum(it => subtracted(it, picked))
+  claim left == 0 or left >= minimum
+
+  prove every subgroup in ruling.subgroups { leaves_a_crowd(subgroup, minimum, picked) } by {
+    no_subtraction_uncovers_a_few(subgroup, minimum, picked)
+  }
+
+  crowds_add_up(ruling.subgroups, minimum, picked)
+}
+
+proof fn crowds_add_up(rulings: [Ruling], minimum: Size, picked: Set<Text>) {
+  require every ruling in rulings { leaves_a_crowd(ruling, minimum, picked) }
+
+  spec left = rulings.sum(it => published_in(it)) - rulings.sum(it => subtracted(it, picked))
+  claim left == 0 or left >= minimum
+
+  if rulings.size > 0 { crowds_add_up(rulings[1..], minimum, picked) }
+}
+
+spec fn leaves_a_crowd(ruling: Ruling, minimum: Int, picked: Set<Text>) -> Bool {
+  left = published_in(ruling) - subtracted(ruling, picked)
+  left == 0 or left >= minimum
+}
+
+spec fn subtracted(ruling: Ruling, picked: Set<Text>) -> Int {
+  if ruling.verdict is :published and picked.has(ruling.team) {
+    ruling.replies
+  } else {
+    ruling.subgroups.sum(it => subtracted(it, picked))
+  }
+}
