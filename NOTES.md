@@ -37,3 +37,6 @@
 
 - Ratings run from 1 (strongly disagree) to 5 (strongly agree). Any question can be skipped, but not all of them.
 - When subtraction would uncover a small group, the neighbor with the fewest replies to that question is withheld too, and the first by name if there's a tie. If its own teams would add up to it, one of them is withheld in turn.
+- Teams under one parent have different names, and are listed by name. Only a team with no people or teams in it can be deleted.
+- A team can have several managers, and they can be members of any team or of none.
+- Disabling someone takes them off the chart, as a member and as a manager. Enabling them doesn't put them back.

@@ -1,7 +1,42 @@
 // The organization chart, as plain values.
+import unicode
 
 pub type TeamName = Text
   where not it.is_blank() and it.char_count() <= 60, "Enter a name of up to 60 characters."
 
-// Only the team at the top has no parent.
-pub data Team { name: TeamName, parent: Text? }
+// Only the team at the top has no parent. A manager needn't be one of the team's members.
+pub data Team { name: TeamName, parent: Text?, managers: List<Text> = [] }
+
+// A team in its place. `above` has the ids of the teams that it's under, from the top down.
+pub data Unit { key id: Text, name: TeamName, above: List<Text> }
+
+pub fn Unit.is_within(self, team_id: Str) -> Bool { @id == team_id or @above.has(team_id) }
+
+// Lists the teams as a chart is read: each is followed by those under it, in order of their names.
+// A team that can't be reached from the top is left out.
+pub fn outline(teams: Map<Text, Team>) -> List<Unit> {
+  var by_parent = Map<Text?, List<Text>>()
+  for id in teams.keys().sorted_by(it => unicode.name_key(teams[it].name)) {
+    by_parent.get_or_insert(teams[id].parent, []).push(id)
+  }
+
+  units_under([], teams, by_parent)
+}
+
+fn units_under(
+  above: [Text],
+  teams: Map<Text, Team>,
+  by_parent: Map<Text?, List<Text>>,
+) -> List<Unit> {
+  var units = List<Unit>()
+  for id in by_parent.get(above.last()) else [] {
+    units.push(Unit { id, name: teams[id].name, above })
+    units.append(units_under(above + [id], teams, by_parent))
+  }
+
+  units
+}
+
+pub fn is_one_tree(teams: Map<Text, Team>) -> Bool {
+  teams.count((_, team) => team.parent is none) <= 1 and outline(teams).size == teams.size
+}

@@ -18,3 +18,28 @@ test "only an administrator changes the chart" {
   expect broken_by(State {}, "ann", db => db.teams.put("acme", acme)) == rule
   expect broken_by(State {}, "ann", db => db.names.put("ann", "Bo")) == rule
 }
+
+// Ann is in Web, which is under Acme.
+fn with_chart() -> State {
+  var db = State {}
+  db.teams.put("acme", Team { name: "Acme", parent: none })
+  db.teams.put("web", Team { name: "Web", parent: "acme" })
+  db.placements.put("ann", "web")
+  db
+}
+
+test "only an administrator places people, and only in a team that exists" {
+  expect broken_by(with_chart(), "admin", db => db.placements.put("ann", "acme")) == ""
+  expect broken_by(with_chart(), "ann", db => db.placements.put("ann", "acme"))
+    == "only an administrator changes the chart"
+
+  rule = "everyone's team exists"
+  expect broken_by(with_chart(), "admin", db => db.placements.put("ann", "gone")) == rule
+  expect broken_by(with_chart(), "admin", db => db.teams.remove("web")) == rule
+}
+
+test "the teams form one tree" {
+  looped = Team { name: "Acme", parent: "web" }
+  expect broken_by(with_chart(), "admin", db => db.teams.put("acme", looped))
+    == "the teams form one tree"
+}

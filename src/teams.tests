@@ -1,11 +1,88 @@
+import tasks
 import test_tabs
-import server/scenarios
+import server/scenarios { TestClient }
 import ./account { joined, signed_in }
 import ./main { play }
+import ./people { invited }
+
+// Each line has a team's name, indented by its depth, and its headcount.
+fn lines(admin: TestClient) -> List<Text> {
+  admin.send(Server.teams.list()).map(team => {
+    "{"-".repeat(team.unit.above.size)}{team.unit.name} {team.headcount}"
+  })
+}
 
 test "a new chart is empty, and only an administrator sees it" with scenarios, test_tabs {
   play(() => {
     expect signed_in("admin").open_tab("/chart").is_visible("There are no teams yet.")
-    expect joined("ann").send(Server.teams.names()) fails e and e.kind is :forbidden
+    expect joined("ann").send(Server.teams.list()) fails e and e.kind is :forbidden
+  })
+}
+
+test "a team takes its people with it when it moves" with scenarios {
+  play(() => {
+    (admin, (_, ann), (_, bo)) = (signed_in("admin"), invited("ann"), invited("bo"))
+    acme = admin.send(Server.teams.add(none, "Acme"))
+    web = admin.send(Server.teams.add(acme, "Web"))
+    tech = admin.send(Server.teams.add(acme, "Tech"))
+    admin.send(Server.teams.place([ann, bo], web))
+    admin.send(Server.teams.place([bo], tech))
+    expect lines(admin) == ["Acme 2", "-Tech 1", "-Web 1"]
+
+    admin.send(Server.teams.move(web, tech))
+    expect lines(admin) == ["Acme 2", "-Tech 2", "--Web 1"]
+    admin.send(Server.teams.place([ann], none))
+    admin.send(Server.teams.remove(web))
+    expect lines(admin) == ["Acme 1", "-Tech 1"]
+  })
+}
+
+test "a change that would spoil the chart is refused, with the reason" with scenarios {
+  play(() => {
+    (admin, (_, ann)) = (signed_in("admin"), invited("ann"))
+    acme = admin.send(Server.teams.add(none, "Acme"))
+    web = admin.send(Server.teams.add(acme, "Web"))
+    admin.send(Server.teams.place([ann], web))
+
+    expect admin.send(Server.teams.add(none, "Other")) fails e and e.message.contains("top team")
+    expect admin.send(Server.teams.add(acme, "WEB")) fails e and e.message.contains("that name")
+    expect admin.send(Server.teams.add("gone", "Lab")) fails e and e.kind is :not_found
+    expect admin.send(Server.teams.place([ann], "gone")) fails e and e.kind is :not_found
+    for team in [acme, web] {
+      expect admin.send(Server.teams.move(team, web)) fails e and e.message.contains("itself")
+      expect admin.send(Server.teams.remove(team)) fails e and e.message.contains("out of it first")
+    }
+  })
+}
+
+test "of two teams that are moved under each other at once, one moves" with scenarios {
+  play(() => {
+    simulate(only: [], () => {
+      admins = [signed_in("admin"), invited("ann", :admin).0]
+      acme = admins[0].send(Server.teams.add(none, "Acme"))
+      ids = [
+        admins[0].send(Server.teams.add(acme, "A")),
+        admins[0].send(Server.teams.add(acme, "B")),
+      ]
+      replies = tasks.map_index(2, i => admins[i].post_call(Server.teams.move(ids[i], ids[1 - i])))
+      expect replies.count(reply => reply.contains("can't go under itself")) == 1
+      expect admins[0].send(Server.teams.list()).map(team => team.unit.above.size) == [0, 1, 2]
+    })
+  })
+}
+
+test "someone who is disabled leaves the chart, and can't be put back" with scenarios {
+  play(() => {
+    (admin, (_, ann)) = (signed_in("admin"), invited("ann"))
+    acme = admin.send(Server.teams.add(none, "Acme"))
+    (placing, appointing) =
+      (Server.teams.place([ann], acme), Server.teams.set_manager(acme, ann, true))
+    admin.send(placing)
+    admin.send(appointing)
+    admin.send(Server.people.set_disabled(ann, true))
+    expect lines(admin) == ["Acme 0"] and admin.send(Server.teams.list())[0].managers.is_empty()
+    for call in [placing, appointing] {
+      expect admin.send(call) fails e and e.message.contains("disabled")
+    }
   })
 }

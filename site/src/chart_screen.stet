@@ -3,7 +3,7 @@ import ../../src/teams
 import ./layout { Shell }
 
 view ChartScreen() at "/chart" in Shell {
-  live names = await Server.teams.names()
+  live names = await Server.teams.list()
 
   <title>"Organization chart"</title>
   <h1>"Organization chart"</h1>

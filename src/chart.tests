@@ -1,0 +1,19 @@
+// Each pair is a team and its parent, which is "" for the top.
+pub fn teams_of(pairs: [(TeamName, Text)]) -> Map<Text, Team> {
+  Map.of(pairs, ((name, parent)) => {
+    (Text(name), Team { name, parent: if parent == "" { none } else { parent } })
+  })
+}
+
+test "an outline has each team after its parent, and neighbors in order of name" {
+  teams =
+    teams_of([("web", "Tech"), ("Tech", "Acme"), ("Acme", ""), ("sales", "Acme"), ("Zoo", "Acme")])
+  lines = outline(teams).map(unit => (unit.above + [copy unit.id]).join("/"))
+  expect lines == ["Acme", "Acme/sales", "Acme/Tech", "Acme/Tech/web", "Acme/Zoo"]
+}
+
+test "a loop, a missing parent or a second top isn't one tree" {
+  expect is_one_tree(Map()) and is_one_tree(teams_of([("a", ""), ("b", "a")]))
+  expect not is_one_tree(teams_of([("a", ""), ("b", "c"), ("c", "b")]))
+  expect not is_one_tree(teams_of([("a", ""), ("b", each("b", "gone", ""))]))
+}
