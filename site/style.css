@@ -17,3 +17,15 @@
 .sign-in-again > .row { order: -1 }
 .sign-in-again::backdrop { background: var(--background) }
 fieldset[name=code] { display: contents }
+
+.with-sidebar { display: grid; gap: 1.25rem; align-items: start; grid-template-columns: minmax(0, 1fr) }
+@media (min-width: 56rem) { .with-sidebar { grid-template-columns: 21rem minmax(0, 1fr) } }
+
+.inline-form { display: flex; flex-flow: row wrap; gap: 0.5rem }
+.inline-form > button { margin-top: 1.6rem }
+.inline-form > div:first-child { flex: 1 1 12rem }
+
+.team-panel { --gap: 1.5rem }
+.team-panel h2 { font-size: 1.35rem }
+.team-panel > header { margin: 0 }
+.picker { display: grid; gap: 0.4rem }

@@ -1,5 +1,5 @@
 import tasks
-import test_tabs
+import test_tabs { css, role }
 import server/scenarios { TestClient }
 import ./account { joined, signed_in }
 import ./main { play }
@@ -14,7 +14,7 @@ fn lines(admin: TestClient) -> List<Text> {
 
 test "a new chart is empty, and only an administrator sees it" with scenarios, test_tabs {
   play(() => {
-    expect signed_in("admin").open_tab("/chart").is_visible("There are no teams yet.")
+    expect signed_in("admin").open_tab("/chart").is_visible("Start at the top")
     expect joined("ann").send(Server.teams.list()) fails e and e.kind is :forbidden
   })
 }
@@ -84,5 +84,51 @@ test "someone who is disabled leaves the chart, and can't be put back" with scen
     for call in [placing, appointing] {
       expect admin.send(call) fails e and e.message.contains("disabled")
     }
+  })
+}
+
+// ## Through the page
+
+test "an administrator adds, renames, moves and deletes teams" with scenarios, test_tabs {
+  play(() => {
+    admin = signed_in("admin")
+    tab = admin.open_tab("/chart")
+    tab.type("Organization's name", "Acme")
+    tab.click("Start the chart")
+    for name in ["Tech", "Wbe"] {
+      tab.type("New team under Acme", name)
+      tab.click("Add team")
+    }
+
+    tab.click(css("[role=treeitem]", showing: "Wbe"))
+    tab.click("Rename")
+    tab.type("Name", "Web")
+    tab.click("Save")
+    tab.click("Move")
+    tab.type("Move under", "Tech")
+    tab.click("Move team")
+    expect tab.is_visible("In Acme › Tech") and lines(admin) == ["Acme 0", "-Tech 0", "--Web 0"]
+
+    tab.click("Delete")
+    tab.click("Delete team")
+    expect tab.count(role(:treeitem)) == 2 and tab.is_visible("The whole organization")
+  })
+}
+
+test "an administrator picks a team's members and managers" with scenarios, test_tabs {
+  play(() => {
+    (admin, (_, ann), _) = (signed_in("admin"), invited("ann"), invited("bo"))
+    acme = admin.send(Server.teams.add(none, "Acme"))
+    tab = admin.open_tab("/chart?team={admin.send(Server.teams.add(acme, "Web"))}")
+    for (field, name) in [("Managers", "ann"), ("Members", "bo")] {
+      tab.type(role(:field, field), name)
+      tab.click(css("[role=option]", showing: name))
+    }
+
+    expect tab.texts(role(:treeitem)) == ["Acme 1 person", "Web 1 person"]
+    expect admin.send(Server.teams.list())[1].managers == [ann]
+    for field in ["Managers", "Members"] { tab.press_in(role(:field, field), "backspace") }
+    expect lines(admin) == ["Acme 0", "-Web 0"]
+    expect admin.send(Server.teams.list())[1].managers.is_empty()
   })
 }
