@@ -40,3 +40,4 @@
 - Teams under one parent have different names, and are listed by name. Only a team with no people or teams in it can be deleted.
 - A team can have several managers, and they can be members of any team or of none.
 - Disabling someone takes them off the chart, as a member and as a manager. Enabling them doesn't put them back.
+- A pasted list of people is invited whole or not at all.

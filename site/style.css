@@ -29,3 +29,6 @@ fieldset[name=code] { display: contents }
 .team-panel h2 { font-size: 1.35rem }
 .team-panel > header { margin: 0 }
 .picker { display: grid; gap: 0.4rem }
+
+.person { display: flex; align-items: center; gap: 0.75rem }
+.person b { display: block; font-weight: 550 }

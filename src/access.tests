@@ -3,13 +3,14 @@ import server/scenarios { anonymous }
 import server/two_worlds
 import ./account { joined, signed_in }
 import ./main { play }
-import ./people { invited }
+import ./people { id_of, invitation, invited }
+import ./teams
 
 // This fails if an employee can see or change what's another's, or use what's only for
 // administrators. It finds each export by itself.
 test "each route keeps users apart" with scenarios {
   set_time_limit(5m)
-  access_test.run(play, set_up_users, [
+  access_test.run(play_with_top_team, set_up_users, [
     :shared("/_calls/account/join"),
     :shared("/_calls/reset/*"),
   ])
@@ -24,9 +25,16 @@ test "only an administrator can tell what someone's email address is" with scena
     _ = worlds.secretly_either(
       owner: admin,
       outsiders: [bo, anonymous()],
-      () => admin.post_call(Server.people.invite("Ann", "ann@example.com", :employee)),
-      () => admin.post_call(Server.people.invite("Ann", "amy@example.com", :employee)),
+      () => admin.post_call(invitation("Ann", "ann@example.com")),
+      () => admin.post_call(invitation("Ann", "amy@example.com")),
     )
+  })
+}
+
+fn play_with_top_team(scene: fn()) {
+  play(() => {
+    _ = signed_in("admin").send(Server.teams.add(none, "Acme"))
+    scene()
   })
 }
 
@@ -36,6 +44,9 @@ fn set_up_users(name: Str) -> Customer {
   (user, signed_out, admin) = (joined(name), joined("old-{name}"), signed_in("admin"))
   expect signed_out.post("/_calls/sign_out", "").status() == 204
   (leaver, leaver_id) = invited("left-{name}", :admin)
+  top = admin.send(Server.teams.list())[0].unit.id
+  team = leaver.send(Server.teams.add(top, "Team {name}"))
+  admin.send(Server.teams.place([id_of(admin, name)], team))
   Customer {
     people: [user],
     staff: [copy admin],  // They may see every user's data.

@@ -3,6 +3,9 @@
 //
 // Nothing here sets a password or an address, since whoever can do that can sign in as anyone, and
 // read what's private to them. People choose their own passwords, by a link that's mailed to them.
+import calls { Edit }
+import email { Email }
+import fields
 import server/backend { After, Staff, Tx }
 import server/members
 import server/password_reset
@@ -28,7 +31,7 @@ pub fn add_first_admin() {
 
 pub data Person {
   key id: Text,
-  name: Text,
+  name: UserName,
   email: Text,
   role: Role,
   team: Text?,
@@ -36,6 +39,8 @@ pub data Person {
   is_disabled: Bool,
   may_change: Bool,
 }
+
+pub Person is fields.Fields
 
 export query list(staff: Staff) -> List<Person> {
   database.members().list().items.map(member => Person {
@@ -50,22 +55,45 @@ export query list(staff: Staff) -> List<Person> {
   })
 }
 
-// Adds a member, and mails them a link. Until they've used it, inviting them again sends a new one.
-// Checking the mail settings needs a port, which a transaction can't use. So this returns `After`,
-// and Invitation's `save` is the transaction.
-export mutation invite(_: Staff, name: UserName, email: Text, role: Role) -> After<Invitation, ()> {
+pub data Invitee { name: UserName, email: Text, is_admin: Bool = false }
+
+// Adds employees, and mails each a link. Until they've used it, inviting them again sends a new
+// one. If any of them is refused, nobody is invited. Checking the mail settings needs a port, which
+// a transaction can't use. So this returns `After`, and the `save` below is the transaction.
+export mutation invite(_: Staff, invitees: List<Invitee>, team: Text?) -> After<Invitations, ()> {
   account_mail.check_can_send()
-  After(Invitation { name, email, role })
+  After(Invitations { invitees, team })
 }
 
-data Invitation { name: UserName, email: Text, role: Role }
+data Invitations { invitees: List<Invitee>, team: Text? }
 
-Invitation is backend.Change {
+Invitations is backend.Change {
   fn save(self, staff: Staff, edit db: State, edit tx: Tx) {
-    member = password_reset.invite(edit tx, @email, members.as_staff(staff), database)
-    members.set_role(edit tx, member.id, @role.rank(), members.as_staff(staff), database)
-    db.names.put(member.id, @name)
+    for invitee in @invitees {
+      check_can_invite(tx, invitee.email)
+      member = password_reset.invite(edit tx, invitee.email, members.as_staff(staff), database)
+      if invitee.is_admin {
+        members.set_role(edit tx, member.id, Role.admin.rank(), members.as_staff(staff), database)
+      }
+
+      db.names.put(member.id, invitee.name)
+      if @team is some(team) { teams.put_in_team(edit db, tx, member.id, team) }
+    }
   }
+}
+
+// The library would refuse these too, but wouldn't say which of a list was at fault.
+fn check_can_invite(tx: Tx, address: Str) {
+  if Email.read(address) is none { fail calls.invalid("{address} isn't an email address.") }
+  if tx.members.by_name(address) is some(member) and (member.disabled or not member.invited) {
+    fail calls.invalid("{address} already has an account.")
+  }
+}
+
+export mutation rename(_: Staff, edit db: State, id: Text, name: Edit<UserName>) -> UserName {
+  new_name = name.over(db.names.get(id) else fail calls.not_found("That account has been deleted."))
+  db.names.put(id, new_name)
+  new_name
 }
 
 // Removes someone who hasn't accepted, which ends their link and frees their address.

@@ -1,4 +1,5 @@
-import test_tabs { open_tab }
+import calls { ExportCall }
+import test_tabs { css, role }
 import server/scenarios { TestClient, anonymous, checkpoint }
 import ./account { mailed_code, signed_in }
 import ./main { play }
@@ -6,15 +7,19 @@ import ./people
 import ./reset
 import ./roles { Role }
 
+pub fn invitation(name: Str, email: Str, is_admin: Bool = false) -> ExportCall<()> {
+  Server.people.invite([Invitee { name, email, is_admin }], none)
+}
+
 // Returns someone whom the admin has invited, and their account's id.
-pub fn invited(name: Str, role: Role = :employee) -> (TestClient, Text) {
+pub fn invited(name: Str, new_role: Role = :employee) -> (TestClient, Text) {
   (admin, since) = (signed_in("admin"), checkpoint())
-  admin.send(Server.people.invite(name, "{name}@example.com", role))
+  admin.send(invitation(name, "{name}@example.com", is_admin: new_role is :admin))
   anonymous().send(Server.reset.set_password(mailed_code(name, since), "a-password"))
   (signed_in(name), id_of(admin, name))
 }
 
-fn id_of(staff: TestClient, name: Str) -> Text {
+pub fn id_of(staff: TestClient, name: Str) -> Text {
   everyone = staff.send(Server.people.list())
   copy (everyone.first_where(it => it.email == "{name}@example.com") else panic("not listed")).id
 }
@@ -23,17 +28,18 @@ test "an admin invites another, demotes them, and disables them" with scenarios,
   play(() => {
     (office, since) = (signed_in("admin").open_tab("/account"), checkpoint())
     office.click("People")
+    office.click("Invite people")
     office.type("Their name", "ann")
     office.type("Their email", "ann@example.com")
-    office.type("Their role", "admin")
     office.click("Invite")
     anonymous().send(Server.reset.set_password(mailed_code("ann", since), "a-password"))
 
     ann = signed_in("ann")
+    for label in ["Change ann@example.com", "Make an administrator", "OK"] { office.click(label) }
     expect ann.send(Server.people.list()).size == 2
-    office.click("Make ann@example.com employee")
+    for label in ["Change ann@example.com", "Remove as administrator"] { office.click(label) }
     expect ann.send(Server.people.list()) fails e and e.kind is :forbidden
-    office.click("Disable ann@example.com")
+    for label in ["Change ann@example.com", "Disable", "Disable"] { office.click(label) }
     expect ann.send(Server.people.list()) fails e and e.kind is :signed_out
   })
 }
@@ -41,7 +47,7 @@ test "an admin invites another, demotes them, and disables them" with scenarios,
 test "an employee can't invite anyone, or change an account" with scenarios {
   play(() => {
     ((ann, ann_id), (_, bo_id)) = (invited("ann"), invited("bo"))
-    inviting = Server.people.invite("cy", "cy@example.com", :employee)
+    inviting = invitation("cy", "cy@example.com")
     expect ann.send(inviting) fails e and e.kind is :forbidden
     expect ann.send(Server.people.set_role(ann_id, :admin)) fails e and e.kind is :forbidden
     expect ann.send(Server.people.set_disabled(bo_id, true)) fails e and e.kind is :forbidden
@@ -54,5 +60,42 @@ test "an admin can disable another, even the first, but not themselves" with sce
     ann.send(Server.people.set_disabled(id_of(ann, "admin"), true))
     expect first.send(Server.people.list()) fails e and e.kind is :signed_out
     expect ann.send(Server.people.set_disabled(ann_id, true)) fails e and e.kind is :forbidden
+  })
+}
+
+test "a pasted list is invited into a team, all or none, and can then be moved"
+    with scenarios, test_tabs {
+  play(() => {
+    admin = signed_in("admin")
+    _ = admin.send(Server.teams.add(admin.send(Server.teams.add(none, "Acme")), "Web"))
+    tab = admin.open_tab("/people")
+    tab.click("Invite people")
+    tab.click("Paste a list")
+    tab.type("Their team", "Web")
+    tab.type("One person on each line", "Di, di@example.com\nBoss, admin@example.com")
+    tab.click("Invite")
+    expect tab.is_visible("admin@example.com already has an account.")
+
+    tab.type("One person on each line", "Cy Ng, cy@example.com\nBo Li, bo@example.com")
+    tab.click("Invite")
+    expect tab.texts(css(".person b")) == ["Admin", "Bo Li", "Cy Ng"]
+    expect tab.texts(css("td .team")) == ["No team", "Web", "Web"]
+    expect tab.texts(css("td .status")) == ["Active", "Invited", "Invited"]
+
+    tab.click(test_tabs.in_row("Cy Ng", role(:checkbox)))
+    tab.click("Move to a team")
+    tab.click(role(:menuitem, "Acme"))
+    expect tab.texts(css("td .team")) == ["No team", "Web", "Acme"]
+  })
+}
+
+test "an admin corrects a name" with scenarios, test_tabs {
+  play(() => {
+    tab = signed_in("admin").open_tab("/people")
+    tab.click("Change admin@example.com")
+    tab.click("Rename")
+    tab.type("Full name", "Ada King")
+    tab.click("Save")
+    expect tab.texts(css(".person b")) == ["Ada King"]
   })
 }

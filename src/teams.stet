@@ -62,13 +62,17 @@ export mutation remove(_: Staff, edit db: State, id: Text) {
 export mutation place(_: Staff, edit db: State, edit tx: Tx, people: List<Text>, team: Text?) {
   for person in people {
     if team is some(id) {
-      _ = saved_team(db, id)
-      check_is_active(tx, person)
-      db.placements.put(person, id)
+      put_in_team(edit db, tx, person, id)
     } else {
       db.placements.remove(person)
     }
   }
+}
+
+pub fn put_in_team(edit db: State, tx: Tx, person: Str, team: Str) {
+  _ = saved_team(db, team)
+  check_is_active(tx, person)
+  db.placements.put(person, team)
 }
 
 export mutation set_manager(
