@@ -41,3 +41,4 @@
 - A team can have several managers, and they can be members of any team or of none.
 - Disabling someone takes them off the chart, as a member and as a manager. Enabling them doesn't put them back.
 - A pasted list of people is invited whole or not at all.
+- A survey has 1 to 20 different questions. Its minimum is from 3 to 1,000, and starts at 5.

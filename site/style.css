@@ -32,3 +32,17 @@ fieldset[name=code] { display: contents }
 
 .person { display: flex; align-items: center; gap: 0.75rem }
 .person b { display: block; font-weight: 550 }
+
+.halves, .tiles { display: grid; gap: 1.25rem }
+.halves { grid-template-columns: repeat(auto-fit, minmax(min(24rem, 100%), 1fr)); align-items: start }
+.tiles { grid-template-columns: repeat(auto-fill, minmax(min(21rem, 100%), 1fr)) }
+.tile { --gap: 0.5rem; color: inherit; text-decoration: none; overflow-wrap: anywhere }
+.tile .row > .badge { margin-inline-start: auto }
+a.tile:hover { border-color: var(--ring) }
+
+.plan-form { max-width: 46rem; --gap: 1.5rem }
+.plan-form input[type=number] { max-width: 7rem }
+.question-field { display: grid; grid-template-columns: 1fr auto; gap: 0.25rem; width: 100% }
+.question-field input { width: 100% }
+.intro { white-space: pre-line; overflow-wrap: anywhere }
+.questions { display: grid; gap: 0.4rem; overflow-wrap: anywhere }

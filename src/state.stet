@@ -5,6 +5,7 @@ import server/saved_state
 import server/store
 import ./chart { Team, Unit }
 import ./roles { Role }
+import ./survey { Survey }
 
 // A form shows the message that follows each `where`.
 pub type UserName = Text
@@ -30,6 +31,8 @@ pub type State {
 
   // Each person's team.
   pub placements: store.Table<Text, Text, store.InMemory, PlacementIndexes> = store.Table(),
+
+  pub surveys: store.Table<Text, Survey> = store.Table(),  // by id
 }
 
 pub State is store.Tables
@@ -62,7 +65,7 @@ pub State is saved_state.Stored {
   // This runs after every change, whichever mutation or job made it. If a rule is broken, nothing
   // is saved. A rule that has a `proved require` is also proved for every mutation.
   fn rules(before: State, after: State, edit tx: saved_state.Tx) {
-    State { names, teams, placements } = after
+    State { names, teams, placements, surveys } = after
     is_admin = tx.role >= Role.admin.rank()
 
     is_same_chart = names.all_changes(before.names, (_, _, _) => false)
@@ -70,6 +73,11 @@ pub State is saved_state.Stored {
       and placements.all_changes(before.placements, (_, _, _) => false)
     kept_chart = tx.keeps_rule("only an administrator changes the chart", is_admin or is_same_chart)
     proved require kept_chart
+
+    is_same_surveys = surveys.all_changes(before.surveys, (_, _, _) => false)
+    kept_surveys =
+      tx.keeps_rule("only an administrator changes a survey", is_admin or is_same_surveys)
+    proved require kept_surveys
   }
 
   // These are also tested on all the stored rows when a new release starts.

@@ -1,6 +1,8 @@
 // These tests break each rule in `State.rules` on purpose. The mutations never do, so nothing else
 // would notice if a rule were weakened or removed.
 
+import ./surveys { spring }
+
 // Returns the rule that `user_id` would break by this edit, or "" if it's allowed. Only the user
 // "admin" is an administrator.
 fn broken_by(before: State, user_id: Str, make_edit: fn(edit State)) -> Text {
@@ -42,4 +44,11 @@ test "the teams form one tree" {
   looped = Team { name: "Acme", parent: "web" }
   expect broken_by(with_chart(), "admin", db => db.teams.put("acme", looped))
     == "the teams form one tree"
+}
+
+test "only an administrator changes a survey" {
+  draft = Survey { plan: spring }
+  expect broken_by(State {}, "admin", db => db.surveys.put("s", draft)) == ""
+  expect broken_by(State {}, "ann", db => db.surveys.put("s", draft))
+    == "only an administrator changes a survey"
 }

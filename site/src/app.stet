@@ -7,8 +7,11 @@ import ./account_screen
 import ./chart_screen
 import ./home_screen
 import ./people_screen
+import ./plan_screens
 import ./reset_screens
 import ./sign_in { SignInForm }
+import ./survey_screen
+import ./surveys_screen
 
 // The page's settings, which an ordinary app leaves as they are.
 const config = site.Config {}

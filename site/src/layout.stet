@@ -63,6 +63,9 @@ view Brand() {
 }
 
 view AdminLinks() {
+  <a href="/surveys" aria-current={if is_at("surveys") { "page" }}>
+    <Icon name={icons.clipboard_list}/>"Surveys"
+  </a>
   <a href="/chart" aria-current={if is_at("chart") { "page" }}>
     <Icon name={icons.network}/>"Chart"
   </a>
