@@ -42,3 +42,6 @@
 - Disabling someone takes them off the chart, as a member and as a manager. Enabling them doesn't put them back.
 - A pasted list of people is invited whole or not at all.
 - A survey has 1 to 20 different questions. Its minimum is from 3 to 1,000, and starts at 5.
+- Opening a survey asks everyone who is in a team, even if they haven't accepted their invitation yet. Moving someone afterward doesn't change which team they count toward.
+- An administrator can add newcomers to an open survey. If their team is newer than the survey, they count toward the nearest older team above it.
+- Someone who is disabled still counts as asked, since dropping them would show whether they had replied. Someone whose invitation is withdrawn doesn't.

@@ -1,9 +1,11 @@
 import server/access_test { Customer }
-import server/scenarios { anonymous }
+import server/scenarios { TestClient, anonymous }
 import server/two_worlds
 import ./account { joined, signed_in }
 import ./main { play }
 import ./people { id_of, invitation, invited }
+import ./survey { Plan }
+import ./surveys { opened, spring }
 import ./teams
 
 // This fails if an employee can see or change what's another's, or use what's only for
@@ -46,7 +48,7 @@ fn set_up_users(name: Str) -> Customer {
   (leaver, leaver_id) = invited("left-{name}", :admin)
   top = admin.send(Server.teams.list())[0].unit.id
   team = leaver.send(Server.teams.add(top, "Team {name}"))
-  admin.send(Server.teams.place([id_of(admin, name)], team))
+  _ = ask_alone(admin, name, team)
   Customer {
     people: [user],
     staff: [copy admin],  // They may see every user's data.
@@ -54,4 +56,12 @@ fn set_up_users(name: Str) -> Customer {
     refused: [(signed_out, "/_calls/account/my_name")],
     leavers: [(leaver, admin.new_call(Server.people.set_disabled(leaver_id, true)))],
   }
+}
+
+// Opens a survey that nobody else is asked, and returns its id.
+fn ask_alone(admin: TestClient, name: Str, team: Str) -> Text {
+  admin.send(Server.teams.place([id_of(admin, name)], team))
+  id = opened(admin, Plan { ..spring, title: "For {name}" })
+  admin.send(Server.teams.place([id_of(admin, name)], none))
+  id
 }

@@ -1,4 +1,5 @@
 // The organization chart, as plain values.
+import json { Json }
 import unicode
 
 pub type TeamName = Text
@@ -9,6 +10,8 @@ pub data Team { name: TeamName, parent: Text?, managers: List<Text> = [] }
 
 // A team in its place. `above` has the ids of the teams that it's under, from the top down.
 pub data Unit { key id: Text, name: TeamName, above: List<Text> }
+
+pub Unit is Json  // An administrator's page is sent all of it.
 
 pub fn Unit.is_within(self, team_id: Str) -> Bool { @id == team_id or @above.has(team_id) }
 
@@ -31,6 +34,8 @@ fn units_under(
   var units = List<Unit>()
   for id in by_parent.get(above.last()) else [] {
     units.push(Unit { id, name: teams[id].name, above })
+
+    // allow(may-not-terminate): a team has one parent, so no walk from the top meets it twice.
     units.append(units_under(above + [id], teams, by_parent))
   }
 

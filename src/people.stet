@@ -14,6 +14,7 @@ import ./account { UserName }
 import ./account_mail
 import ./roles
 import ./roles { Role }
+import ./roll
 import ./state { database, State }
 import ./teams
 
@@ -100,6 +101,7 @@ export mutation rename(_: Staff, edit db: State, id: Text, name: Edit<UserName>)
 export mutation withdraw(staff: Staff, edit db: State, edit tx: Tx, id: Text) {
   members.withdraw_invitation(edit tx, id, members.as_staff(staff), database)
   db.names.remove(id)
+  roll.stop_asking(edit db, id)
   teams.take_off_chart(edit db, id)
 }
 

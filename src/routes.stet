@@ -4,6 +4,7 @@ import server/http
 import ./account
 import ./account_mail
 import ./people
+import ./replies
 import ./reset
 import ./state { database }
 import ./surveys
@@ -20,6 +21,7 @@ pub fn config() -> http.Config {
 pub fn add(edit router: backend.Router) {
   account.add_routes(edit router)
   people.add_routes(edit router)
+  replies.add_routes(edit router)
   reset.add_routes(edit router)
   surveys.add_routes(edit router)
   teams.add_routes(edit router)

@@ -1,11 +1,15 @@
 // What the server saves, and the rules that it follows. Rows are held in memory, and each change is
 // synced to a log on disk before the reply is sent.
 import server/members
+import server/private_rows { Private }
 import server/saved_state
 import server/store
+import ./ballot_box
 import ./chart { Team, Unit }
 import ./roles { Role }
-import ./survey { Survey }
+import ./survey { Seat, Stage, Survey }
+import ./survey_rules
+import ./tally { Tally }
 
 // A form shows the message that follows each `where`.
 pub type UserName = Text
@@ -25,6 +29,14 @@ pub PlacementIndexes is store.Indexes<Text, Text> {
   fn add_keys(edit self, _person: Text, team: Text) { @team.add(team) }
 }
 
+pub data SeatIndexes { replied_to: store.Index<Text> }
+
+pub SeatIndexes is store.Indexes<(Text, Text), Seat> {
+  fn add_keys(edit self, key: (Text, Text), seat: Seat) {
+    if seat.has_replied { @replied_to.add(key.0) }
+  }
+}
+
 pub type State {
   pub names: store.Table<Text, UserName> = store.Table(),                           // by person
   pub teams: store.Table<Text, Team, store.InMemory, TeamIndexes> = store.Table(),  // by id
@@ -33,6 +45,15 @@ pub type State {
   pub placements: store.Table<Text, Text, store.InMemory, PlacementIndexes> = store.Table(),
 
   pub surveys: store.Table<Text, Survey> = store.Table(),  // by id
+
+  // The chart as it was when each survey opened.
+  pub charts: store.Table<Text, List<Unit>> = store.Table(),
+
+  // By survey and person.
+  pub seats: store.Table<(Text, Text), Seat, store.InMemory, SeatIndexes> = store.Table(),
+
+  // By survey and team, with a tally for each question. A team's are of its own members alone.
+  pub tallies: store.Table<(Text, Text), Private<List<Tally>>> = store.Table(),
 }
 
 pub State is store.Tables
@@ -44,6 +65,11 @@ pub fn State.member_count(self, team: Str) -> Int { @placements.count_by(it => i
 pub fn State.teams_managed_by(self, person: Str) -> List<Text> {
   @teams.all_with_key(it => it.manager, person).keys()
 }
+
+pub fn State.stage_of(self, survey_id: Str) -> Stage? { @surveys.get(survey_id)?.stage }
+
+// A draft has no chart yet.
+pub fn State.chart_of(self, survey_id: Str) -> List<Unit> { @charts.get(survey_id) else [] }
 
 pub const database = saved_state.Database<State>.new()
 
@@ -65,19 +91,46 @@ pub State is saved_state.Stored {
   // This runs after every change, whichever mutation or job made it. If a rule is broken, nothing
   // is saved. A rule that has a `proved require` is also proved for every mutation.
   fn rules(before: State, after: State, edit tx: saved_state.Tx) {
-    State { names, teams, placements, surveys } = after
+    State { names, teams, placements, surveys, seats, charts: _, tallies: _ } = after
     is_admin = tx.role >= Role.admin.rank()
 
-    is_same_chart = names.all_changes(before.names, (_, _, _) => false)
-      and teams.all_changes(before.teams, (_, _, _) => false)
+    // A proof can't tell that the first administrator is added by a change of their own.
+    is_same_names = names.all_changes(before.names, (_, _, _) => false)
+    tx.guard_rule("only an administrator names people", is_admin or is_same_names)
+
+    is_same_chart = teams.all_changes(before.teams, (_, _, _) => false)
       and placements.all_changes(before.placements, (_, _, _) => false)
     kept_chart = tx.keeps_rule("only an administrator changes the chart", is_admin or is_same_chart)
     proved require kept_chart
 
     is_same_surveys = surveys.all_changes(before.surveys, (_, _, _) => false)
+      and seats.all_changes(before.seats, (_, was, now) => was?.team == now?.team)
     kept_surveys =
       tx.keeps_rule("only an administrator changes a survey", is_admin or is_same_surveys)
     proved require kept_surveys
+
+    kept_order = tx.keeps_rule(
+      "a survey never goes back, and is fixed once it's open",
+      survey_rules.stages_go_forward(before, after)
+        and survey_rules.charts_stay_fixed(before, after),
+    )
+    proved require kept_order
+
+    kept_once = tx.keeps_rule(
+      "each person replies once, for themselves, while the survey is open",
+      survey_rules.each_replies_once(before, after, tx.user_id, tx.now),
+    )
+    proved require kept_once
+
+    tx.guard_rule(
+      "a reply adds at most one rating to each question, in its author's team",
+      survey_rules.tallies_follow_replies(
+        before,
+        after,
+        tx.user_id,
+        private_rows.read_as(ballot_box.owner),
+      ),
+    )
   }
 
   // These are also tested on all the stored rows when a new release starts.

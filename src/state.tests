@@ -18,7 +18,8 @@ test "only an administrator changes the chart" {
   acme = Team { name: "Acme", parent: none }
   expect broken_by(State {}, "admin", db => db.teams.put("acme", acme)) == ""
   expect broken_by(State {}, "ann", db => db.teams.put("acme", acme)) == rule
-  expect broken_by(State {}, "ann", db => db.names.put("ann", "Bo")) == rule
+  expect broken_by(State {}, "ann", db => db.names.put("ann", "Bo"))
+    == "only an administrator names people"
 }
 
 // Ann is in Web, which is under Acme.
@@ -51,4 +52,71 @@ test "only an administrator changes a survey" {
   expect broken_by(State {}, "admin", db => db.surveys.put("s", draft)) == ""
   expect broken_by(State {}, "ann", db => db.surveys.put("s", draft))
     == "only an administrator changes a survey"
+}
+
+// Ann has been asked the survey "s".
+fn with_survey(stage: Stage, has_replied: Bool = false) -> State {
+  var db = with_chart()
+  db.surveys.put("s", Survey { plan: spring, stage })
+  db.charts.put("s", db.outline())
+  db.seats.put(("s", "ann"), Seat { team: "web", has_replied })
+  db
+}
+
+const open = Stage.open(none)
+const closed = Stage.closed(Moment.epoch())
+
+test "nobody gives themselves a seat, or moves it" {
+  seat = Seat { team: "acme" }
+  person = each("ann", "bo")
+  expect broken_by(with_survey(open), person, db => db.seats.put(("s", person), seat))
+    == "only an administrator changes a survey"
+}
+
+test "a survey never goes back, and is fixed once it's open" {
+  rule = "a survey never goes back, and is fixed once it's open"
+  for (from, to) in [(open, Stage.draft), (closed, open), (closed, Stage.draft)] {
+    expect broken_by(with_survey(from), "admin", db => db.surveys.put("s", Survey {
+      plan: spring,
+      stage: to,
+    })) == rule
+  }
+
+  before = with_survey(open)
+  expect broken_by(before, "admin", db => _ = db.surveys.update("s", it => it.plan.minimum = 4))
+    == rule
+  expect broken_by(before, "admin", db => db.charts.put("s", [])) == rule
+  expect broken_by(before, "admin", db => db.surveys.remove("s")) == rule
+}
+
+fn mark_ann(edit db: State, has_replied: Bool) {
+  db.seats.put(("s", "ann"), Seat { team: "web", has_replied })
+}
+
+test "each person replies once, for themselves, while the survey is open" {
+  rule = "each person replies once, for themselves, while the survey is open"
+  expect broken_by(with_survey(open), "ann", db => mark_ann(edit db, true)) == ""
+  expect broken_by(with_survey(open), "admin", db => mark_ann(edit db, true)) == rule
+  too_late = with_survey(each(closed, Stage.open(Moment.epoch())))
+  expect broken_by(too_late, "ann", db => mark_ann(edit db, true)) == rule
+
+  replied = with_survey(open, has_replied: true)
+  expect broken_by(replied, "ann", db => mark_ann(edit db, false)) == rule
+  expect broken_by(replied, "admin", db => db.seats.remove(("s", "ann"))) == rule
+}
+
+fn broken_by_tally(team: Str, added: Tally, has_replied: Bool = true) -> Text {
+  broken_by(with_survey(open), "ann", db => {
+    mark_ann(edit db, has_replied)
+    db.tallies.put(("s", team), Private(ballot_box.owner, [added, Tally {}]))
+  })
+}
+
+test "a reply adds at most one rating to each question, in its author's team" {
+  rule = "a reply adds at most one rating to each question, in its author's team"
+  one = Tally { replies: 1, points: 4 }
+  expect broken_by_tally("web", one) == ""
+  expect broken_by_tally("acme", one) == rule
+  expect broken_by_tally("web", one, has_replied: false) == rule
+  expect broken_by_tally("web", Tally { replies: 2, points: 4 }) == rule
 }

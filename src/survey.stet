@@ -24,3 +24,14 @@ pub data Plan { title: Title, intro: Intro = "", minimum: Minimum = 5, questions
 pub type Stage = draft | open(deadline: Moment?) | closed(at: Moment)
 
 pub data Survey { plan: Plan, stage: Stage = :draft }
+
+pub fn Survey.takes_replies(self, now: Moment) -> Bool {
+  match @stage {
+    :open(some(deadline)) => now < deadline
+    :open(none) => true
+    :draft | :closed(_) => false
+  }
+}
+
+// One person's place in a survey. It says whether they've replied, and not what they said.
+pub data Seat { team: Text, has_replied: Bool = false }

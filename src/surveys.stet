@@ -2,8 +2,9 @@
 import calls { Edit, Seen }
 import unicode
 import server/backend { Staff, Tx }
+import ./roll
 import ./state { State }
-import ./survey { Plan, Stage, Survey }
+import ./survey { Plan, Seat, Stage, Survey }
 
 pub data ListedSurvey { key id: Text, plan: Plan, stage: Stage }
 
@@ -13,6 +14,17 @@ export query list(_: Staff, db: State) -> List<ListedSurvey> {
 }
 
 export query one(_: Staff, db: State, id: Text) -> ListedSurvey { listed(db, id) }
+
+// These are totals for the whole organization. `newcomers` are on the chart, and weren't asked.
+pub data Turnout { asked: Int, replied: Int, newcomers: Int }
+
+export query turnout(_: Staff, db: State, id: Text) -> Turnout {
+  Turnout {
+    asked: db.seats.count_under(id),
+    replied: db.seats.count_by(it => it.replied_to, id),
+    newcomers: db.placements.all().keys().count(person => not db.seats.has((id, person))),
+  }
+}
 
 export mutation add(_: Staff, edit db: State, edit tx: Tx, plan: Plan) -> Text {
   check_questions(plan)
@@ -28,10 +40,41 @@ export mutation change(_: Staff, edit db: State, id: Text, edited: Edit<Plan>) -
   plan
 }
 
-export mutation remove(_: Staff, edit db: State, seen: Seen<ListedSurvey>) {
+export mutation open(
+  _: Staff,
+  edit db: State,
+  edit tx: Tx,
+  seen: Seen<ListedSurvey>,
+  deadline: Moment?,
+) {
   id = seen.value.id
+  plan = saved_draft(db, id)
   seen.check_unchanged(listed(db, id))
-  db.surveys.remove(id)
+  check_deadline(deadline, tx.now)
+  if db.placements.size() == 0 {
+    fail calls.invalid("There's nobody to ask. Place people in teams first.")
+  }
+
+  db.surveys.put(id, Survey { plan, stage: :open(deadline) })
+  db.charts.put(id, db.outline())
+  roll.ask_everyone(edit db, id)
+}
+
+export mutation ask_newcomers(_: Staff, edit db: State, edit tx: Tx, id: Text) {
+  _ = saved_open(db, id, tx.now)
+  roll.ask_everyone(edit db, id)
+}
+
+export mutation remove(_: Staff, edit db: State, seen: Seen<ListedSurvey>) {
+  current = listed(db, seen.value.id)
+  if current.stage is :open(_) {
+    fail calls.invalid("Close this survey before you delete it.")
+  }
+
+  seen.check_unchanged(current)
+  db.surveys.remove(current.id)
+  db.charts.remove(current.id)
+  for key in db.seats.keys_in(:under(current.id)) { db.seats.remove(key) }
 }
 
 fn listed(db: State, id: Str) -> ListedSurvey {
@@ -47,6 +90,18 @@ fn saved_draft(db: State, id: Str) -> Plan {
   saved = saved_survey(db, id)
   if saved.stage is not :draft { fail calls.invalid("This survey has already been opened.") }
   saved.plan
+}
+
+fn saved_open(db: State, id: Str, now: Moment) -> Plan {
+  saved = saved_survey(db, id)
+  if not saved.takes_replies(now) { fail calls.invalid("This survey isn't open.") }
+  saved.plan
+}
+
+fn check_deadline(deadline: Moment?, now: Moment) {
+  if deadline is some(moment) and moment <= now {
+    fail calls.invalid("That day has already passed.")
+  }
 }
 
 fn check_questions(plan: Plan) {

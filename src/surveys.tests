@@ -1,8 +1,10 @@
 import test_tabs { css }
-import server/scenarios
+import server/scenarios { TestClient }
 import ./account { signed_in }
 import ./main { play }
 import ./survey { Question }
+import ./teams { add_team, hired }
+import ./replies
 
 pub const spring = Plan {
   title: "Spring",
@@ -11,6 +13,29 @@ pub const spring = Plan {
     Question { id: 1, text: "I like my work." },
     Question { id: 2, text: "I feel heard." },
   ],
+}
+
+// Returns the id of a survey that has just been opened.
+pub fn opened(admin: TestClient, plan: Plan, deadline: Moment? = none) -> Text {
+  id = admin.send(Server.surveys.add(plan))
+  admin.send(Server.surveys.open(Seen.of(ListedSurvey { id, plan, stage: :draft }), deadline))
+  id
+}
+
+test "a survey isn't opened with nobody to ask, too late, or unread" with scenarios {
+  play(() => {
+    admin = signed_in("admin")
+    id = admin.send(Server.surveys.add(spring))
+    seen = Seen.of(admin.send(Server.surveys.one(id)))
+    expect admin.send(Server.surveys.open(seen, none)) fails e
+      and e.message.contains("nobody to ask")
+    ann = hired("ann", add_team(admin, none, "Acme"))
+    expect admin.send(Server.surveys.open(seen, Clock.now() - 1ms)) fails e
+      and e.message.contains("already passed")
+    _ = admin.send(Server.surveys.change(id, Edit.of(spring, Plan { ..spring, minimum: 9 })))
+    expect admin.send(Server.surveys.open(seen, none)) fails e and e.code == "changed_elsewhere"
+    expect ann.send(Server.replies.one(id)) fails e and e.kind is :not_found
+  })
 }
 
 test "one administrator's edit doesn't undo another's, and nor does a late delete" with scenarios {

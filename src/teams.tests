@@ -5,6 +5,17 @@ import ./account { joined, signed_in }
 import ./main { play }
 import ./people { invited }
 
+pub fn add_team(admin: TestClient, parent: Text?, name: Str) -> Text {
+  admin.send(Server.teams.add(parent, name))
+}
+
+// Returns someone who has been invited and placed in a team.
+pub fn hired(name: Str, team: Str) -> TestClient {
+  (person, id) = invited(name)
+  signed_in("admin").send(Server.teams.place([id], team))
+  person
+}
+
 // Each line has a team's name, indented by its depth, and its headcount.
 fn lines(admin: TestClient) -> List<Text> {
   admin.send(Server.teams.list()).map(team => {

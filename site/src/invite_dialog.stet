@@ -42,6 +42,7 @@ pub view InviteDialog(units: [Unit], on.close) {
     </tabs.Tabs>
     <tabs.Panel id="way">
       if @way is :one {
+        // allow(unchecked-edit): this only adds people.
         <form on.submit={await invite_one(form)}>
           <Field label="Their name" name="name" required autocomplete="off"/>
           <Field label="Their email" name="email" type="email" required autocomplete="off"/>
@@ -49,6 +50,7 @@ pub view InviteDialog(units: [Unit], on.close) {
           <TeamAndButtons units={units} on.cancel={on.close()}/>
         </form>
       } else {
+        // allow(unchecked-edit): this only adds people.
         <form on.submit={await invite_list(form)}>
           <div>
             <label>

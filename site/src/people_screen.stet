@@ -41,8 +41,11 @@ fn row_for(person: Person, chart: [ChartTeam], units: [Unit]) -> PersonRow {
   managed = chart.filter(it => it.managers.has(person.id))
   PersonRow {
     person,
-    team: units.first_where(it => it.id == person.team).map(it => full_name(it, units))
-      else "No team",
+    team: if units.find_where(it => it.id == person.team) is some(at) {
+      full_name(units[at], units)
+    } else {
+      "No team"
+    },
     manages: managed.map(it => Text(it.unit.name)).join(", "),
     status: if person.is_disabled {
       "Disabled"

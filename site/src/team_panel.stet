@@ -101,6 +101,7 @@ view RenameForm(unit: Unit, on.close) {
 }
 
 view MoveForm(unit: Unit, units: [Unit], on.close) {
+  // allow(unchecked-edit): as with a drag, the latest move wins, and nothing else is saved.
   <form
     class="inline-form"
     on.submit={

@@ -1,0 +1,109 @@
+import calls { Edit, Seen }
+import tasks
+import server/scenarios { TestClient, anonymous, kill, start, wait }
+import ./account { joined, signed_in }
+import ./main { play }
+import ./people { id_of, invitation, invited }
+import ./surveys { opened, spring }
+import ./teams { add_team, hired }
+
+// Returns the administrator, Ann, who is the only person in Acme, and an open survey's id.
+fn ann_is_asked(deadline: Moment? = none) -> (TestClient, TestClient, Text) {
+  admin = signed_in("admin")
+  ann = hired("ann", add_team(admin, none, "Acme"))
+  (copy admin, ann, opened(admin, spring, deadline))
+}
+
+fn turnout(admin: TestClient, id: Str) -> (Int, Int) {
+  found = admin.send(Server.surveys.turnout(id))
+  (found.replied, found.asked)
+}
+
+test "of three replies that one person sends at once, one counts" with scenarios {
+  play(() => {
+    simulate(only: [], () => {
+      (admin, ann, id) = ann_is_asked()
+      sent = tasks.map_index(3, _ => ann.post_call(Server.replies.send(id, [4, none])))
+      expect sent.count(reply => reply.contains("already replied")) == 2
+      expect turnout(admin, id) == (1, 1)
+    })
+  })
+}
+
+test "a reply is remembered after the server is killed" with scenarios {
+  play(() => {
+    (_, ann, id) = ann_is_asked()
+    ann.send(Server.replies.send(id, [4, 2]))
+    kill()
+    start([])
+    expect ann.send(Server.replies.send(id, [1, 1])) fails e
+      and e.message.contains("already replied")
+  })
+}
+
+test "a reply that's empty or doesn't fit is refused, and doesn't use up the person's turn"
+    with scenarios {
+  play(() => {
+    (_, ann, id) = ann_is_asked()
+    expect ann.send(Server.replies.send(id, [none, none])) fails e
+      and e.message == "Rate at least one statement."
+    expect ann.send(Server.replies.send(id, [1, 2, 3])) fails e
+      and e.message.contains("don't match")
+    for rating in [0, 6] {
+      expect ann.post("/_calls/replies/send", `{"id":"` + id + `","ratings":[3,` + "{rating}]}")
+        .contains("from 1 to 5")
+    }
+
+    ann.send(Server.replies.send(id, [1, 5]))
+  })
+}
+
+test "nobody replies after the deadline" with scenarios {
+  play(() => {
+    (_, ann, id) = ann_is_asked(deadline: Clock.now() + 1h)
+    wait(1h)
+    expect ann.send(Server.replies.send(id, [3, 3])) fails e and e.message.contains("has closed")
+  })
+}
+
+test "someone who wasn't asked can't see or answer a survey, until they're added" with scenarios {
+  play(() => {
+    (admin, ann, id) = ann_is_asked()
+    replying = Server.replies.send(id, [3, 3])
+    ann.send(replying)
+    acme = admin.send(Server.teams.list())[0].unit.id
+    (bo, stranger) = (hired("bo", add_team(admin, acme, "New team")), joined("cy"))
+    expect anonymous().send(replying) fails e and e.kind is :signed_out
+    expect bo.send(replying) fails e and e.kind is :not_found
+    expect admin.send(Server.surveys.turnout(id)).newcomers == 1
+
+    admin.send(Server.surveys.ask_newcomers(id))
+    expect bo.send(Server.replies.one(id)).team == "Acme" and turnout(admin, id) == (1, 2)
+    expect stranger.send(Server.replies.one(id)) fails e and e.kind is :not_found
+    expect stranger.send(Server.replies.mine()).is_empty()
+  })
+}
+
+test "someone whose invitation is withdrawn is no longer waited for" with scenarios {
+  play(() => {
+    (admin, _, id) = ann_is_asked()
+    admin.send(invitation("bo", "bo@example.com"))
+    admin.send(Server.teams.place([id_of(admin, "bo")], admin.send(Server.teams.list())[0].unit.id))
+    admin.send(Server.surveys.ask_newcomers(id))
+    expect turnout(admin, id) == (0, 2)
+    admin.send(Server.people.withdraw(id_of(admin, "bo")))
+    expect turnout(admin, id) == (0, 1)
+  })
+}
+
+test "an open survey can't be edited, opened again or deleted" with scenarios {
+  play(() => {
+    (admin, _, id) = ann_is_asked()
+    seen = Seen.of(admin.send(Server.surveys.one(id)))
+    expect admin.send(Server.surveys.change(id, Edit.of(spring, spring))) fails e
+      and e.message.contains("already been opened")
+    expect admin.send(Server.surveys.open(seen, none)) fails e
+      and e.message.contains("already been opened")
+    expect admin.send(Server.surveys.remove(seen)) fails e and e.message.contains("Close")
+  })
+}

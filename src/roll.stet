@@ -1,0 +1,31 @@
+// Who is asked a survey, and which team each of them counts toward.
+import ./chart { Unit }
+import ./state { State }
+import ./survey { Seat }
+
+// Gives a seat to everyone on the chart who has none yet.
+pub fn ask_everyone(edit db: State, survey_id: Str) {
+  counted_in = nearest_teams(db.outline(), db.chart_of(survey_id))
+  for person, team in db.placements.all().to_map() {
+    if db.seats.has((survey_id, person)) { continue }
+    db.seats.insert((survey_id, person), Seat { team: counted_in[team] })
+  }
+}
+
+// For each of today's teams, this gives the nearest one at or above it that the survey's chart has.
+fn nearest_teams(today: [Unit], at_opening: [Unit]) -> Map<Text, Text> {
+  known = Set.of(at_opening.map(unit => copy unit.id))
+  Map.of(today, unit => {
+    nearest = (unit.above + [copy unit.id]).last_where(id => known.has(id))
+    (copy unit.id, Text(nearest else at_opening[0].id))
+  })
+}
+
+// For someone whose account never came to be used.
+pub fn stop_asking(edit db: State, person: Str) {
+  for id in db.surveys.all().keys() {
+    if db.stage_of(id) is some(:open(_)) and db.seats.get((id, person))?.has_replied == false {
+      db.seats.remove((id, person))
+    }
+  }
+}

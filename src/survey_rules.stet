@@ -1,0 +1,52 @@
+// How a survey's rows may change. `State.rules` holds every change to these.
+import server/private_rows { Reader }
+import ./state { State }
+import ./tally { Tally }
+
+pub fn stages_go_forward(before: State, after: State) -> Bool {
+  after.surveys.all_changes(before.surveys, (_, was, now) => match (was?.stage, now?.stage) {
+    (none | some(:draft), some(:draft)) | (some(:draft | :closed(_)), none) => true
+    (some(:draft), some(:open(_))) | (some(:open(_)), some(:open(_) | :closed(_))) =>
+      was?.plan == now?.plan
+    else => false
+  })
+}
+
+// A chart is saved as its survey opens, and only goes when that's deleted.
+pub fn charts_stay_fixed(before: State, after: State) -> Bool {
+  after.charts.all_changes(
+    before.charts,
+    (id, _, _) => before.stage_of(id) == :draft or not after.surveys.has(id),
+  )
+}
+
+pub fn each_replies_once(before: State, after: State, user_id: Str, now: Moment) -> Bool {
+  after.seats.all_changes(before.seats, ((id, person), old_seat, new_seat) => {
+    asked = after.surveys.get(id) else return new_seat is none
+    if old_seat?.has_replied == true { return false }
+    new_seat?.has_replied != true
+      or (person == user_id and asked.takes_replies(now) and old_seat?.team == new_seat?.team)
+  })
+}
+
+// A tally may also be removed, as its survey closes.
+pub fn tallies_follow_replies(before: State, after: State, user_id: Str, reader: Reader) -> Bool {
+  after.tallies.all_changes(before.tallies, ((id, team), old_row, new_row) => {
+    stored = new_row else return after.stage_of(id) is some(:closed(_))
+    new_tallies = stored.read(reader) else return false
+    old_tallies = old_row?.read(reader) else List.filled(new_tallies.size, Tally {})
+    seat = before.seats.get((id, user_id)) else return false
+    is_replying = not seat.has_replied and after.seats.get((id, user_id))?.has_replied == true
+    is_replying and seat.team == team and is_one_reply_more(old_tallies, new_tallies)
+  })
+}
+
+fn is_one_reply_more(was: [Tally], now: [Tally]) -> Bool {
+  if was.size != now.size { return false }
+  for at in 0..now.size {
+    added = (now[at].replies - was[at].replies, now[at].points - was[at].points)
+    if added is not ((0, 0) | (1, 1..=5)) { return false }
+  }
+
+  true
+}
