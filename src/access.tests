@@ -12,10 +12,7 @@ import ./teams
 // administrators. It finds each export by itself.
 test "each route keeps users apart" with scenarios {
   set_time_limit(5m)
-  access_test.run(play_with_top_team, set_up_users, [
-    :shared("/_calls/account/join"),
-    :shared("/_calls/reset/*"),
-  ])
+  access_test.run(play_with_top_team, set_up_users, [:shared("/_calls/reset/*")])
 }
 
 // This plays a scene twice, changing only a secret, and fails if any route then sends an outsider
