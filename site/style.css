@@ -45,3 +45,13 @@ a.tile:hover { border-color: var(--ring) }
 .question-field input { width: 100% }
 .intro { white-space: pre-line; overflow-wrap: anywhere }
 .questions { display: grid; gap: 0.4rem; overflow-wrap: anywhere }
+
+.eyebrow { color: var(--primary-text); font-size: 0.75rem; font-weight: 650; letter-spacing: 0.06em; text-transform: uppercase }
+.waiting { padding: 1.75rem; border-color: transparent; background: var(--selected) }
+.waiting h2 { font-size: 1.4rem }
+
+.reading { width: 100%; max-width: 46rem; margin-inline: auto; --gap: 1.25rem }
+.promise { display: flex; gap: 0.75rem; max-width: none; padding: 0.9rem 1.1rem; border-radius: var(--radius); background: var(--selected) }
+.promise svg { flex: none; width: 1.4rem; height: 1.4rem; color: var(--primary-text) }
+.thanks { align-items: center; justify-items: center; padding-block: 3rem; text-align: center }
+.thanks > svg { width: 3rem; height: 3rem; color: var(--success) }

@@ -1,5 +1,6 @@
 import calls { Edit, Seen }
 import tasks
+import test_tabs { in_row }
 import server/scenarios { TestClient, anonymous, kill, start, wait }
 import ./account { joined, signed_in }
 import ./main { play }
@@ -105,5 +106,42 @@ test "an open survey can't be edited, opened again or deleted" with scenarios {
     expect admin.send(Server.surveys.open(seen, none)) fails e
       and e.message.contains("already been opened")
     expect admin.send(Server.surveys.remove(seen)) fails e and e.message.contains("Close")
+  })
+}
+
+// ## Through the page
+
+test "an employee rates, clears and sends, whatever the network does" with scenarios, test_tabs {
+  play(() => {
+    (admin, ann, id) = ann_is_asked()
+    tab = ann.open_tab("/")
+    tab.click("Answer Spring")
+    expect tab.is_disabled("Send my ratings")
+    expect tab.screen()
+      .contains("counts toward Acme. Managers only see averages of at least 3 people")
+    tab.click(in_row("I like my work.", "Agree"))
+    tab.click(in_row("I feel heard.", "Disagree"))
+    tab.click(in_row("I like my work.", "Clear"))
+    expect tab.is_visible("1 of 2 rated. You can leave any blank.")
+
+    tab.set_network(each(:ok, :lost_request(1), :lost_reply(1), :repeat(5s)))
+    tab.click("Send my ratings")
+    tab.click("Send")
+    wait(45s)
+    expect tab.is_visible("Thank you") and not tab.screen().contains("already replied")
+    expect turnout(admin, id) == (1, 1)
+    tab.click("Back to your surveys")
+    expect tab.is_visible("You replied") and not tab.is_visible("Answer Spring")
+  })
+}
+
+test "ratings that haven't been sent aren't kept on the device" with scenarios, test_tabs {
+  play(() => {
+    (_, ann, id) = ann_is_asked()
+    tab = ann.open_tab("/answer/{id}")
+    tab.click(in_row("I like my work.", "Agree"))
+    wait(5s)
+    tab.reload()
+    expect tab.is_visible("0 of 2 rated. You can leave any blank.")
   })
 }

@@ -1,7 +1,6 @@
 // How a survey is summed up, wherever it's listed.
 import locale
-import ../../src/survey { Stage }
-import ../../src/surveys { ListedSurvey }
+import ../../src/survey { Plan, Stage }
 
 pub view StageBadge(stage: Stage) {
   match stage {
@@ -11,9 +10,9 @@ pub view StageBadge(stage: Stage) {
   }
 }
 
-pub fn describe(shown: ListedSurvey) -> Text {
-  questions = shown.plan.questions.size.with_noun("question", "questions")
-  match shown.stage {
+pub fn describe(plan: Plan, stage: Stage) -> Text {
+  questions = plan.questions.size.with_noun("question", "questions")
+  match stage {
     :draft | :open(none) => questions
     :open(some(deadline)) => "{questions} · Closes {locale.date_time(deadline)}"
     :closed(at) => "{questions} · Closed {locale.moment_date(at)}"

@@ -14,7 +14,7 @@ view SurveyScreen(id: Text) at "/surveys/{id}" in Shell {
   <header>
     <hgroup>
       <h1>{@shown.plan.title}</h1>
-      <p><StageBadge stage={@shown.stage}/>" {describe(@shown)}"</p>
+      <p><StageBadge stage={@shown.stage}/>" {describe(@shown.plan, @shown.stage)}"</p>
     </hgroup>
     <SurveyButtons shown={@shown}/>
   </header>

@@ -26,6 +26,6 @@ view SurveyTile(listed: ListedSurvey) {
     <div class="row">
       <h2>{listed.plan.title}</h2><StageBadge stage={listed.stage}/>
     </div>
-    <p class="muted">{describe(listed)}</p>
+    <p class="muted">{describe(listed.plan, listed.stage)}</p>
   </a>
 }
