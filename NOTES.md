@@ -45,3 +45,4 @@
 - Opening a survey asks everyone who is in a team, even if they haven't accepted their invitation yet. Moving someone afterward doesn't change which team they count toward.
 - An administrator can add newcomers to an open survey. If their team is newer than the survey, they count toward the nearest older team above it.
 - Someone who is disabled still counts as asked, since dropping them would show whether they had replied. Someone whose invitation is withdrawn doesn't.
+- A team's figure covers everyone in it and under it, each with the same weight. It's an average, rounded half up to one decimal, and a count of replies. The spread of ratings is never shown.

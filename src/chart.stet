@@ -13,6 +13,8 @@ pub data Unit { key id: Text, name: TeamName, above: List<Text> }
 
 pub Unit is Json  // An administrator's page is sent all of it.
 
+pub fn Unit.path(self) -> List<Text> { @above + [copy @id] }
+
 pub fn Unit.is_within(self, team_id: Str) -> Bool { @id == team_id or @above.has(team_id) }
 
 // Lists the teams as a chart is read: each is followed by those under it, in order of their names.
@@ -44,4 +46,15 @@ fn units_under(
 
 pub fn is_one_tree(teams: Map<Text, Team>) -> Bool {
   teams.count((_, team) => team.parent is none) <= 1 and outline(teams).size == teams.size
+}
+
+// Adds up an amount over each team and all those under it.
+pub fn branch_totals(units: [Unit], own_amount: fn(Str) -> Int) -> Map<Text, Int> {
+  var totals = Map<Text, Int>()
+  for unit in units {
+    amount = own_amount(unit.id)
+    for id in unit.path() { totals.get_or_insert(id, 0) += amount }
+  }
+
+  totals
 }

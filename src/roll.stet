@@ -16,7 +16,7 @@ pub fn ask_everyone(edit db: State, survey_id: Str) {
 fn nearest_teams(today: [Unit], at_opening: [Unit]) -> Map<Text, Text> {
   known = Set.of(at_opening.map(unit => copy unit.id))
   Map.of(today, unit => {
-    nearest = (unit.above + [copy unit.id]).last_where(id => known.has(id))
+    nearest = unit.path().last_where(id => known.has(id))
     (copy unit.id, Text(nearest else at_opening[0].id))
   })
 }

@@ -10,13 +10,7 @@ pub data ChartTeam { unit: Unit, managers: List<Text>, headcount: Int }
 
 export query list(_: Staff, db: State) -> List<ChartTeam> {
   units = db.outline()
-  var headcounts = Map<Text, Int>()
-  for unit in units {
-    for id in unit.above + [copy unit.id] {
-      headcounts.get_or_insert(id, 0) += db.member_count(unit.id)
-    }
-  }
-
+  headcounts = chart.branch_totals(units, team => db.member_count(team))
   units.map(unit => ChartTeam {
     unit,
     managers: saved_team(db, unit.id).managers,
