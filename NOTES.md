@@ -46,3 +46,5 @@
 - An administrator can add newcomers to an open survey. If their team is newer than the survey, they count toward the nearest older team above it.
 - Someone who is disabled still counts as asked, since dropping them would show whether they had replied. Someone whose invitation is withdrawn doesn't.
 - A team's figure covers everyone in it and under it, each with the same weight. It's an average, rounded half up to one decimal, and a count of replies. The spread of ratings is never shown.
+- A survey closes when an administrator closes it, or at its deadline if it has one. The deadline can be moved until then.
+- A draft or a closed survey can be deleted, with its results. An open one can't.

@@ -2,6 +2,8 @@
 // functions, and don't test the user themselves. An administrator's take `Staff`.
 import calls
 import server/backend { User }
+import server/private_rows
+import ./report { TeamFigures }
 import ./state { State }
 import ./survey { Seat, Survey }
 
@@ -19,4 +21,24 @@ pub fn survey_asked(db: State, user: User, id: Str) -> Asked {
 
 fn find_asked(db: State, user: User, id: Str) -> Asked? {
   Asked { id, seat: try db.seats.get((id, user.id)), survey: try db.surveys.get(id) }
+}
+
+// The rows of a closed survey's report that are in the user's branches.
+pub fn branch_figures(db: State, user_id: Str, survey_id: Str) -> List<TeamFigures> {
+  claim every row in result {
+    manages(db, user_id, row.unit.id) or any id in row.unit.above { manages(db, user_id, id) }
+  }
+
+  if db.teams_managed_by(user_id).is_empty() { return [] }  // Most people manage nothing.
+  stored = db.reports.get(survey_id) else return []
+  rows = stored.read(private_rows.read_as(stored.owner)) else return []
+  rows.filter(row => row.unit.path().any(id => is_manager(db, user_id, id)))
+}
+
+fn is_manager(db: State, user_id: Str, team_id: Str) -> Bool {
+  db.teams.get(team_id)?.managers.has(user_id) == true
+}
+
+spec fn manages(db: State, user_id: Str, team_id: Str) -> Bool {
+  db.teams.row(team_id) is some(team) and any manager in team.managers { manager == user_id }
 }

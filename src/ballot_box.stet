@@ -1,10 +1,12 @@
 // The only code that can look at an open survey's totals, apart from the rules. It returns none of
 // them, so no query can show one. main.stet has the claim that makes that so.
 import server/private_rows { Private }
+import ./report
 import ./state { State }
+import ./survey { Plan }
 import ./tally { Rating, Tally }
 
-// The totals belong to no person.
+// Tallies and reports belong to no person.
 pub const owner = "ballot box"
 
 pub fn add(edit db: State, survey_id: Str, team: Str, ratings: [Rating?]) {
@@ -14,4 +16,17 @@ pub fn add(edit db: State, survey_id: Str, team: Str, ratings: [Rating?]) {
   }
 
   db.tallies.put((survey_id, team), Private(owner, tally.with_reply(tallies, ratings)))
+}
+
+// Replaces a survey's tallies with its report. The totals behind a withheld figure are then gone.
+pub fn count(edit db: State, survey_id: Str, plan: Plan) {
+  reader = private_rows.read_as(owner)
+  var tallies = Map<Text, List<Tally>>()
+  for key, stored in db.tallies.all().under(survey_id).to_map() {
+    tallies[key.1] = stored.read(reader) else panic("every tally has that owner")
+    db.tallies.remove(key)
+  }
+
+  rows = report.write(db.chart_of(survey_id), tallies, plan.questions.size, plan.minimum)
+  db.reports.put(survey_id, Private(owner, rows))
 }

@@ -12,13 +12,19 @@ import server/earlier_pages
 import server/http
 import server/private_rows
 import server/saved_state
+import ./access
 import ./ballot_box
 import ./people
 import ./routes
 import ./state { database }
 
-// Only these can look inside a tally, and neither returns what it sees.
-claim never uses private_rows.read_as except [ballot_box.add, state.State.rules]
+// Only these can look inside a tally or a report, and only the first returns any of what it sees.
+claim never uses private_rows.read_as except [
+  access.branch_figures,
+  ballot_box.add,
+  ballot_box.count,
+  state.State.rules,
+]
 
 fn main() {
   system.private_file_modes()  // so that this machine's other users can't read what it saves

@@ -1,11 +1,13 @@
 // The server's routes.
 import server/backend
 import server/http
+import server/jobs
 import ./account
 import ./account_mail
 import ./people
 import ./replies
 import ./reset
+import ./results
 import ./state { database }
 import ./surveys
 import ./teams
@@ -23,10 +25,18 @@ pub fn add(edit router: backend.Router) {
   people.add_routes(edit router)
   replies.add_routes(edit router)
   reset.add_routes(edit router)
+  results.add_routes(edit router)
   surveys.add_routes(edit router)
   teams.add_routes(edit router)
   backend.add_sign_out(edit router, database)
   router.background(() => account_mail.send_links(database))
+  router.background(
+    () => jobs.when_due(
+      database,
+      db => db.surveys.times(it => it.deadline),
+      surveys.close_at_deadline,
+    )
+  )
 }
 
 // Says who sent each request.

@@ -6,6 +6,7 @@ import server/saved_state
 import server/store
 import ./ballot_box
 import ./chart { Team, Unit }
+import ./report { TeamFigures }
 import ./roles { Role }
 import ./survey { Seat, Stage, Survey }
 import ./survey_rules
@@ -29,6 +30,14 @@ pub PlacementIndexes is store.Indexes<Text, Text> {
   fn add_keys(edit self, _person: Text, team: Text) { @team.add(team) }
 }
 
+pub data SurveyIndexes { deadline: store.Due }
+
+pub SurveyIndexes is store.Indexes<Text, Survey> {
+  fn add_keys(edit self, _id: Text, row: Survey) {
+    if row.stage is :open(some(deadline)) { @deadline.add(deadline) }
+  }
+}
+
 pub data SeatIndexes { replied_to: store.Index<Text> }
 
 pub SeatIndexes is store.Indexes<(Text, Text), Seat> {
@@ -44,7 +53,7 @@ pub type State {
   // Each person's team.
   pub placements: store.Table<Text, Text, store.InMemory, PlacementIndexes> = store.Table(),
 
-  pub surveys: store.Table<Text, Survey> = store.Table(),  // by id
+  pub surveys: store.Table<Text, Survey, store.InMemory, SurveyIndexes> = store.Table(),  // by id
 
   // The chart as it was when each survey opened.
   pub charts: store.Table<Text, List<Unit>> = store.Table(),
@@ -54,6 +63,9 @@ pub type State {
 
   // By survey and team, with a tally for each question. A team's are of its own members alone.
   pub tallies: store.Table<(Text, Text), Private<List<Tally>>> = store.Table(),
+
+  // What may be published of each closed survey.
+  pub reports: store.Table<Text, Private<List<TeamFigures>>> = store.Table(),
 }
 
 pub State is store.Tables
@@ -91,7 +103,8 @@ pub State is saved_state.Stored {
   // This runs after every change, whichever mutation or job made it. If a rule is broken, nothing
   // is saved. A rule that has a `proved require` is also proved for every mutation.
   fn rules(before: State, after: State, edit tx: saved_state.Tx) {
-    State { names, teams, placements, surveys, seats, charts: _, tallies: _ } = after
+    State { names, teams, placements, surveys: _, seats: _, charts: _, tallies: _, reports: _ } =
+      after
     is_admin = tx.role >= Role.admin.rank()
 
     // A proof can't tell that the first administrator is added by a change of their own.
@@ -103,10 +116,10 @@ pub State is saved_state.Stored {
     kept_chart = tx.keeps_rule("only an administrator changes the chart", is_admin or is_same_chart)
     proved require kept_chart
 
-    is_same_surveys = surveys.all_changes(before.surveys, (_, _, _) => false)
-      and seats.all_changes(before.seats, (_, was, now) => was?.team == now?.team)
-    kept_surveys =
-      tx.keeps_rule("only an administrator changes a survey", is_admin or is_same_surveys)
+    kept_surveys = tx.keeps_rule(
+      "only an administrator changes a survey",
+      is_admin or survey_rules.needs_no_admin(before, after, tx.now),
+    )
     proved require kept_surveys
 
     kept_order = tx.keeps_rule(
@@ -122,14 +135,21 @@ pub State is saved_state.Stored {
     )
     proved require kept_once
 
+    reader = private_rows.read_as(ballot_box.owner)
     tx.guard_rule(
       "a reply adds at most one rating to each question, in its author's team",
-      survey_rules.tallies_follow_replies(
-        before,
-        after,
-        tx.user_id,
-        private_rows.read_as(ballot_box.owner),
-      ),
+      survey_rules.tallies_follow_replies(before, after, tx.user_id, reader),
+    )
+
+    kept_reports = tx.keeps_rule(
+      "a report is written at closing, and never changes",
+      survey_rules.reports_stay_fixed(before, after),
+    )
+    proved require kept_reports
+
+    tx.guard_rule(
+      "no figure or remainder covers too few people",
+      survey_rules.reports_pass_audit(before, after, reader),
     )
   }
 

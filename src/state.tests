@@ -120,3 +120,27 @@ test "a reply adds at most one rating to each question, in its author's team" {
   expect broken_by_tally("web", one, has_replied: false) == rule
   expect broken_by_tally("web", Tally { replies: 2, points: 4 }) == rule
 }
+
+fn put_report(edit db: State, stage: Stage, replies: Int) {
+  row = TeamFigures { unit: db.chart_of("s")[0], figures: [:published(3.0, replies), :too_few] }
+  db.surveys.put("s", Survey { plan: spring, stage })
+  db.reports.put("s", Private(ballot_box.owner, [row]))
+}
+
+test "only an administrator closes a survey before its deadline" {
+  (due, early) = (with_survey(:open(Moment.epoch())), with_survey(:open(Moment.epoch() + 1s)))
+  expect broken_by(due, "", db => put_report(edit db, closed, 3)) == ""
+  expect broken_by(early, "", db => put_report(edit db, closed, 3))
+    == "only an administrator changes a survey"
+}
+
+test "a report is written at closing, and never changes" {
+  stage = each(open, closed)
+  expect broken_by(with_survey(stage), "admin", db => put_report(edit db, stage, 3))
+    == "a report is written at closing, and never changes"
+}
+
+test "no figure or remainder covers too few people" {
+  expect broken_by(with_survey(open), "admin", db => put_report(edit db, closed, 2))
+    == "no figure or remainder covers too few people"
+}

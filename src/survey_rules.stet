@@ -1,7 +1,23 @@
 // How a survey's rows may change. `State.rules` holds every change to these.
 import server/private_rows { Reader }
+import ./audit
 import ./state { State }
 import ./tally { Tally }
+
+// Without an administrator, a survey can only close at its deadline, and nobody is added or moved.
+pub fn needs_no_admin(before: State, after: State, now: Moment) -> Bool {
+  only_closes = after.surveys.all_changes(before.surveys, (_, old_row, new_row) => {
+    old_row?.stage is some(:open(some(deadline)))
+      and deadline <= now
+      and new_row?.stage is some(:closed(_))
+  })
+
+  only_closes
+    and after.seats.all_changes(
+      before.seats,
+      (_, old_seat, new_seat) => old_seat?.team == new_seat?.team,
+    )
+}
 
 pub fn stages_go_forward(before: State, after: State) -> Bool {
   after.surveys.all_changes(before.surveys, (_, was, now) => match (was?.stage, now?.stage) {
@@ -49,4 +65,20 @@ fn is_one_reply_more(was: [Tally], now: [Tally]) -> Bool {
   }
 
   true
+}
+
+pub fn reports_stay_fixed(before: State, after: State) -> Bool {
+  after.reports.all_changes(before.reports, (id, _, new_row) => {
+    if new_row is none { return not after.surveys.has(id) }
+    before.stage_of(id) is some(:open(_)) and after.stage_of(id) is some(:closed(_))
+  })
+}
+
+pub fn reports_pass_audit(before: State, after: State, reader: Reader) -> Bool {
+  after.reports.all_changes(before.reports, (id, _, new_row) => {
+    stored = new_row else return true
+    stored.read(reader) is some(rows)
+      and after.surveys.get(id) is some(closed)
+      and audit.hides_small_groups(rows, closed.plan.minimum)
+  })
 }

@@ -2,6 +2,8 @@
 import calls { Edit, Seen }
 import unicode
 import server/backend { Staff, Tx }
+import server/saved_state
+import ./ballot_box
 import ./roll
 import ./state { State }
 import ./survey { Plan, Seat, Stage, Survey }
@@ -65,6 +67,30 @@ export mutation ask_newcomers(_: Staff, edit db: State, edit tx: Tx, id: Text) {
   roll.ask_everyone(edit db, id)
 }
 
+export mutation set_deadline(_: Staff, edit db: State, edit tx: Tx, id: Text, deadline: Moment?) {
+  plan = saved_open(db, id, tx.now)
+  check_deadline(deadline, tx.now)
+  db.surveys.put(id, Survey { plan, stage: :open(deadline) })
+}
+
+export mutation close(_: Staff, edit db: State, edit tx: Tx, id: Text) {
+  plan = saved_open(db, id, tx.now)
+  publish(edit db, id, plan, tx.now)
+}
+
+// A job runs this when a survey's deadline comes.
+pub fn close_at_deadline(edit db: State, edit tx: saved_state.Tx, id: Str) {
+  due = db.surveys.get(id) else panic("a row that's due is there")
+  if due.stage is :open(some(deadline)) and deadline <= tx.now {
+    publish(edit db, id, due.plan, deadline)
+  }
+}
+
+fn publish(edit db: State, id: Str, plan: Plan, closed_at: Moment) {
+  db.surveys.put(id, Survey { plan, stage: :closed(closed_at) })
+  ballot_box.count(edit db, id, plan)
+}
+
 export mutation remove(_: Staff, edit db: State, seen: Seen<ListedSurvey>) {
   current = listed(db, seen.value.id)
   if current.stage is :open(_) {
@@ -74,6 +100,7 @@ export mutation remove(_: Staff, edit db: State, seen: Seen<ListedSurvey>) {
   seen.check_unchanged(current)
   db.surveys.remove(current.id)
   db.charts.remove(current.id)
+  db.reports.remove(current.id)
   for key in db.seats.keys_in(:under(current.id)) { db.seats.remove(key) }
 }
 

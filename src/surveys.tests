@@ -22,6 +22,8 @@ pub fn opened(admin: TestClient, plan: Plan, deadline: Moment? = none) -> Text {
   id
 }
 
+pub fn close_now(admin: TestClient, id: Str) { admin.send(Server.surveys.close(id)) }
+
 test "a survey isn't opened with nobody to ask, too late, or unread" with scenarios {
   play(() => {
     admin = signed_in("admin")

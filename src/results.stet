@@ -1,0 +1,41 @@
+// A manager's view of the closed surveys.
+import calls
+import server/backend { User }
+import ./access
+import ./report { Figure, TeamFigures }
+import ./state { State }
+import ./survey { Plan, Stage }
+
+// `above` stops at the top of the manager's branch, so it has no id from outside.
+pub data ResultTeam { key id: Text, name: Text, above: List<Text>, figures: List<Figure> }
+
+// The teams are in the order of an outline, and there's at least one.
+pub data Results { key id: Text, plan: Plan, stage: Stage, teams: List<ResultTeam> }
+
+// The newest come first, and each has only the top of each branch.
+export query mine(user: User, db: State) -> List<Results> {
+  var all = db.surveys.all().reversed().keys().filter_map(id => find(db, user.id, id))
+  for edit found in all { found.teams.retain(team => team.above.is_empty()) }
+  all
+}
+
+export query one(user: User, db: State, id: Text) -> Results {
+  find(db, user.id, id) else fail calls.not_found("There are no results for you here.")
+}
+
+fn find(db: State, user_id: Str, id: Str) -> Results? {
+  rows = access.branch_figures(db, user_id, id)
+  if rows.is_empty() { return none }
+  closed = try db.surveys.get(id)
+  Results { id, plan: closed.plan, stage: closed.stage, teams: shown_teams(rows) }
+}
+
+fn shown_teams(rows: [TeamFigures]) -> List<ResultTeam> {
+  ids = Set.of(rows.map(row => copy row.unit.id))
+  rows.map(row => ResultTeam {
+    id: row.unit.id,
+    name: row.unit.name,
+    above: row.unit.above.filter(id => ids.has(id)),
+    figures: row.figures,
+  })
+}

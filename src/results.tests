@@ -1,0 +1,158 @@
+import calls { Seen }
+import tasks
+import server/scenarios { TestClient, kill, start, wait }
+import ./account { signed_in }
+import ./main { play }
+import ./people { id_of, invited }
+import ./replies
+import ./surveys { close_now, opened, spring }
+import ./teams { add_team, hired }
+
+// Acme has Sales (3 people) and Tech, which has Lab (1) and Web (3). The managers are in no team.
+pub data Acme {
+  admin: TestClient,
+  chief: TestClient,
+  tech_boss: TestClient,
+  team_ids: Map<Text, Text>,
+  staff: Map<Text, TestClient>,
+}
+
+pub fn Acme.new() -> Acme {
+  admin = signed_in("admin")
+  var team_ids = Map<Text, Text>(), staff = Map<Text, TestClient>()
+  for (name, parent, size) in [
+    ("Acme", "", 0), ("Sales", "Acme", 3), ("Tech", "Acme", 0), ("Lab", "Tech", 1),
+    ("Web", "Tech", 3),
+  ] {
+    team_ids[name] = add_team(admin, team_ids.get(parent), name)
+    for n in 1..=size {
+      person = "{name.lower_ascii()}{n}"
+      staff[person] = hired(person, team_ids[name])
+    }
+  }
+
+  acme = Acme { admin, chief: invited("chief").0, tech_boss: invited("boss").0, team_ids, staff }
+  acme.set_manager("Acme", "chief", true)
+  acme.set_manager("Tech", "boss", true)
+  acme
+}
+
+pub fn Acme.set_manager(self, team: Str, name: Str, is_manager: Bool) {
+  @admin.send(Server.teams.set_manager(@team_ids[team], id_of(@admin, name), is_manager))
+}
+
+// Lab's one person skips the second question, so Web is a shield only for the first.
+pub fn Acme.reply_to(self, id: Str) {
+  for (person, first, second) in [
+    ("sales1", 1, 2), ("sales2", 2, 2), ("sales3", 2, 3), ("web1", 5, 4), ("web2", 5, 4),
+    ("web3", 4, 5),
+  ] {
+    @staff[person].send(Server.replies.send(id, [first, second]))
+  }
+
+  @staff["lab1"].send(Server.replies.send(id, [1, none]))
+}
+
+// Returns the id of a survey that everyone has replied to, and that has closed.
+pub fn Acme.surveyed(self) -> Text {
+  id = opened(@admin, spring)
+  @reply_to(id)
+  close_now(@admin, id)
+  id
+}
+
+fn seen_by(manager: TestClient, id: Str) -> List<Text> {
+  manager.send(Server.results.one(id)).teams.map(team => "{"-".repeat(team.above.size)}{team.name}")
+}
+
+test "results come only after closing, and only to the managers of each branch" with scenarios {
+  play(() => {
+    acme = Acme()
+    id = opened(acme.admin, spring)
+    acme.reply_to(id)
+    expect acme.chief.send(Server.results.one(id)) fails e and e.kind is :not_found
+
+    close_now(acme.admin, id)
+    expect seen_by(acme.chief, id) == ["Acme", "-Sales", "-Tech", "--Lab", "--Web"]
+    expect seen_by(acme.tech_boss, id) == ["Tech", "-Lab", "-Web"]
+    for other in [copy acme.admin, copy acme.staff["web1"]] {
+      expect other.send(Server.results.one(id)) fails e and e.kind is :not_found
+      expect other.send(Server.results.mine()).is_empty()
+    }
+  })
+}
+
+test "a shield is withheld from its own manager too" with scenarios {
+  play(() => {
+    acme = Acme()
+    acme.set_manager("Web", "web1", true)
+    found = acme.staff["web1"].send(Server.results.one(acme.surveyed()))
+    expect found.teams.size == 1 and found.teams[0].figures == [:shielding, :published(4.3, 3)]
+  })
+}
+
+test "a reorganization changes no figure, and a former manager loses the branch" with scenarios {
+  play(() => {
+    acme = Acme()
+    before = acme.chief.send(Server.results.one(acme.surveyed()))
+    id = opened(acme.admin, spring)
+    acme.admin.send(Server.teams.move(acme.team_ids["Sales"], acme.team_ids["Tech"]))
+    acme.admin.send(Server.teams.place([id_of(acme.admin, "lab1")], acme.team_ids["Sales"]))
+    acme.admin.send(Server.teams.remove(acme.team_ids["Lab"]))
+    acme.reply_to(id)
+    close_now(acme.admin, id)
+    expect acme.chief.send(Server.results.one(before.id)) == before
+    expect acme.chief.send(Server.results.one(id)).teams == before.teams
+    expect seen_by(acme.tech_boss, id) == ["Tech", "-Lab", "-Web"]
+
+    acme.set_manager("Tech", "boss", false)
+    expect acme.tech_boss.send(Server.results.one(id)) fails e and e.kind is :not_found
+    for team in ["Sales", "Web"] { acme.set_manager(team, "boss", true) }
+    expect seen_by(acme.tech_boss, id) == ["Sales", "Web"]
+  })
+}
+
+test "a survey closes at its deadline, even after a restart" with scenarios {
+  play(() => {
+    acme = Acme()
+    id = opened(acme.admin, spring, Clock.now() + 1h)
+    acme.reply_to(id)
+    acme.admin.send(Server.surveys.set_deadline(id, Clock.now() + 3h))
+    kill()
+    start([])
+    wait(2h)
+    expect acme.chief.send(Server.results.mine()).is_empty()
+    wait(61m)
+    expect acme.chief.send(Server.results.one(id)).teams[0].figures
+      == [:published(2.9, 7), :published(3.3, 6)]
+    expect acme.admin.send(Server.surveys.set_deadline(id, none)) fails e
+      and e.message.contains("isn't open")
+  })
+}
+
+test "a reply that races the closing is either counted or refused" with scenarios {
+  play(() => {
+    acme = Acme()
+    id = opened(acme.admin, spring)
+    for n in 1..=3 { acme.staff["web{n}"].send(Server.replies.send(id, [3, 3])) }
+    replies = simulate(only: [], () => tasks.map_index(4, n => {
+      if n == 0 { return acme.admin.post_call(Server.surveys.close(id)) }
+      acme.staff["sales{n}"].post_call(Server.replies.send(id, [3, 3]))
+    }))
+
+    refused = replies.count(reply => reply.contains("weren't counted"))
+    expect acme.chief.send(Server.results.one(id)).teams[0].figures[0]
+      == :published(3.0, 6 - refused)
+  })
+}
+
+test "a deleted survey leaves nothing to see" with scenarios {
+  play(() => {
+    acme = Acme()
+    id = acme.surveyed()
+    acme.admin.send(Server.surveys.remove(Seen.of(acme.admin.send(Server.surveys.one(id)))))
+    expect acme.chief.send(Server.results.mine()).is_empty()
+    expect acme.staff["web1"].send(Server.replies.mine()).is_empty()
+    expect acme.admin.send(Server.surveys.turnout(id)).asked == 0
+  })
+}
