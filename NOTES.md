@@ -48,3 +48,4 @@
 - A team's figure covers everyone in it and under it, each with the same weight. It's an average, rounded half up to one decimal, and a count of replies. The spread of ratings is never shown.
 - A survey closes when an administrator closes it, or at its deadline if it has one. The deadline can be moved until then.
 - A draft or a closed survey can be deleted, with its results. An open one can't.
+- A branch in which nobody was asked is left out of the results, and its manager doesn't see that survey.

@@ -1,12 +1,15 @@
 import server/access_test { Customer }
-import server/scenarios { TestClient, anonymous }
+import server/scenarios { Reply, TestClient, anonymous }
 import server/two_worlds
 import ./account { joined, signed_in }
 import ./main { play }
 import ./people { id_of, invitation, invited }
+import ./replies
+import ./results { Acme }
 import ./survey { Plan }
-import ./surveys { opened, spring }
-import ./teams
+import ./surveys { close_now, opened, spring }
+import ./tally { Rating }
+import ./teams { hired }
 
 // This fails if an employee can see or change what's another's, or use what's only for
 // administrators. It finds each export by itself.
@@ -15,8 +18,115 @@ test "each route keeps users apart" with scenarios {
   access_test.run(play_with_top_team, set_up_users, [:shared("/_calls/reset/*")])
 }
 
-// This plays a scene twice, changing only a secret, and fails if any route then sends an outsider
-// something different.
+fn play_with_top_team(scene: fn()) {
+  play(() => {
+    admin = signed_in("admin")
+    top = admin.send(Server.teams.add(none, "Acme"))
+    admin.send(Server.teams.place([id_of(admin, "admin")], top))
+    scene()
+  })
+}
+
+// This is called for each of two users, on one server. If the test can't make an export work, it
+// prints a line to add here, and a release waits for that.
+fn set_up_users(name: Str) -> Customer {
+  (user, signed_out, admin) = (joined(name), joined("old-{name}"), signed_in("admin"))
+  expect signed_out.post("/_calls/sign_out", "").status() == 204
+  (leaver, leaver_id) = invited("left-{name}", :admin)
+  top = admin.send(Server.teams.list())[0].unit.id
+  team = leaver.send(Server.teams.add(top, "Team {name}"))
+  admin.send(Server.teams.set_manager(team, id_of(admin, name), true))
+  answered = ask_alone(admin, name, team)
+  user.send(Server.replies.send(answered, [4, 2]))
+  close_now(admin, answered)
+  _ = ask_alone(admin, name, team)
+  Customer {
+    people: [user],
+    staff: [copy admin],  // They may see every user's data.
+    staff_only: ["/_calls/people/*", "/_calls/surveys/*", "/_calls/teams/*"],
+    refused: [(signed_out, "/_calls/account/my_name")],
+    leavers: [(leaver, admin.new_call(Server.people.set_disabled(leaver_id, true)))],
+  }
+}
+
+// Opens a survey that no other employee is asked, and returns its id.
+fn ask_alone(admin: TestClient, name: Str, team: Str) -> Text {
+  admin.send(Server.teams.place([id_of(admin, name)], team))
+  id = opened(admin, Plan { ..spring, title: "For {name}" }, Clock.now() + 100h)
+  admin.send(Server.teams.place([id_of(admin, name)], none))
+  id
+}
+
+// ## Secrets
+// Each of these plays a scene twice, changing only a secret, and fails if any route then sends an
+// outsider something different.
+
+test "an administrator who manages everyone can't tell who replied, or what they said"
+    with scenarios {
+  set_time_limit(5m)
+  two_worlds.run(play, worlds => {
+    admin = signed_in("admin")
+    team = admin.send(Server.teams.add(none, "Acme"))
+    (ann, bo) = (hired("ann", team), hired("bo", team))
+    admin.send(Server.teams.set_manager(team, id_of(admin, "admin"), true))
+    (staying_open, closing) = (opened(admin, spring), opened(admin, spring))
+    _ = worlds.secretly_either(
+      owner: ann,
+      outsiders: [copy admin],
+      () => {
+        _ = rate(ann, staying_open, 1)
+        rate(ann, closing, 1)
+      },
+      () => {
+        _ = rate(bo, staying_open, 5)
+        rate(bo, closing, 5)
+      },
+    )
+    close_now(admin, closing)
+  })
+}
+
+test "no manager can tell whether a low rating came from a small team or from its shield"
+    with scenarios {
+  set_time_limit(5m)
+  two_worlds.run(play, worlds => {
+    acme = Acme()
+    acme.set_manager("Web", "web3", true)
+    (web1, lab1, lab2) =
+      (acme.staff["web1"], acme.staff["lab1"], hired("lab2", acme.team_ids["Lab"]))
+    id = opened(acme.admin, spring)
+    for name in ["web2", "web3", "sales1", "sales2", "sales3"] { _ = rate(acme.staff[name], id, 4) }
+    _ = worlds.secretly_either(
+      owner: lab1,
+      outsiders: [copy acme.chief, copy acme.tech_boss, copy acme.staff["web3"]],
+      () => {
+        _ = rate(web1, id, 5)
+        rate(lab1, id, 1)
+      },
+      () => {
+        _ = rate(web1, id, 1)
+        rate(lab2, id, 5)
+      },
+    )
+    close_now(acme.admin, id)
+  })
+}
+
+test "a manager can't tell how another branch rated, or whether it replied" with scenarios {
+  set_time_limit(5m)
+  two_worlds.run(play, worlds => {
+    acme = Acme()
+    id = opened(acme.admin, spring)
+    for name in ["web1", "web2", "web3"] { _ = rate(acme.staff[name], id, 4) }
+    _ = worlds.secretly(owner: acme.staff["sales1"], outsiders: [copy acme.tech_boss], () => {
+      for name in ["sales2", "sales3"] { _ = rate(acme.staff[name], id, 1) }
+      rate(acme.staff["sales1"], id, 2)
+    })
+
+    close_now(acme.admin, id)
+  })
+}
+
 test "only an administrator can tell what someone's email address is" with scenarios {
   set_time_limit(5m)
   two_worlds.run(play, worlds => {
@@ -30,35 +140,8 @@ test "only an administrator can tell what someone's email address is" with scena
   })
 }
 
-fn play_with_top_team(scene: fn()) {
-  play(() => {
-    _ = signed_in("admin").send(Server.teams.add(none, "Acme"))
-    scene()
-  })
-}
-
-// This is called for each of two users, on one server. If the test can't make an export work, it
-// prints a line to add here, and a release waits for that.
-fn set_up_users(name: Str) -> Customer {
-  (user, signed_out, admin) = (joined(name), joined("old-{name}"), signed_in("admin"))
-  expect signed_out.post("/_calls/sign_out", "").status() == 204
-  (leaver, leaver_id) = invited("left-{name}", :admin)
-  top = admin.send(Server.teams.list())[0].unit.id
-  team = leaver.send(Server.teams.add(top, "Team {name}"))
-  _ = ask_alone(admin, name, team)
-  Customer {
-    people: [user],
-    staff: [copy admin],  // They may see every user's data.
-    staff_only: ["/_calls/people/*", "/_calls/surveys/*", "/_calls/teams/*"],
-    refused: [(signed_out, "/_calls/account/my_name")],
-    leavers: [(leaver, admin.new_call(Server.people.set_disabled(leaver_id, true)))],
-  }
-}
-
-// Opens a survey that nobody else is asked, and returns its id.
-fn ask_alone(admin: TestClient, name: Str, team: Str) -> Text {
-  admin.send(Server.teams.place([id_of(admin, name)], team))
-  id = opened(admin, Plan { ..spring, title: "For {name}" })
-  admin.send(Server.teams.place([id_of(admin, name)], none))
-  id
+fn rate(person: TestClient, id: Str, rating: Rating) -> Reply {
+  reply = person.post_call(Server.replies.send(id, [rating, rating]))
+  expect reply.status() == 200
+  reply
 }

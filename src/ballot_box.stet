@@ -2,6 +2,7 @@
 // them, so no query can show one. main.stet has the claim that makes that so.
 import server/private_rows { Private }
 import ./report
+import ./roll
 import ./state { State }
 import ./survey { Plan }
 import ./tally { Rating, Tally }
@@ -27,6 +28,6 @@ pub fn count(edit db: State, survey_id: Str, plan: Plan) {
     db.tallies.remove(key)
   }
 
-  rows = report.write(db.chart_of(survey_id), tallies, plan.questions.size, plan.minimum)
+  rows = report.write(roll.teams_asked(db, survey_id), tallies, plan.questions.size, plan.minimum)
   db.reports.put(survey_id, Private(owner, rows))
 }

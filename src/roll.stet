@@ -21,6 +21,14 @@ fn nearest_teams(today: [Unit], at_opening: [Unit]) -> Map<Text, Text> {
   })
 }
 
+// The survey's chart, without the branches in which nobody was asked.
+pub fn teams_asked(db: State, survey_id: Str) -> List<Unit> {
+  units = db.chart_of(survey_id)
+  with_seats = Set.of(db.seats.all().under(survey_id).map(row => row.value().team))
+  totals = chart.branch_totals(units, team => if with_seats.has(team) { 1 } else { 0 })
+  units.filter(unit => totals[unit.id] > 0)
+}
+
 // For someone whose account never came to be used.
 pub fn stop_asking(edit db: State, person: Str) {
   for id in db.surveys.all().keys() {
