@@ -49,3 +49,4 @@
 - A survey closes when an administrator closes it, or at its deadline if it has one. The deadline can be moved until then.
 - A draft or a closed survey can be deleted, with its results. An open one can't.
 - A branch in which nobody was asked is left out of the results, and its manager doesn't see that survey.
+- A deadline is 23:59 on the chosen day, in the time zone of the administrator who set it.

@@ -4,9 +4,12 @@ import unicode
 import server/backend { Staff, Tx }
 import server/saved_state
 import ./ballot_box
+import ./chart { Unit }
+import ./report
 import ./roll
 import ./state { State }
 import ./survey { Plan, Seat, Stage, Survey }
+import ./withholding { Verdict }
 
 pub data ListedSurvey { key id: Text, plan: Plan, stage: Stage }
 
@@ -26,6 +29,22 @@ export query turnout(_: Staff, db: State, id: Text) -> Turnout {
     replied: db.seats.count_by(it => it.replied_to, id),
     newcomers: db.placements.all().keys().count(person => not db.seats.has((id, person))),
   }
+}
+
+// What would become of a team's figures, if everyone on today's chart replied.
+pub data Forecast { unit: Unit, headcount: Int, verdict: Verdict }
+
+export query forecast(_: Staff, db: State, id: Text) -> List<Forecast> {
+  units = db.outline()
+  rulings =
+    report.rulings_for(units, saved_survey(db, id).plan.minimum, team => db.member_count(team))
+  units
+    .map(unit => Forecast {
+      unit,
+      headcount: rulings[unit.id].replies,
+      verdict: rulings[unit.id].verdict,
+    })
+    .filter(team => team.headcount > 0)
 }
 
 export mutation add(_: Staff, edit db: State, edit tx: Tx, plan: Plan) -> Text {

@@ -2,6 +2,7 @@ import test_tabs { css }
 import server/scenarios { TestClient }
 import ./account { signed_in }
 import ./main { play }
+import ./results { Acme }
 import ./survey { Question }
 import ./teams { add_team, hired }
 import ./replies
@@ -103,5 +104,49 @@ test "an administrator writes a draft, edits it and deletes it" with scenarios, 
     tab.click("Delete")
     tab.click("Delete survey")
     expect tab.is_visible("There are no surveys yet.")
+  })
+}
+
+test "an administrator sees what will be withheld, opens a survey, follows it and closes it"
+    with scenarios, test_tabs {
+  play(() => {
+    acme = Acme()
+    id = acme.admin.send(Server.surveys.add(spring))
+    tab = acme.admin.open_tab("/surveys/{id}")
+    expect tab.screen().contains("3 of 5 teams will get figures")
+    expect tab.texts(css(".forecast li"))
+      == ["Tech › Lab 1 person Too small", "Tech › Web 3 people Shields a small group"]
+
+    for day in ["2027-02-28", "2027-03-05"] {
+      tab.type("Last day to reply (optional)", day)
+      tab.click("Open to 7 people")
+      tab.click("Open")
+      expect tab.is_visible("That day has already passed.") == (day == "2027-02-28")
+    }
+
+    expect tab.screen().contains("Closes Mar 5, 2027, 11:59")
+    acme.staff["web1"].send(Server.replies.send(id, [4, 4]))
+    latecomer = hired("new", acme.team_ids["Web"])
+    expect test_tabs.becomes_true(
+      15s,
+      () => tab.is_visible("1 person joined the chart after this opened."),
+    )
+    tab.click("Ask them too")
+    expect tab.is_visible("1 of 8 asked")
+    tab.type("New last day (blank for none)", "2027-03-09")
+    tab.click("Set deadline")
+    expect tab.screen().contains("Closes Mar 9, 2027")
+
+    slow_tab = latecomer.open_tab("/answer/{id}")
+    tab.click("Close now")
+    tab.click("Close and publish")
+    expect tab.screen().contains("Closed Mar 1, 2027")
+    expect test_tabs.becomes_true(
+      15s,
+      () => slow_tab.is_visible("This survey closed before you replied."),
+    )
+
+    tab.click("Copy to a new draft")
+    expect tab.value("Question 2") == "I feel heard." and not tab.address().contains(id)
   })
 }

@@ -5,10 +5,13 @@ import widgets/dialog
 import ../../src/survey { Plan }
 import ../../src/surveys { ListedSurvey }
 import ./layout { Shell }
+import ./stage_cards { ClosedCard, DraftCard, OpenCard }
 import ./survey_parts { StageBadge, describe }
 
 view SurveyScreen(id: Text) at "/surveys/{id}" in Shell {
   live shown = await Server.surveys.one(id)
+  live turnout = await Server.surveys.turnout(id)
+  live forecast = await Server.surveys.forecast(id)
 
   <title>{@shown.plan.title}</title>
   <header>
@@ -20,6 +23,11 @@ view SurveyScreen(id: Text) at "/surveys/{id}" in Shell {
   </header>
   <div class="halves">
     <PlanCard plan={@shown.plan}/>
+    match @shown.stage {
+      :draft => <DraftCard draft={@shown} forecast={@forecast}/>
+      :open(_) => <OpenCard id={id} turnout={@turnout}/>
+      :closed(_) => <ClosedCard turnout={@turnout}/>
+    }
   </div>
 }
 
