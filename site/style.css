@@ -55,3 +55,21 @@ a.tile:hover { border-color: var(--ring) }
 .promise svg { flex: none; width: 1.4rem; height: 1.4rem; color: var(--primary-text) }
 .thanks { align-items: center; justify-items: center; padding-block: 3rem; text-align: center }
 .thanks > svg { width: 3rem; height: 3rem; color: var(--success) }
+
+/* The scale runs from orange to teal, which people who confuse red and green can tell apart. */
+.lowest { --tone: #d9542b }
+.low { --tone: #eb9a3c }
+.middle { --tone: #a9adb8 }
+.high { --tone: #52b5ad }
+.highest { --tone: #0b8a86 }
+
+.heat { display: flex; align-items: center; justify-content: center; gap: 0.35rem; height: 2.1rem; border-radius: 6px; background: color-mix(in oklab, var(--tone) 42%, var(--background)); print-color-adjust: exact }
+.withheld { display: flex; align-items: center; gap: 0.4rem; border-radius: 6px; color: var(--muted-foreground); background: repeating-linear-gradient(135deg, var(--secondary) 0 5px, var(--muted) 5px 10px) }
+.withheld svg { flex: none }
+
+.heat-map table { width: 100% }
+.heat-map thead th { min-width: 7.5rem; white-space: normal; vertical-align: bottom }
+.heat-map td:has(.heat) { padding: 3px }
+.legend { display: flex; flex-wrap: wrap; gap: 0.25rem 1.5rem; max-width: none; font-size: 0.8rem }
+.legend span { display: flex; align-items: center; gap: 0.35rem }
+.heat-strip { display: grid; grid-template-columns: repeat(auto-fill, minmax(2.75rem, 1fr)); gap: 4px }

@@ -1,5 +1,6 @@
 import calls { Seen }
 import tasks
+import test_tabs { css, role }
 import server/scenarios { TestClient, kill, start, wait }
 import ./account { signed_in }
 import ./main { play }
@@ -154,5 +155,71 @@ test "a deleted survey leaves nothing to see" with scenarios {
     expect acme.chief.send(Server.results.mine()).is_empty()
     expect acme.staff["web1"].send(Server.replies.mine()).is_empty()
     expect acme.admin.send(Server.surveys.turnout(id)).asked == 0
+  })
+}
+
+// ## Through the page
+
+test "the chief reads each team's figures, bars and reasons" with scenarios, test_tabs {
+  play(() => {
+    acme = Acme()
+    _ = acme.surveyed()
+    tab = acme.chief.open_tab("/")
+    expect tab.texts(css(".heat")) == ["2.9", "3.3"]
+    tab.click("Results of Spring")
+    expect tab.texts(css("tbody tr:has(.heat)")) == [
+      "Acme 2.9 (7) 3.3 (6)",
+      "Sales 1.7 (3) 2.3 (3)",
+      "Tech 3.8 (4) 4.3 (3)",
+      "Lab Too few Too few",
+      "Web Shield 4.3 (3)",
+    ]
+    expect tab.texts(css(".heat.lowest b")) == ["1.7", "2.3"]
+
+    tab.click(role(:treeitem, "Tech"))
+    expect tab.texts(css(".average")) == ["3.8", "4.3"]
+    expect tab.texts(css(".facts span")) == ["4 replies", "Acme: 2.9", "3 replies", "Acme: 3.3"]
+    expect tab.attribute(css("li:first-child .fill"), "style") == "width: 70%;"
+    expect tab.attribute(css("li:first-child .mark"), "style") == "left: 47.5%;"
+
+    tab.click(role(:treeitem, "Web"))
+    expect tab.texts(css(".scores .withheld"))
+      == ["Withheld: subtracting it from a wider figure would uncover a small group."]
+    tab.click(role(:treeitem, "Lab"))
+    expect tab.count(css("p", text: "Withheld: fewer than 3 people rated this.")) == 2
+  })
+}
+
+test "nothing from outside a manager's branch reaches their browser" with scenarios, test_tabs {
+  play(() => {
+    acme = Acme()
+    tab = acme.tech_boss.open_tab("/results/{acme.surveyed()}")
+    expect tab.texts(role(:treeitem)) == ["Tech", "Lab", "Web"]
+    expect tab.texts(css(".facts span")) == ["4 replies", "3 replies"]
+    for name in ["Acme", "Sales"] {
+      expect not tab.received_text().contains(name)
+        and not tab.received_text().contains(acme.team_ids[name])
+    }
+  })
+}
+
+test "what people tick is what's averaged" with scenarios, test_tabs {
+  play(() => {
+    acme = Acme()
+    id = opened(acme.admin, spring)
+    for (person, first, second) in [
+      ("web1", "Strongly disagree", "Strongly agree"),
+      ("web2", "Disagree", "Agree"),
+      ("web3", "Disagree", "Neutral"),
+    ] {
+      tab = acme.staff[person].open_tab("/answer/{id}")
+      tab.click(test_tabs.in_row("I like my work.", first))
+      tab.click(test_tabs.in_row("I feel heard.", second))
+      tab.click("Send my ratings")
+      tab.click("Send")
+    }
+
+    close_now(acme.admin, id)
+    expect acme.chief.open_tab("/").texts(css(".heat")) == ["1.7", "4.0"]
   })
 }

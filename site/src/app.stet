@@ -10,6 +10,7 @@ import ./home_screen
 import ./people_screen
 import ./plan_screens
 import ./reset_screens
+import ./results_screen
 import ./sign_in { SignInForm }
 import ./survey_screen
 import ./surveys_screen

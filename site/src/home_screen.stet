@@ -1,12 +1,15 @@
 // Everyone's first screen.
 import ../../src/account
 import ../../src/replies { MySurvey }
+import ../../src/results { Results }
+import ./heat_map { HeatStrip }
 import ./layout { Shell }
 import ./survey_parts { describe }
 
 view HomeScreen() at "/" in Shell {
   live name = await Server.account.my_name()
   live mine = await Server.replies.mine()
+  live published = await Server.results.mine()
   live waiting = @mine.filter(is_waiting)
   live earlier = @mine.filter(asked => not is_waiting(asked))
 
@@ -14,6 +17,12 @@ view HomeScreen() at "/" in Shell {
   <h1>"Hello, {@name}"</h1>
   for asked in @waiting { <WaitingCard asked={asked}/> }
   if @waiting.is_empty() { <p class="empty">"No survey is waiting for your reply."</p> }
+  if not @published.is_empty() {
+    <section>
+      <h2>"Results for your teams"</h2>
+      <div class="tiles">for found in @published { <ResultsTile found={found}/> }</div>
+    </section>
+  }
   if not @earlier.is_empty() {
     <section>
       <h2>"Surveys that you were asked"</h2>
@@ -37,6 +46,16 @@ view WaitingCard(asked: MySurvey) {
       "Answer"
     </a>
   </article>
+}
+
+view ResultsTile(found: Results) {
+  <a class="card stack tile" href="/results/{found.id}" aria-label="Results of {found.plan.title}">
+    <hgroup><h3>{found.plan.title}</h3><p>{describe(found.plan, found.stage)}</p></hgroup>
+    for team in found.teams {
+      <small>{team.name}</small>
+      <HeatStrip figures={team.figures}/>
+    }
+  </a>
 }
 
 view EarlierRow(asked: MySurvey) {
