@@ -5,10 +5,15 @@
 :root { --radius: 10px }
 
 .brand { display: flex; align-items: center; gap: 0.5rem; color: var(--primary-text); text-decoration: none }
+article.stack > * { margin-block: 0 }
+.flow > section { border-top: 1px solid var(--border); padding-top: 1.25rem }
 .short-form { max-width: 30rem }
 
 .lobby { padding-top: 10vh; max-width: 28rem }
 .lobby > .brand { justify-content: center; font-size: 1.5rem; font-weight: 650 }
+
+.tagline { text-align: center; text-wrap: balance }
+.problem { padding: 12vh 1rem; text-align: center }
 
 .sign-in { width: 100%; max-width: 24rem; margin-inline: auto }
 .signed-out { visibility: hidden }
@@ -43,6 +48,8 @@ a.tile:hover { border-color: var(--ring) }
 .plan-form input[type=number] { max-width: 7rem }
 .question-field { display: grid; grid-template-columns: 1fr auto; gap: 0.25rem; width: 100% }
 .question-field input { width: 100% }
+.turnout b { font-size: 2.5rem; line-height: 1; color: var(--primary-text) }
+.turnout + progress { height: 0.65rem }
 .intro { white-space: pre-line; overflow-wrap: anywhere }
 .questions { display: grid; gap: 0.4rem; overflow-wrap: anywhere }
 
@@ -57,18 +64,19 @@ a.tile:hover { border-color: var(--ring) }
 .thanks > svg { width: 3rem; height: 3rem; color: var(--success) }
 
 /* The scale runs from orange to teal, which people who confuse red and green can tell apart. */
-.lowest { --tone: #d9542b }
+.lowest { --tone: #e8552a; --strength: 58% }
 .low { --tone: #eb9a3c }
 .middle { --tone: #a9adb8 }
-.high { --tone: #52b5ad }
-.highest { --tone: #0b8a86 }
+.high { --tone: #5cc2b8 }
+.highest { --tone: #00a39b; --strength: 60% }
 
-.heat { display: flex; align-items: center; justify-content: center; gap: 0.35rem; height: 2.1rem; border-radius: 6px; background: color-mix(in oklab, var(--tone) 42%, var(--background)); print-color-adjust: exact }
+.heat { display: flex; align-items: center; justify-content: center; gap: 0.35rem; height: 2.1rem; border-radius: 6px; background: color-mix(in oklab, var(--tone) var(--strength, 36%), var(--background)); print-color-adjust: exact }
+.heat small { color: inherit }
 .withheld { display: flex; align-items: center; gap: 0.4rem; border-radius: 6px; color: var(--muted-foreground); background: repeating-linear-gradient(135deg, var(--secondary) 0 5px, var(--muted) 5px 10px) }
 .withheld svg { flex: none }
 
 .heat-map table { width: 100% }
-.heat-map thead th { min-width: 7.5rem; white-space: normal; vertical-align: bottom }
+.heat-map thead th { min-width: 7.5rem; padding-block: 0.5rem; white-space: normal; vertical-align: bottom }
 .heat-map td:has(.heat) { padding: 3px }
 .legend { display: flex; flex-wrap: wrap; gap: 0.25rem 1.5rem; max-width: none; font-size: 0.8rem }
 .legend span { display: flex; align-items: center; gap: 0.35rem }

@@ -9,7 +9,7 @@ import ../../src/account
 import ./sign_in { SignInAgain }
 
 // Goes around every screen.
-view Layout(children: view()) {
+pub view Layout(children: view()) {
   <title>"Staff survey"</title>
   if Server.session_ended { <SignInAgain/> }
 
@@ -23,9 +23,12 @@ view Layout(children: view()) {
 }
 
 // Goes around the screens that a visitor can see.
-pub view Lobby(children: view()) in Layout {
+pub view Lobby(children: view()) in Layout { <LobbyFrame>children()</LobbyFrame> }
+
+pub view LobbyFrame(children: view()) {
   <main class="flow narrow lobby">
     <Brand/>
+    <p class="tagline muted">"Say how work really is. Managers only see the averages of groups."</p>
     children()
   </main>
 }
