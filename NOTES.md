@@ -50,3 +50,4 @@
 - A draft or a closed survey can be deleted, with its results. An open one can't.
 - A branch in which nobody was asked is left out of the results, and its manager doesn't see that survey.
 - A deadline is 23:59 on the chosen day, in the time zone of the administrator who set it.
+- A figure is compared with the same team's in the last survey that closed earlier and shares a question. Questions match by their exact words.

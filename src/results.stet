@@ -23,6 +23,22 @@ export query one(user: User, db: State, id: Text) -> Results {
   find(db, user.id, id) else fail calls.not_found("There are no results for you here.")
 }
 
+// The last survey to close before this one that asked any of the same questions.
+export query previous(user: User, db: State, id: Text) -> Results? {
+  current = try find(db, user.id, id)
+  :closed(closed_at) = current.stage else return none
+  var earlier = List<(Moment, Text)>()
+  for (other_id, other) in db.surveys.all().to_list() {
+    shares_question =
+      other.plan.questions.any(it => current.plan.questions.any(ours => ours.text == it.text))
+    if shares_question and other.stage is :closed(at) and at < closed_at {
+      earlier.push((at, other_id))
+    }
+  }
+
+  find(db, user.id, (try earlier.max()).1)
+}
+
 fn find(db: State, user_id: Str, id: Str) -> Results? {
   rows = access.branch_figures(db, user_id, id)
   if rows.is_empty() { return none }

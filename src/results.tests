@@ -6,6 +6,7 @@ import ./account { signed_in }
 import ./main { play }
 import ./people { id_of, invited }
 import ./replies
+import ./survey { Question }
 import ./surveys { close_now, opened, spring }
 import ./teams { add_team, hired }
 
@@ -221,5 +222,28 @@ test "what people tick is what's averaged" with scenarios, test_tabs {
 
     close_now(acme.admin, id)
     expect acme.chief.open_tab("/").texts(css(".heat")) == ["1.7", "4.0"]
+  })
+}
+
+test "a figure is compared with the last one for the same statement" with scenarios, test_tabs {
+  play(() => {
+    acme = Acme()
+    close_now(acme.admin, opened(acme.admin, Plan { ..spring, title: "Older" }))
+    _ = acme.surveyed()
+    other = Question { id: 3, text: "I like the food." }
+    close_now(acme.admin, opened(acme.admin, Plan { title: "Unrelated", questions: [other] }))
+    id = opened(acme.admin, Plan {
+      ..spring,
+      title: "Fall",
+      questions: spring.questions.reversed(),
+    })
+
+    acme.reply_to(id)
+    close_now(acme.admin, id)
+    close_now(acme.admin, opened(acme.admin, Plan { ..spring, title: "Newer" }))
+
+    tab = acme.tech_boss.open_tab("/results/{id}")
+    expect tab.texts(css(".facts span"))
+      == ["4 replies", "▼ Down 0.5 since Spring", "3 replies", "▲ Up 0.5 since Spring"]
   })
 }

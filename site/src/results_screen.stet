@@ -9,6 +9,7 @@ import ./survey_parts { describe }
 
 view ResultsScreen(id: Text, edit team: Text = "") at "/results/{id}" in Shell {
   live found = await Server.results.one(id)
+  live previous = await Server.results.previous(id)
   live chosen = @found.teams[@found.teams.find_where(it => it.id == @team) else 0]
   live has_several = @found.teams.size > 1
 
@@ -23,7 +24,7 @@ view ResultsScreen(id: Text, edit team: Text = "") at "/results/{id}" in Shell {
         <BranchTree teams={@found.teams} selected={@chosen.id} on.select={@team = value}/>
       </div>
     }
-    <ScoreCard found={@found} team={@chosen}/>
+    <ScoreCard found={@found} previous={@previous} team={@chosen}/>
   </div>
   if @has_several {
     <section><h2>"Compare teams"</h2><HeatMap found={@found}/></section>

@@ -4,7 +4,7 @@ import ../../src/report { Average, Figure }
 import ../../src/results { ResultTeam, Results }
 import ./scale { percent_along, tone }
 
-pub view ScoreCard(found: Results, team: ResultTeam) {
+pub view ScoreCard(found: Results, previous: Results?, team: ResultTeam) {
   live parent = found.teams.first_where(it => it.id == team.above.last())
 
   <article class="card stack">
@@ -25,6 +25,9 @@ pub view ScoreCard(found: Results, team: ResultTeam) {
                 if @parent is some(parent) and parent.figures[at] is :published(wider, _) {
                   <span class="wider">"{parent.name}: {wider}"</span>
                 }
+                if previous is some(earlier) and average_in(earlier, team.id, question.text) is some(was) {
+                  <span>"{describe_change(average - was)} since {earlier.plan.title}"</span>
+                }
               </small>
             }
             :too_few => <p class="withheld"><Icon name={icons.eye_off}/>"Withheld: fewer than {found.plan.minimum} people rated this."</p>
@@ -34,6 +37,16 @@ pub view ScoreCard(found: Results, team: ResultTeam) {
       }
     </ol>
   </article>
+}
+
+fn average_in(found: Results, team_id: Str, statement: Str) -> Average? {
+  team = try found.teams.first_where(it => it.id == team_id)
+  at = try found.plan.questions.find_where(it => it.text == statement)
+  if team.figures[at] is :published(average, _) { average } else { none }
+}
+
+fn describe_change(change: Average) -> Text {
+  if change == 0.0 { "No change" } else if change > 0.0 { "▲ Up {change}" } else { "▼ Down {change.abs()}" }
 }
 
 // The figures beside it say the same in words.
