@@ -247,3 +247,20 @@ test "a figure is compared with the last one for the same statement" with scenar
       == ["4 replies", "▼ Down 0.5 since Spring", "3 replies", "▲ Up 0.5 since Spring"]
   })
 }
+
+test "the spreadsheet has the manager's branch, and withholds the same figures"
+    with scenarios, test_tabs {
+  play(() => {
+    acme = Acme()
+    tab = acme.tech_boss.open_tab("/results/{acme.surveyed()}")
+    tab.click("Download CSV")
+    expect tab.downloads()[0].text().lines()[1..] == [
+      "Tech,I like my work.,3.8,4,",
+      "Tech,I feel heard.,4.3,3,",
+      "Tech / Lab,I like my work.,,,Too few replies",
+      "Tech / Lab,I feel heard.,,,Too few replies",
+      "Tech / Web,I like my work.,,,Shields a small group",
+      "Tech / Web,I feel heard.,4.3,3,",
+    ]
+  })
+}

@@ -1,9 +1,12 @@
 // A manager's results for one survey.
+import browser { File }
+import icons { Icon }
 import extra/tree_view
 import extra/viewers/trees
 import ../../src/results { ResultTeam }
 import ./heat_map { HeatMap }
 import ./layout { Shell }
+import ./results_sheet
 import ./score_card { ScoreCard }
 import ./survey_parts { describe }
 
@@ -16,6 +19,7 @@ view ResultsScreen(id: Text, edit team: Text = "") at "/results/{id}" in Shell {
   <title>"Results of {@found.plan.title}"</title>
   <header>
     <hgroup><h1>{@found.plan.title}</h1><p>{describe(@found.plan, @found.stage)}</p></hgroup>
+    <button on.click={Files.download(File([results_sheet.write(@found)], "{@found.plan.title}.csv"))}><Icon name={icons.download}/>"Download CSV"</button>
   </header>
   <div class.with-sidebar={@has_several}>
     if @has_several {
