@@ -51,3 +51,4 @@
 - A branch in which nobody was asked is left out of the results, and its manager doesn't see that survey.
 - A deadline is 23:59 on the chosen day, in the time zone of the administrator who set it.
 - A figure is compared with the same team's in the last survey that closed earlier and shares a question. Questions match by their exact words.
+- Each person is emailed a link when they're asked. There are no reminders, since those would show who hadn't replied.

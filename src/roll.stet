@@ -1,10 +1,17 @@
 // Who is asked a survey, and which team each of them counts toward.
+import server/saved_state { Tx }
 import ./chart { Unit }
 import ./state { State }
 import ./survey { Seat }
+import ./survey_mail
 
-// Gives a seat to everyone on the chart who has none yet.
-pub fn ask_everyone(edit db: State, survey_id: Str) {
+// The people on the chart who have no seat in this survey.
+pub fn not_yet_asked(db: State, survey_id: Str) -> List<Text> {
+  db.placements.all().keys().filter(person => not db.seats.has((survey_id, person)))
+}
+
+pub fn ask_everyone(edit db: State, edit tx: Tx, survey_id: Str) {
+  survey_mail.queue(edit tx, survey_id, not_yet_asked(db, survey_id))
   counted_in = nearest_teams(db.outline(), db.chart_of(survey_id))
   for person, team in db.placements.all().to_map() {
     if db.seats.has((survey_id, person)) { continue }

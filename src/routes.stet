@@ -9,6 +9,7 @@ import ./replies
 import ./reset
 import ./results
 import ./state { database }
+import ./survey_mail
 import ./surveys
 import ./teams
 
@@ -30,6 +31,7 @@ pub fn add(edit router: backend.Router) {
   teams.add_routes(edit router)
   backend.add_sign_out(edit router, database)
   router.background(() => account_mail.send_links(database))
+  router.background(() => survey_mail.send_queued())
   router.background(
     () => jobs.when_due(
       database,

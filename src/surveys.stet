@@ -27,7 +27,7 @@ export query turnout(_: Staff, db: State, id: Text) -> Turnout {
   Turnout {
     asked: db.seats.count_under(id),
     replied: db.seats.count_by(it => it.replied_to, id),
-    newcomers: db.placements.all().keys().count(person => not db.seats.has((id, person))),
+    newcomers: roll.not_yet_asked(db, id).size,
   }
 }
 
@@ -78,12 +78,12 @@ export mutation open(
 
   db.surveys.put(id, Survey { plan, stage: :open(deadline) })
   db.charts.put(id, db.outline())
-  roll.ask_everyone(edit db, id)
+  roll.ask_everyone(edit db, edit tx, id)
 }
 
 export mutation ask_newcomers(_: Staff, edit db: State, edit tx: Tx, id: Text) {
   _ = saved_open(db, id, tx.now)
-  roll.ask_everyone(edit db, id)
+  roll.ask_everyone(edit db, edit tx, id)
 }
 
 export mutation set_deadline(_: Staff, edit db: State, edit tx: Tx, id: Text, deadline: Moment?) {

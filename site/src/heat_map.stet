@@ -12,11 +12,18 @@ data HeatRow { name: Text, position: Int }
 HeatRow is fields.Fields
 
 pub view HeatMap(found: Results) {
-  live rows = List.filled_by(found.teams.size, at => HeatRow { name: found.teams[at].name, position: at })
+  live rows =
+    List.filled_by(found.teams.size, at => HeatRow { name: found.teams[at].name, position: at })
   live columns = columns_for(found.plan.questions)
   live table = data_table.table(@rows, row => "{row.position}", @columns, is_paged: false)
 
-  <data_table.Table table={@table} label="Averages by team" class="heat-map pin-first" cards={false} style.max-height="85vh">
+  <data_table.Table
+    table={@table}
+    label="Averages by team"
+    class="heat-map pin-first"
+    cards={false}
+    style.max-height="85vh"
+  >
     view cell(row, field) {
       if found.teams.get(row.position) is some(team) {
         if field.to_int() is some(question) {
@@ -30,7 +37,9 @@ pub view HeatMap(found: Results) {
   <p class="legend muted">
     <span>"Each cell has an average and its number of replies."</span>
     <span><Icon name={icons.eye_off}/>"Too few: under {found.plan.minimum} replies."</span>
-    <span><Icon name={icons.shield}/>"Shield: withheld so that a small group can't be worked out."</span>
+    <span>
+      <Icon name={icons.shield}/>"Shield: withheld so that a small group can't be worked out."
+    </span>
   </p>
 }
 
@@ -46,7 +55,9 @@ fn columns_for(questions: [Question]) -> List<Column> {
 
 view HeatCell(figure: Figure) {
   match figure {
-    :published(average, replies) => <span class="heat {tone(average)}"><b>"{average}"</b><small>" ({replies})"</small></span>
+    :published(average, replies) => <span class="heat {tone(average)}">
+      <b>"{average}"</b><small>" ({replies})"</small>
+    </span>
     :too_few => <span class="heat withheld"><Icon name={icons.eye_off}/>"Too few"</span>
     :shielding => <span class="heat withheld"><Icon name={icons.shield}/>"Shield"</span>
   }
@@ -59,7 +70,9 @@ pub view HeatStrip(figures: [Figure]) {
       if figure is :published(average, _) {
         <span class="heat {tone(average)}">"{average}"</span>
       } else {
-        <span class="heat withheld"><Icon name={icons.eye_off}/><span class="sr-only">"Withheld"</span></span>
+        <span class="heat withheld">
+          <Icon name={icons.eye_off}/><span class="sr-only">"Withheld"</span>
+        </span>
       }
     }
   </div>

@@ -20,7 +20,9 @@ view HomeScreen() at "/" in Shell {
   if not @published.is_empty() {
     <section>
       <h2>"Results for your teams"</h2>
-      <div class="tiles">for found in @published { <ResultsTile found={found}/> }</div>
+      <div class="tiles">
+        for found in @published { <ResultsTile found={found}/> }
+      </div>
     </section>
   }
   if not @earlier.is_empty() {

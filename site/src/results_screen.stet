@@ -19,7 +19,11 @@ view ResultsScreen(id: Text, edit team: Text = "") at "/results/{id}" in Shell {
   <title>"Results of {@found.plan.title}"</title>
   <header>
     <hgroup><h1>{@found.plan.title}</h1><p>{describe(@found.plan, @found.stage)}</p></hgroup>
-    <button on.click={Files.download(File([results_sheet.write(@found)], "{@found.plan.title}.csv"))}><Icon name={icons.download}/>"Download CSV"</button>
+    <button
+      on.click={Files.download(File([results_sheet.write(@found)], "{@found.plan.title}.csv"))}
+    >
+      <Icon name={icons.download}/>"Download CSV"
+    </button>
   </header>
   <div class.with-sidebar={@has_several}>
     if @has_several {
@@ -37,7 +41,8 @@ view ResultsScreen(id: Text, edit team: Text = "") at "/results/{id}" in Shell {
 
 view BranchTree(teams: [ResultTeam], selected: Str, on.select: Text) {
   var open: List<Text>? = none
-  live outline = trees.from_records(teams, it => trees.Item { id: it.id, label: it.name }, it => it.above.last())
+  live outline =
+    trees.from_records(teams, it => trees.Item { id: it.id, label: it.name }, it => it.above.last())
   live tree = tree_view.tree(
     @outline,
     selected: selected,

@@ -10,7 +10,9 @@ pub view ScoreCard(found: Results, previous: Results?, team: ResultTeam) {
   <article class="card stack">
     <hgroup>
       <h2>{team.name}</h2>
-      <p>"Averages from 1 (strongly disagree) to 5 (strongly agree), including any teams under it."</p>
+      <p>
+        "Averages from 1 (strongly disagree) to 5 (strongly agree), including any teams under it."
+      </p>
     </hgroup>
     <ol class="scores">
       for at, question in found.plan.questions key at {
@@ -25,13 +27,20 @@ pub view ScoreCard(found: Results, previous: Results?, team: ResultTeam) {
                 if @parent is some(parent) and parent.figures[at] is :published(wider, _) {
                   <span class="wider">"{parent.name}: {wider}"</span>
                 }
-                if previous is some(earlier) and average_in(earlier, team.id, question.text) is some(was) {
+                if previous is some(earlier)
+                    and average_in(earlier, team.id, question.text) is some(was) {
                   <span>"{describe_change(average - was)} since {earlier.plan.title}"</span>
                 }
               </small>
             }
-            :too_few => <p class="withheld"><Icon name={icons.eye_off}/>"Withheld: fewer than {found.plan.minimum} people rated this."</p>
-            :shielding => <p class="withheld"><Icon name={icons.shield}/>"Withheld: subtracting it from a wider figure would uncover a small group."</p>
+            :too_few => <p class="withheld">
+              <Icon name={icons.eye_off}/>
+              "Withheld: fewer than {found.plan.minimum} people rated this."
+            </p>
+            :shielding => <p class="withheld">
+              <Icon name={icons.shield}/>
+              "Withheld: subtracting it from a wider figure would uncover a small group."
+            </p>
           }
         </li>
       }
@@ -46,13 +55,21 @@ fn average_in(found: Results, team_id: Str, statement: Str) -> Average? {
 }
 
 fn describe_change(change: Average) -> Text {
-  if change == 0.0 { "No change" } else if change > 0.0 { "▲ Up {change}" } else { "▼ Down {change.abs()}" }
+  if change == 0.0 {
+    "No change"
+  } else if change > 0.0 {
+    "▲ Up {change}"
+  } else {
+    "▼ Down {change.abs()}"
+  }
 }
 
 // The figures beside it say the same in words.
 view Bar(average: Average, mark: Figure?) {
   <div class="bar" aria-hidden="true">
     <div class="fill {tone(average)}" style.width="{percent_along(average)}%"></div>
-    if mark is some(:published(wider, _)) { <div class="mark" style.left="{percent_along(wider)}%"></div> }
+    if mark is some(:published(wider, _)) {
+      <div class="mark" style.left="{percent_along(wider)}%"></div>
+    }
   </div>
 }
