@@ -145,3 +145,11 @@ test "ratings that haven't been sent aren't kept on the device" with scenarios, 
     expect tab.is_visible("0 of 2 rated. You can leave any blank.")
   })
 }
+
+test "an employee can read where their protection ends" with scenarios, test_tabs {
+  play(() => {
+    tab = joined("ann").open_tab("/")
+    tab.click("Privacy")
+    expect tab.is_visible("What this can't hide")
+  })
+}

@@ -150,3 +150,16 @@ test "an administrator sees what will be withheld, opens a survey, follows it an
     expect tab.value("Question 2") == "I feel heard." and not tab.address().contains(id)
   })
 }
+
+test "a new administrator is led through the first steps" with scenarios, test_tabs {
+  play(() => {
+    admin = signed_in("admin")
+    _ = hired("ann", add_team(admin, none, "Acme"))
+    tab = admin.open_tab("/")
+    expect tab.texts(css(".steps li:has(.badge) a"))
+      == ["Arrange the teams", "Invite people into them"]
+    _ = opened(admin, spring)
+    tab.reload()
+    expect not tab.is_visible("Set up your first survey")
+  })
+}

@@ -45,7 +45,8 @@ view ReplyForm(asked: MySurvey) {
   <p class="promise">
     <Icon name={icons.shield_check}/>
     <span>
-      "Your reply counts toward {asked.team}. Managers only see averages of at least {asked.plan.minimum} people, once the survey has closed."
+      "Your reply counts toward {asked.team}. Managers only see averages of at least {asked.plan.minimum} people, once the survey has closed. "
+      <a href="/privacy" target="_blank">"How you're protected"</a>
     </span>
   </p>
 

@@ -9,6 +9,7 @@ import ./chart_screen
 import ./home_screen
 import ./people_screen
 import ./plan_screens
+import ./privacy_screen
 import ./reset_screens
 import ./results_screen
 import ./sign_in { SignInForm }

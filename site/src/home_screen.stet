@@ -2,12 +2,14 @@
 import ../../src/account
 import ../../src/replies { MySurvey }
 import ../../src/results { Results }
+import ./first_steps { FirstSteps }
 import ./heat_map { HeatStrip }
 import ./layout { Shell }
 import ./survey_parts { describe }
 
 view HomeScreen() at "/" in Shell {
   live name = await Server.account.my_name()
+  live is_admin = await Server.account.is_admin()
   live mine = await Server.replies.mine()
   live published = await Server.results.mine()
   live waiting = @mine.filter(is_waiting)
@@ -15,6 +17,7 @@ view HomeScreen() at "/" in Shell {
 
   <title>"Staff survey"</title>
   <h1>"Hello, {@name}"</h1>
+  if @is_admin { <FirstSteps/> }
   for asked in @waiting { <WaitingCard asked={asked}/> }
   if @waiting.is_empty() { <p class="empty">"No survey is waiting for your reply."</p> }
   if not @published.is_empty() {

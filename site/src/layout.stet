@@ -48,6 +48,9 @@ pub view Shell(children: view()) in Layout {
           <Icon name={icons.house}/>"Home"
         </a>
         if @is_admin { <AdminLinks/> }
+        <a href="/privacy" aria-current={if is_at("privacy") { "page" }}>
+          <Icon name={icons.shield_check}/>"Privacy"
+        </a>
       </nav>
       <menus.Menu class="ghost" aria-label="Your account">
         view label() {
