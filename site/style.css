@@ -12,7 +12,7 @@ article.stack > * { margin-block: 0 }
 .lobby { padding-top: 10vh; max-width: 28rem }
 .lobby > .brand { justify-content: center; font-size: 1.5rem; font-weight: 650 }
 
-.tagline { text-align: center; text-wrap: balance }
+.tagline { margin-bottom: 1.5rem; text-align: center; text-wrap: balance }
 .problem { padding: 12vh 1rem; text-align: center }
 
 .sign-in { width: 100%; max-width: 24rem; margin-inline: auto }
@@ -49,7 +49,6 @@ a.tile:hover { border-color: var(--ring) }
 .question-field { display: grid; grid-template-columns: 1fr auto; gap: 0.25rem; width: 100% }
 .question-field input { width: 100% }
 .turnout b { font-size: 2.5rem; line-height: 1; color: var(--primary-text) }
-.turnout + progress { height: 0.65rem }
 .intro { white-space: pre-line; overflow-wrap: anywhere }
 .questions { display: grid; gap: 0.4rem; overflow-wrap: anywhere }
 

@@ -6,7 +6,6 @@
 import calls { Edit }
 import email { Email }
 import fields
-import logging
 import server/backend { After, Staff, Tx }
 import server/members
 import server/password_reset
@@ -29,10 +28,6 @@ pub fn add_first_admin() {
     Role.admin.rank(),
     (draft, admin) => { draft.state.names.insert(admin.id, "Admin") },
   )
-
-  if database.state().names.size() == 0 {
-    logging.warn("nobody can sign in until ADMIN_EMAIL and ADMIN_PASSWORD are set")
-  }
 }
 
 pub data Person {

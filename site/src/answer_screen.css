@@ -1,7 +1,7 @@
 .reply { max-width: none }
 .rating { display: grid; gap: 0.9rem }
 .statement { display: grid; grid-template-columns: auto 1fr auto; gap: 0.5rem; align-items: baseline; overflow-wrap: anywhere }
-.statement h2 { margin: 0 }
+.statement h2 { margin: 0; text-wrap: pretty }
 .statement button:disabled { visibility: hidden }
 
 .scale { display: grid; gap: 0.5rem }

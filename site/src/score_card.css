@@ -1,5 +1,5 @@
 h2 { font-size: 1.35rem }
-h3 { grid-column: 1; font-weight: 550; overflow-wrap: anywhere }
+h3 { text-wrap: pretty; grid-column: 1; font-weight: 550; overflow-wrap: anywhere }
 
 .scores { margin: 0; padding: 0; max-width: none; list-style: none }
 .scores li { display: grid; grid-template-columns: 1fr 3.5rem; gap: 0.5rem 1rem; margin: 0; padding-block: 1rem; border-top: 1px solid var(--border) }
