@@ -29,6 +29,8 @@ pub fn branch_figures(db: State, user_id: Str, survey_id: Str) -> List<TeamFigur
     manages(db, user_id, row.unit.id) or any id in row.unit.above { manages(db, user_id, id) }
   }
 
+  claim if db.reports.row(survey_id) is none { result.is_empty() }
+
   if db.teams_managed_by(user_id).is_empty() { return [] }  // Most people manage nothing.
   stored = db.reports.get(survey_id) else return []
   rows = stored.read(private_rows.read_as(stored.owner)) else return []

@@ -1,4 +1,5 @@
 import server/access_test { Customer }
+import server/request_search
 import server/scenarios { Reply, TestClient, anonymous }
 import server/two_worlds
 import ./account { joined, signed_in }
@@ -16,6 +17,11 @@ import ./teams { hired }
 test "each route keeps users apart" with scenarios {
   set_time_limit(5m)
   access_test.run(play_with_top_team, set_up_users, [:shared("/_calls/reset/*")])
+}
+
+test "no sequence of requests breaks a rule or panics" (seed: request_search.Seed) with scenarios {
+  set_time_limit(5m)
+  request_search.run(play_with_top_team, seed, set_up_users)
 }
 
 fn play_with_top_team(scene: fn()) {
@@ -36,9 +42,12 @@ fn set_up_users(name: Str) -> Customer {
   top = admin.send(Server.teams.list())[0].unit.id
   team = leaver.send(Server.teams.add(top, "Team {name}"))
   admin.send(Server.teams.set_manager(team, id_of(admin, name), true))
-  answered = ask_alone(admin, name, team)
-  user.send(Server.replies.send(answered, [4, 2]))
-  close_now(admin, answered)
+  for _ in 0..2 {
+    answered = ask_alone(admin, name, team)
+    user.send(Server.replies.send(answered, [4, 2]))
+    close_now(admin, answered)
+  }
+
   _ = ask_alone(admin, name, team)
   Customer {
     people: [user],

@@ -148,6 +148,20 @@ test "a reply that races the closing is either counted or refused" with scenario
   })
 }
 
+test "a reply is counted once, even if the server crashes or its disk fails" with scenarios {
+  play(() => {
+    acme = Acme()
+    id = opened(acme.admin, spring)
+    for name in ["web1", "web2"] { acme.staff[name].send(Server.replies.send(id, [5, 5])) }
+    (same_call, replying) =
+      (acme.staff["web3"].with_header("idempotency-key", "k1"), Server.replies.send(id, [2, 2]))
+    _ = simulate(() => same_call.post_call(replying))
+    same_call.send(replying)
+    close_now(acme.admin, id)
+    expect acme.chief.send(Server.results.one(id)).teams[0].figures[0] == :published(4.0, 3)
+  })
+}
+
 test "a deleted survey leaves nothing to see" with scenarios {
   play(() => {
     acme = Acme()

@@ -26,6 +26,9 @@ pub type Stage = draft | open(deadline: Moment?) | closed(at: Moment)
 pub data Survey { plan: Plan, stage: Stage = :draft }
 
 pub fn Survey.takes_replies(self, now: Moment) -> Bool {
+  // The rules and the mutations both call this, so only this claim would notice a mistake in it.
+  claim result == (@stage is :open(due) and not (due is some(end) and end <= now))
+
   match @stage {
     :open(some(deadline)) => now < deadline
     :open(none) => true

@@ -126,6 +126,18 @@ test "an administrator adds, renames, moves and deletes teams" with scenarios, t
   })
 }
 
+test "a team is moved in the tree by the keys" with scenarios, test_tabs {
+  play(() => {
+    admin = signed_in("admin")
+    acme = add_team(admin, none, "Acme")
+    for name in ["Tech", "Web"] { _ = add_team(admin, acme, name) }
+    tab = admin.open_tab("/chart")
+    tab.click(css("[role=treeitem]", showing: "Web"))
+    tab.press("alt+shift+arrowright")
+    expect lines(admin) == ["Acme 0", "-Tech 0", "--Web 0"]
+  })
+}
+
 test "an administrator picks a team's members and managers" with scenarios, test_tabs {
   play(() => {
     (admin, (_, ann), _) = (signed_in("admin"), invited("ann"), invited("bo"))
