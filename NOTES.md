@@ -52,3 +52,4 @@
 - A deadline is 23:59 on the chosen day, in the time zone of the administrator who set it.
 - A figure is compared with the same team's in the last survey that closed earlier and shares a question. Questions match by their exact words.
 - Each person is emailed a link when they're asked. There are no reminders, since those would show who hadn't replied.
+- A withheld figure says whether it had too few replies or shields another group, even one outside the manager's branch. It never says which group, or gives a count.
