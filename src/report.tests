@@ -32,6 +32,11 @@ test "each question is counted, averaged and withheld by itself" {
   ]
 }
 
+test "of two neighbors of one size, the first by name is the shield" {
+  rulings = rulings_for(acme(), 3, team => if team == "Tech" { 1 } else { 3 })
+  expect rulings["Apps"].verdict is :shielding and rulings["Web"].verdict is :published
+}
+
 test "with no replies, everything is withheld" {
   expect write(acme(), Map(), 1, 3).map(row => row.figures[0]) == List.filled(6, Figure.too_few)
 }

@@ -200,6 +200,7 @@ test "the chief reads each team's figures, bars and reasons" with scenarios, tes
     tab.click(role(:treeitem, "Web"))
     expect tab.texts(css(".scores .withheld"))
       == ["Withheld: subtracting it from a wider figure would uncover a small group."]
+    expect tab.texts(css(".facts span")) == ["3 replies", "Tech: 4.3"]
     tab.click(role(:treeitem, "Lab"))
     expect tab.count(css("p", text: "Withheld: fewer than 3 people rated this.")) == 2
   })
