@@ -20,7 +20,7 @@ To check a change, run `stet prove --thorough` and `stet test --thorough --scrip
 
 **Proved**
 - Given a tree of teams and how many replied in each, the choice of what to publish never includes a team below the minimum. Subtracting any selection of a published team's published subgroups leaves nobody, or at least the minimum. The top team is published whenever it has enough replies.
-- Only one function returns anything from inside a tally or a report. Each row that it gives is for a team that the person named manages, or one that the report has under it. It gives nothing until there's a report.
+- Only four functions can look inside a tally or a report: the rules, adding a reply, counting at closing, and fetching a branch. Each row that the last gives is for a team that the person named manages, or one that the report has under it. It gives nothing until there's a report.
 - A report is written only as its survey closes, and is never edited. A survey never goes back a stage, and its questions, minimum and chart are fixed once it's open.
 - A person is marked as having replied only by themselves, while the survey takes replies, and the mark stays until the survey is deleted.
 - Only an administrator changes the teams, who is in them, or a survey, apart from its closing at its deadline. Nobody is left in a team that doesn't exist.
