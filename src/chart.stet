@@ -1,4 +1,6 @@
 // The organization chart, as plain values.
+part proofs/outlines
+
 import json { Json }
 import unicode
 
@@ -50,11 +52,53 @@ pub fn is_one_tree(teams: Map<Text, Team>) -> Bool {
 
 // Adds up an amount over each team and all those under it.
 pub fn branch_totals(units: [Unit], own_amount: fn(Str) -> Int) -> Map<Text, Int> {
+  claim if is_outline(units) {
+    every unit in units {
+      result.get(unit.id) == branch_total(units, unit.id, own_amount)
+    }
+  }
+
   var totals = Map<Text, Int>()
-  for unit in units {
-    amount = own_amount(unit.id)
-    for id in unit.path() { totals.get_or_insert(id, 0) += amount }
+  for at, unit in units {
+    invariant every done in units[..at] { totals.has(done.id) }
+    invariant if is_outline(units) {
+      every id: Text {
+        (totals.get(id) else 0) == branch_total(units[..at], id, own_amount)
+      }
+    }
+
+    proof path_has_no_repeats(units, at)
+    add_to_each(edit totals, unit.path(), own_amount(unit.id))
   }
 
   totals
+}
+
+fn add_to_each(edit totals: Map<Text, Int>, ids: [Text], amount: Int) {
+  claim every id: Text {
+    totals.has(id) == ((old totals).has(id) or ids.has(id))
+      and (totals.get(id) else 0) == ((old totals).get(id) else 0) + amount * ids.count_of(id)
+  }
+
+  for id in ids { totals.get_or_insert(id, 0) += amount }
+}
+
+// ## What the claims mean
+
+// No team is listed twice, and each is at the top or comes after its parent. So the `above` lists
+// agree with one another.
+pub spec fn is_outline(units: [Unit]) -> Bool {
+  every at in 0..units.size {
+    (every earlier in 0..at { units[earlier].id != units[at].id })
+      and (units[at].above.is_empty()
+        or any parent in 0..at { is_right_under(units[at], units[parent]) })
+  }
+}
+
+pub spec fn is_right_under(unit: Unit, parent: Unit) -> Bool {
+  unit.above == parent.above + [parent.id]
+}
+
+pub spec fn branch_total(units: [Unit], team: Str, own_amount: fn(Str) -> Int) -> Int {
+  units.sum(unit => if unit.is_within(team) { own_amount(unit.id) } else { 0 })
 }
