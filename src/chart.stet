@@ -22,12 +22,35 @@ pub fn Unit.is_within(self, team_id: Str) -> Bool { @id == team_id or @above.has
 // Lists the teams as a chart is read: each is followed by those under it, in order of their names.
 // A team that can't be reached from the top is left out.
 pub fn outline(teams: Map<Text, Team>) -> List<Unit> {
+  claim is_outline(result)
+  claim every unit in result { is_true_to(unit, teams) }
+  claim every id, team in teams {
+    if team.parent is none or lists(result, team.parent) { lists(result, id) }
+  }
+
   var by_parent = Map<Text?, List<Text>>()
-  for id in teams.keys().sorted_by(it => unicode.name_key(teams[it].name)) {
+  ids = teams.keys().sorted_by(it => unicode.name_key(teams[it].name))
+  for at, id in ids {
+    invariant lists_children(by_parent, teams)
+    invariant every done in ids[..at] {
+      teams.get(done) is some(team)
+        and by_parent.get(team.parent) is some(children)
+        and children.has(done)
+    }
+
+    invariant every _, children in by_parent {
+      every child in children { ids[..at].has(child) }
+    }
+
     by_parent.get_or_insert(teams[id].parent, []).push(id)
   }
 
-  units_under([], teams, by_parent)
+  units = units_under([], teams, by_parent)
+  prove every at in 0..units.size { is_first_with_id(units, at) } by {
+    one_parent_gives_one_place(units, teams, at)
+  }
+
+  units
 }
 
 fn units_under(
@@ -35,12 +58,28 @@ fn units_under(
   teams: Map<Text, Team>,
   by_parent: Map<Text?, List<Text>>,
 ) -> List<Unit> {
+  proved require lists_children(by_parent, teams)
+  claim hangs_from(result, above)
+  claim every unit in result { is_true_to(unit, teams) }
+  claim every parent, children in by_parent {
+    if parent == above.last() or lists(result, parent) {
+      every id in children { lists(result, id) }
+    }
+  }
+
   var units = List<Unit>()
-  for id in by_parent.get(above.last()) else [] {
-    units.push(Unit { id, name: teams[id].name, above })
+  ids = by_parent.get(above.last()) else []
+  for at, id in ids {
+    invariant every unit in units { ids[..at].has(step_at(unit, above.size)) }
+    invariant every done in ids[..at] { lists(units, done) }
+
+    unit = Unit { id, name: teams[id].name, above }
 
     // allow(may-not-terminate): a team has one parent, so no walk from the top meets it twice.
-    units.append(units_under(above + [id], teams, by_parent))
+    below = units_under(above + [id], teams, by_parent)
+    proof branch_hangs_beside(units, unit, below)
+    units.push(unit)
+    units.append(below)
   }
 
   units
@@ -97,6 +136,15 @@ pub spec fn is_outline(units: [Unit]) -> Bool {
 
 pub spec fn is_right_under(unit: Unit, parent: Unit) -> Bool {
   unit.above == parent.above + [parent.id]
+}
+
+pub spec fn lists(units: [Unit], team: Text?) -> Bool {
+  any unit in units { unit.id == team }
+}
+
+// The unit has its team's name, and is under its team's parent.
+pub spec fn is_true_to(unit: Unit, teams: Map<Text, Team>) -> Bool {
+  teams.get(unit.id) is some(team) and unit.name == team.name and unit.above.last() == team.parent
 }
 
 pub spec fn branch_total(units: [Unit], team: Str, own_amount: fn(Str) -> Int) -> Int {
