@@ -77,7 +77,6 @@ fn units_under(
 
     // allow(may-not-terminate): a team has one parent, so no walk from the top meets it twice.
     below = units_under(above + [id], teams, by_parent)
-    proof branch_hangs_beside(units, unit, below)
     units.push(unit)
     units.append(below)
   }
@@ -89,11 +88,32 @@ pub fn is_one_tree(teams: Map<Text, Team>) -> Bool {
   teams.count((_, team) => team.parent is none) <= 1 and outline(teams).size == teams.size
 }
 
+// For a list that was saved, which a proof knows nothing about.
+pub fn holds_together(units: [Unit]) -> Bool {
+  claim result == is_outline(units)
+
+  var places = Map<Text, Size>()
+  for at, unit in units {
+    invariant every id, place in places { place < at and units[place].id == id }
+    invariant every done in 0..at { places.get(units[done].id) == done }
+
+    if places.has(unit.id) { return false }
+    if unit.above.last() is some(parent) {
+      place = places.get(parent) else return false
+      if unit.above != units[place].path() { return false }
+    }
+
+    places[unit.id] = at
+  }
+
+  true
+}
+
 // Adds up an amount over each team and all those under it.
 pub fn branch_totals(units: [Unit], own_amount: fn(Str) -> Int) -> Map<Text, Int> {
   claim if is_outline(units) {
     every unit in units {
-      result.get(unit.id) == branch_total(units, unit.id, own_amount)
+      result.get(unit.id) == branch_total(units, unit.id, it => own_amount(it.id))
     }
   }
 
@@ -102,7 +122,7 @@ pub fn branch_totals(units: [Unit], own_amount: fn(Str) -> Int) -> Map<Text, Int
     invariant every done in units[..at] { totals.has(done.id) }
     invariant if is_outline(units) {
       every id: Text {
-        (totals.get(id) else 0) == branch_total(units[..at], id, own_amount)
+        (totals.get(id) else 0) == branch_total(units[..at], id, it => own_amount(it.id))
       }
     }
 
@@ -120,6 +140,24 @@ fn add_to_each(edit totals: Map<Text, Int>, ids: [Text], amount: Int) {
   }
 
   for id in ids { totals.get_or_insert(id, 0) += amount }
+}
+
+// Leaves out each branch that has none of these teams.
+pub fn branches_with(units: [Unit], teams: Set<Text>) -> List<Unit> {
+  proved require is_outline(units)
+  claim result == units.filter(unit => holds_any(unit, units, teams))
+  claim is_outline(result)
+
+  totals = branch_totals(units, team => if teams.has(team) { 1 } else { 0 })
+  prove every unit in units {
+    (branch_total(units, unit.id, it => if teams.has(it.id) { 1 } else { 0 }) > 0)
+      == holds_any(unit, units, teams)
+  } by {
+    counts_any(units, unit, teams)
+  }
+
+  proof branches_are_an_outline(units, teams, units.size)
+  units.filter(unit => totals[unit.id] > 0)
 }
 
 // ## What the claims mean
@@ -147,6 +185,14 @@ pub spec fn is_true_to(unit: Unit, teams: Map<Text, Team>) -> Bool {
   teams.get(unit.id) is some(team) and unit.name == team.name and unit.above.last() == team.parent
 }
 
-pub spec fn branch_total(units: [Unit], team: Str, own_amount: fn(Str) -> Int) -> Int {
-  units.sum(unit => if unit.is_within(team) { own_amount(unit.id) } else { 0 })
+pub spec fn children_of(units: [Unit], parent: Text?) -> [Text] {
+  units.filter(unit => unit.above.last() == parent).map(unit => unit.id)
+}
+
+pub spec fn branch_total(units: [Unit], team: Str, amount: fn(Unit) -> Int) -> Int {
+  units.sum(unit => if unit.is_within(team) { amount(unit) } else { 0 })
+}
+
+pub spec fn holds_any(branch: Unit, units: [Unit], teams: Set<Text>) -> Bool {
+  any unit in units { unit.is_within(branch.id) and teams.has(unit.id) }
 }

@@ -1,4 +1,7 @@
 // Turns each team's totals into the figures that may be published.
+part report_rulings
+part proofs/rulings
+
 import ./chart { Unit }
 import ./tally { Tally }
 import ./withholding { Group, Ruling }
@@ -18,12 +21,13 @@ pub fn write(
   question_count: Size,
   minimum: Size,
 ) -> List<TeamFigures> {
+  require tallies.all((_, own) => own.size == question_count)
+  proved require chart.is_outline(units)
+
   var rows = units.map(unit => TeamFigures { unit, figures: [] })
   for question in 0..question_count {
-    rulings =
-      rulings_for(units, minimum, team => tallies.get(team).map(it => it[question].replies) else 0)
-    points =
-      chart.branch_totals(units, team => tallies.get(team).map(it => it[question].points) else 0)
+    rulings = rulings_for(units, minimum, team => own_tally(tallies, team, question).replies)
+    points = chart.branch_totals(units, team => own_tally(tallies, team, question).points)
     for edit row in rows {
       row.figures.push(figure_for(rulings[row.unit.id], points[row.unit.id]))
     }
@@ -32,27 +36,8 @@ pub fn write(
   rows
 }
 
-// Gives each team's ruling, by its id.
-pub fn rulings_for(
-  units: [Unit],
-  minimum: Size,
-  own_replies: fn(Str) -> Size,
-) -> Map<Text, Ruling> {
-  // Going backward, a team comes after all those that are under it.
-  var by_parent = Map<Text?, List<Group>>()
-  for unit in reverse units {
-    group = Group(unit.id, own_replies(unit.id), by_parent.swap_remove(unit.id) else [])
-    by_parent.get_or_insert(unit.above.last(), []).insert(0, group)
-  }
-
-  var rulings = Map<Text, Ruling>()
-  var waiting = (by_parent.swap_remove(none) else []).map(top => withholding.decide(top, minimum))
-  while waiting.pop() is some(ruling) {
-    waiting.extend(ruling.subgroups)
-    rulings[ruling.team] = ruling
-  }
-
-  rulings
+fn own_tally(tallies: Map<Text, List<Tally>>, team: Str, question: Int) -> Tally {
+  tallies.get(team)?.get(question) else Tally {}
 }
 
 fn figure_for(ruling: Ruling, points: Int) -> Figure {

@@ -30,10 +30,27 @@ fn nearest_teams(today: [Unit], at_opening: [Unit]) -> Map<Text, Text> {
 
 // The survey's chart, without the branches in which nobody was asked.
 pub fn teams_asked(db: State, survey_id: Str) -> List<Unit> {
+  spec at_opening = db.chart_of(survey_id)
+  claim chart.is_outline(result)
+  claim every unit in result { at_opening.has(unit) }
+  claim every unit in at_opening {
+    result.has(unit)
+      == any team in at_opening { team.is_within(unit.id) and has_seat(db, survey_id, team.id) }
+  }
+
   units = db.chart_of(survey_id)
-  with_seats = Set.of(db.seats.all().under(survey_id).map(row => row.value().team))
-  totals = chart.branch_totals(units, team => if with_seats.has(team) { 1 } else { 0 })
-  units.filter(unit => totals[unit.id] > 0)
+  if not chart.holds_together(units) { panic("a survey's chart is an outline") }
+  chart.branches_with(units, teams_with_seats(db, survey_id))
+}
+
+fn teams_with_seats(db: State, survey_id: Str) -> Set<Text> {
+  claim every team: Text { result.has(team) == has_seat(db, survey_id, team) }
+
+  Set.of(db.seats.all().under(survey_id).values().map(seat => copy seat.team))
+}
+
+spec fn has_seat(db: State, survey_id: Str, team: Str) -> Bool {
+  any key, seat in db.seats.contents() { key.0 == survey_id and seat.team == team }
 }
 
 // For someone whose account never came to be used.

@@ -2,7 +2,11 @@
 // replied, so what it withholds says nothing about how they rated.
 
 // A team. Its `replies` are those of its own members, and of all the teams under it.
-pub type Group { team: Text, replies: Size, subgroups: List<Group> }
+pub type Group {
+  pub readonly team: Text,
+  pub readonly replies: Size,
+  pub readonly subgroups: List<Group>,
+}
   claim @replies >= @subgroups.sum(it => it.replies)
 
 pub fn Group.new(team: Str, own_replies: Size, take subgroups: List<Group>) -> Group {
@@ -77,7 +81,7 @@ fn smallest_publishable(groups: [Group], minimum: Size) -> Int? {
 // ## What the claims mean
 
 // The ruling has the group's teams, in the same places and with the same counts.
-spec fn is_about(ruling: Ruling, group: Group) -> Bool {
+pub spec fn is_about(ruling: Ruling, group: Group) -> Bool {
   ruling.team == group.team
     and ruling.replies == group.replies
     and ruling.subgroups.size == group.subgroups.size
@@ -85,7 +89,7 @@ spec fn is_about(ruling: Ruling, group: Group) -> Bool {
 }
 
 // This is the rule in SPEC.md, for every team in the tree.
-spec fn is_safe(ruling: Ruling, minimum: Int) -> Bool {
+pub spec fn is_safe(ruling: Ruling, minimum: Int) -> Bool {
   remainder = ruling.replies - ruling.subgroups.sum(it => published_in(it))
   (ruling.verdict is :too_few) == (ruling.replies < minimum)
     and (ruling.verdict is not :published or remainder == 0 or remainder >= minimum)
@@ -93,7 +97,7 @@ spec fn is_safe(ruling: Ruling, minimum: Int) -> Bool {
 }
 
 // How many of a team's replies are in a published figure, whether its own or one further down.
-spec fn published_in(ruling: Ruling) -> Int {
+pub spec fn published_in(ruling: Ruling) -> Int {
   if ruling.verdict is :published {
     ruling.replies
   } else {

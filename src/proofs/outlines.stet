@@ -65,13 +65,6 @@ spec fn step_at(unit: Unit, depth: Int) -> Text {
   if 0 <= depth < unit.above.size { unit.above[depth] } else { unit.id }
 }
 
-proof fn branch_hangs_beside(units: [Unit], top: Unit, below: [Unit]) {
-  require hangs_from(units, top.above) and hangs_from(below, top.above + [top.id])
-  require every unit in units { step_at(unit, top.above.size) != top.id }
-  claim every unit in below { step_at(unit, top.above.size) == top.id }
-  claim hangs_from(units + [top] + below, top.above)
-}
-
 spec fn is_first_with_id(units: [Unit], at: Int) -> Bool {
   require 0 <= at < units.size
 
@@ -86,5 +79,142 @@ proof fn one_parent_gives_one_place(units: [Unit], teams: Map<Text, Team>, at: I
 
   prove every parent in 0..at { is_first_with_id(units, parent) } by {
     one_parent_gives_one_place(units, teams, parent)
+  }
+}
+
+// ## A team and its children
+
+pub proof fn children_come_later(units: [Unit], at: Int) {
+  require is_outline(units) and 0 <= at < units.size
+  claim children_of(units[at + 1..], units[at].id) == children_of(units, units[at].id)
+}
+
+pub proof fn children_differ(units: [Unit], parent: Text?) {
+  require is_outline(units)
+  claim children_of(units, parent).all_distinct(it => it)
+}
+
+pub proof fn is_its_parents_child(units: [Unit], at: Int) {
+  require 0 <= at < units.size
+  claim children_of(units, units[at].above.last()).has(units[at].id)
+}
+
+pub proof fn children_are_new(units: [Unit], at: Int) {
+  require is_outline(units) and 0 <= at < units.size
+  claim every child in children_of(units, units[at].id) {
+    not children_of(units, none).has(child)
+      and every earlier in 0..at { not children_of(units, units[earlier].id).has(child) }
+  }
+}
+
+proof fn is_a_child_once(units: [Unit], at: Int, team: Text) {
+  require is_outline(units) and 0 <= at < units.size
+  claim children_of(units, team).count_of(units[at].id)
+    == if units[at].above.last() == team { 1 } else { 0 }
+}
+
+// A unit that's under the team is in the branch of just one of its children, and any other in none.
+spec fn is_counted_once(unit: Unit, units: [Unit], team: Text) -> Bool {
+  children_of(units, team).count(child => unit.is_within(child))
+    == if unit.above.has(team) { 1 } else { 0 }
+}
+
+proof fn children_share_out_a_branch(units: [Unit], at: Int, team: Text) {
+  require is_outline(units) and 0 <= at < units.size
+  claim is_counted_once(units[at], units, team)
+  decreases at
+
+  (unit, children) = (units[at], children_of(units, team))
+  above_comes_earlier(units, at)
+  is_a_child_once(units, at, team)
+  prove not unit.above.has(unit.id)
+  prove children.count(it => unit.is_within(it))
+    == children.count_of(unit.id) + children.count(it => unit.above.has(it))
+  if range_list(0, at).first_where(it => is_right_under(unit, units[it])) is some(parent) {
+    children_share_out_a_branch(units, parent, team)
+    above_comes_earlier(units, parent)
+    prove not units[parent].above.has(units[parent].id)
+    count_same(children, it => unit.above.has(it), it => units[parent].is_within(it))
+  }
+}
+
+pub proof fn branch_is_team_and_children(units: [Unit], at: Int, amount: fn(Unit) -> Int) {
+  require is_outline(units) and 0 <= at < units.size
+
+  spec team = units[at].id
+  claim branch_total(units, team, amount)
+    == amount(units[at]) + children_of(units, team).sum(child => branch_total(units, child, amount))
+
+  first_units_add_up(units, at, amount, units.size)
+}
+
+proof fn first_units_add_up(units: [Unit], at: Int, amount: fn(Unit) -> Int, count: Int) {
+  require is_outline(units) and 0 <= at < units.size and 0 <= count <= units.size
+
+  spec team = units[at].id
+  spec children = children_of(units, team)
+  claim branch_total(units[..count], team, amount)
+    == (if at < count { amount(units[at]) } else { 0 })
+      + children.sum(child => branch_total(units[..count], child, amount))
+
+  decreases count
+
+  if count > 0 {
+    first_units_add_up(units, at, amount, count - 1)
+    children_share_out_a_branch(units, count - 1, team)
+    above_comes_earlier(units, at)
+    prove not units[at].above.has(team)
+    one_more_unit(units, count - 1, children, amount)
+  }
+}
+
+proof fn one_more_unit(units: [Unit], at: Int, teams: [Text], amount: fn(Unit) -> Int) {
+  require 0 <= at < units.size
+  claim teams.sum(team => branch_total(units[..at + 1], team, amount))
+    == teams.sum(team => branch_total(units[..at], team, amount))
+      + amount(units[at]) * teams.count(team => units[at].is_within(team))
+
+  if teams.size > 0 { one_more_unit(units, at, teams[1..], amount) }
+}
+
+// ## Leaving branches out
+
+proof fn counts_any(units: [Unit], branch: Unit, teams: Set<Text>) {
+  spec count = branch_total(units, branch.id, it => if teams.has(it.id) { 1 } else { 0 })
+  claim count >= 0 and (count > 0) == holds_any(branch, units, teams)
+
+  if units.size > 0 { counts_any(units[..units.size - 1], branch, teams) }
+}
+
+proof fn parent_holds_its_child(units: [Unit], child: Int, parent: Int, teams: Set<Text>) {
+  require is_outline(units) and 0 <= parent < child < units.size
+  require is_right_under(units[child], units[parent]) and holds_any(units[child], units, teams)
+  claim holds_any(units[parent], units, teams)
+
+  prove every at, unit in units {
+    if unit.is_within(units[child].id) { unit.is_within(units[parent].id) }
+  } by {
+    children_share_out_a_branch(units, at, units[parent].id)
+  }
+}
+
+proof fn branches_are_an_outline(units: [Unit], teams: Set<Text>, count: Int) {
+  require is_outline(units) and 0 <= count <= units.size
+  claim is_outline(units[..count].filter(unit => holds_any(unit, units, teams)))
+  decreases count
+
+  if count > 0 {
+    last = count - 1
+    branches_are_an_outline(units, teams, last)
+    kept = units[..last].filter(unit => holds_any(unit, units, teams))
+    if holds_any(units[last], units, teams) {
+      prove every parent in 0..last {
+        if is_right_under(units[last], units[parent]) { kept.has(units[parent]) }
+      } by {
+        parent_holds_its_child(units, last, parent, teams)
+      }
+
+      prove every unit in kept { unit.id != units[last].id }
+    }
   }
 }
