@@ -95,7 +95,6 @@ pub fn holds_together(units: [Unit]) -> Bool {
   var places = Map<Text, Size>()
   for at, unit in units {
     invariant every id, place in places { place < at and units[place].id == id }
-    invariant every done in 0..at { places.get(units[done].id) == done }
 
     if places.has(unit.id) { return false }
     if unit.above.last() is some(parent) {

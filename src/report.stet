@@ -1,6 +1,7 @@
 // Turns each team's totals into the figures that may be published.
 part report_rulings
 part proofs/rulings
+part proofs/subtraction
 
 import ./chart { Unit }
 import ./tally { Tally }
@@ -24,23 +25,66 @@ pub fn write(
   require tallies.all((_, own) => own.size == question_count)
   proved require chart.is_outline(units)
 
-  var rows = units.map(unit => TeamFigures { unit, figures: [] })
-  for question in 0..question_count {
-    rulings = rulings_for(units, minimum, team => own_tally(tallies, team, question).replies)
-    points = chart.branch_totals(units, team => own_tally(tallies, team, question).points)
-    for edit row in rows {
-      row.figures.push(figure_for(rulings[row.unit.id], points[row.unit.id]))
-    }
+  claim result.map(row => row.unit) == units
+  claim every row in result { row.figures.size == question_count }
+  claim every question in 0..question_count {
+    are_true(column(result, question), units, tallies, question, minimum)
+      and resist_subtraction(column(result, question), units, tallies, question, minimum)
   }
 
+  var columns = List<List<Figure>>()
+  for question in 0..question_count { columns.push(figures_for(units, tallies, question, minimum)) }
+  rows = List.filled_by(units.size, at => TeamFigures {
+    unit: units[at],
+    figures: columns.map(it => it[at]),
+  })
+
+  prove every question in 0..question_count { column(rows, question) == columns[question] }
   rows
 }
 
+// Gives each team's figure for one question.
+fn figures_for(
+  units: [Unit],
+  tallies: Map<Text, List<Tally>>,
+  question: Size,
+  minimum: Size,
+) -> List<Figure> {
+  proved require chart.is_outline(units)
+  claim result.size == units.size
+  claim are_true(result, units, tallies, question, minimum)
+  claim resist_subtraction(result, units, tallies, question, minimum)
+
+  rulings = rulings_for(units, minimum, team => own_tally(tallies, team, question).replies)
+  points = chart.branch_totals(units, team => own_tally(tallies, team, question).points)
+  figures = units.map(unit => figure_for(rulings[unit.id], points[unit.id]))
+  prove every team: Text {
+    if is_published(figures, units, team) { is_ruled_public(rulings, team) }
+  }
+
+  figures
+}
+
 fn own_tally(tallies: Map<Text, List<Tally>>, team: Str, question: Int) -> Tally {
+  // The code and its claims both call this, so only this claim would notice a mistake in it.
+  claim if tallies.get(team) is some(own) and 0 <= question < own.size {
+    result == own[question]
+  } else {
+    result.replies == 0 and result.points == 0
+  }
+
   tallies.get(team)?.get(question) else Tally {}
 }
 
-fn figure_for(ruling: Ruling, points: Int) -> Figure {
+fn figure_for(ruling: Ruling, points: Size) -> Figure {
+  claim match result {
+    :published(average, replies) => ruling.verdict is :published
+      and replies == ruling.replies
+      and is_rounded(average, points, replies)
+    :too_few => ruling.verdict is :too_few
+    :shielding => ruling.verdict is :shielding
+  }
+
   match ruling.verdict {
     :published => {
       average = Average.from_ratio(points, ruling.replies, :half_up) else panic("it has replies")
@@ -49,4 +93,78 @@ fn figure_for(ruling: Ruling, points: Int) -> Figure {
     :too_few => :too_few
     :shielding => :shielding
   }
+}
+
+// ## What the claims mean
+
+// Each team's figure for one question.
+pub spec fn column(rows: [TeamFigures], question: Int) -> [Figure] {
+  rows.map(row => if 0 <= question < row.figures.size { row.figures[question] } else { :too_few })
+}
+
+// Each figure is that of its team's whole branch, for this question.
+pub spec fn are_true(
+  figures: [Figure],
+  units: [Unit],
+  tallies: Map<Text, List<Tally>>,
+  question: Size,
+  minimum: Int,
+) -> Bool {
+  opaque
+
+  figures.size == units.size and every at, unit in units {
+    replies = chart.branch_total(units, unit.id, it => own_tally(tallies, it.id, question).replies)
+    points = chart.branch_total(units, unit.id, it => own_tally(tallies, it.id, question).points)
+    match figures[at] {
+      :published(average, count) =>
+        count == replies and replies >= minimum and is_rounded(average, points, replies)
+      :too_few => replies < minimum
+      :shielding => replies >= minimum and not unit.above.is_empty()
+    }
+  }
+}
+
+// The average is the nearest tenth, and a half goes up.
+spec fn is_rounded(average: Average, points: Int, replies: Int) -> Bool {
+  (2 * average.units - 1) * replies <= 20 * points < (2 * average.units + 1) * replies
+}
+
+// Whichever published teams are taken out of a published team, nobody is left, or at least the
+// minimum.
+pub spec fn resist_subtraction(
+  figures: [Figure],
+  units: [Unit],
+  tallies: Map<Text, List<Tally>>,
+  question: Size,
+  minimum: Int,
+) -> Bool {
+  opaque
+
+  every picked: List<Text> {
+    every unit in units {
+      left = chart.branch_total(
+        units,
+        unit.id,
+        it => unless_taken(it, picked, own_tally(tallies, it.id, question).replies),
+      )
+      if is_published(figures, units, unit.id)
+          and every team in picked { is_published(figures, units, team) } {
+        left == 0 or left >= minimum
+      }
+    }
+  }
+}
+
+spec fn is_published(figures: [Figure], units: [Unit], team: Text) -> Bool {
+  any at in 0..min(figures.size, units.size) {
+    units[at].id == team and figures[at] is :published(_, _)
+  }
+}
+
+spec fn unless_taken(unit: Unit, picked: [Text], replies: Int) -> Int {
+  if is_taken(unit, picked) { 0 } else { replies }
+}
+
+spec fn is_taken(unit: Unit, picked: [Text]) -> Bool {
+  any team in picked { unit.is_within(team) }
 }

@@ -1,5 +1,4 @@
-// Builds the tree that withholding.stet decides on from an outline, and takes its answer apart
-// again.
+// Turns an outline into the tree that withholding.stet decides on, and takes its answer apart.
 part of report
 
 // Gives each team's ruling, by its id.
@@ -10,10 +9,14 @@ pub fn rulings_for(
 ) -> Map<Text, Ruling> {
   proved require chart.is_outline(units)
 
-  claim rules_on_each(result, units, minimum, own_replies)
   claim every unit in units {
-    if unit.above.is_empty() { result.get(unit.id)?.verdict != :shielding }
+    result.get(unit.id) is some(ruling)
+      and ruling.replies == chart.branch_total(units, unit.id, it => own_replies(it.id))
+      and (ruling.verdict is :too_few) == (ruling.replies < minimum)
+      and not (ruling.verdict is :shielding and unit.above.is_empty())
   }
+
+  claim leave_crowds(result, units, minimum, own_replies)
 
   groups = top_groups(units, own_replies)
   tops = groups.map(top => withholding.decide(top, minimum))
@@ -41,6 +44,7 @@ pub fn rulings_for(
     chart.is_its_parents_child(units, at)
   }
 
+  proof rulings_resist_subtraction(rulings, units, minimum, own_replies)
   rulings
 }
 

@@ -36,8 +36,9 @@ pub data Forecast { unit: Unit, headcount: Int, verdict: Verdict }
 
 export query forecast(_: Staff, db: State, id: Text) -> List<Forecast> {
   units = db.outline()
+  members = Map.of(units, unit => (copy unit.id, Size(db.member_count(unit.id))))
   rulings =
-    report.rulings_for(units, saved_survey(db, id).plan.minimum, team => db.member_count(team))
+    report.rulings_for(units, saved_survey(db, id).plan.minimum, team => members.get(team) else 0)
   units
     .map(unit => Forecast {
       unit,

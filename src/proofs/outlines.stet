@@ -107,6 +107,17 @@ pub proof fn children_are_new(units: [Unit], at: Int) {
   }
 }
 
+pub spec fn place_of_child(units: [Unit], at: Int, child: Text) -> Int {
+  opaque
+
+  require is_outline(units) and 0 <= at < units.size and children_of(units, units[at].id).has(child)
+  claim at < result < units.size
+    and units[result].id == child
+    and is_right_under(units[result], units[at])
+
+  units.find_where(unit => unit.id == child and unit.above.last() == units[at].id) else 0
+}
+
 proof fn is_a_child_once(units: [Unit], at: Int, team: Text) {
   require is_outline(units) and 0 <= at < units.size
   claim children_of(units, team).count_of(units[at].id)
