@@ -14,6 +14,10 @@ pub fn ask_everyone(edit db: State, edit tx: Tx, survey_id: Str) {
   survey_mail.queue(edit tx, survey_id, not_yet_asked(db, survey_id))
   counted_in = nearest_teams(db.outline(), db.chart_of(survey_id))
   for person, team in db.placements.all().to_map() {
+    invariant every key: (Text, Text) {
+      if (old db).seats.row(key) is some(seat) { db.seats.row(key) == seat }
+    }
+
     if db.seats.has((survey_id, person)) { continue }
     db.seats.insert((survey_id, person), Seat { team: counted_in[team] })
   }
@@ -60,4 +64,11 @@ pub fn stop_asking(edit db: State, person: Str) {
       db.seats.remove((id, person))
     }
   }
+}
+
+pub fn clear(edit db: State, survey_id: Str) {
+  claim db.seats.count_in(:under(survey_id)) == 0
+
+  for key in db.seats.keys_in(:under(survey_id)) { db.seats.remove(key) }
+  prove every person: Text { db.seats.row((survey_id, person)) is none }
 }

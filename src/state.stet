@@ -9,6 +9,7 @@ import ./chart { Team, Unit }
 import ./report { TeamFigures }
 import ./roles { Role }
 import ./survey { Seat, Stage, Survey }
+import ./survey_rows
 import ./survey_rules
 import ./tally { Tally }
 
@@ -70,7 +71,14 @@ pub type State {
 
 pub State is store.Tables
 
-pub fn State.outline(self) -> List<Unit> { chart.outline(@teams.all().to_map()) }
+pub fn State.outline(self) -> List<Unit> { outline_of(@teams) }
+
+// A proof can tell that this gives the same outline after an edit to another table.
+fn outline_of(teams: store.Table<Text, Team, store.InMemory, TeamIndexes>) -> List<Unit> {
+  claim chart.is_outline(result)
+
+  chart.outline(teams.all().to_map())
+}
 
 pub fn State.member_count(self, team: Str) -> Int { @placements.count_by(it => it.team, team) }
 
@@ -135,11 +143,30 @@ pub State is saved_state.Stored {
     )
     proved require kept_once
 
+    kept_copy = tx.keeps_rule(
+      "a survey opens with the chart as it is then",
+      survey_rules.charts_are_todays(before, after),
+    )
+    proved require kept_copy
+
+    kept_seats = tx.keeps_rule(
+      "people are only asked while a survey is open, and stay in their teams",
+      survey_rules.seats_stay_put(before, after),
+    )
+    proved require kept_seats
+
     reader = private_rows.read_as(ballot_box.owner)
-    tx.guard_rule(
+    kept_tallies = tx.keeps_rule(
       "a reply adds at most one rating to each question, in its author's team",
       survey_rules.tallies_follow_replies(before, after, tx.user_id, reader),
     )
+    proved require kept_tallies
+
+    kept_replies = tx.keeps_rule(
+      "every reply is counted",
+      survey_rules.replies_reach_tallies(before, after, reader),
+    )
+    proved require kept_replies
 
     kept_reports = tx.keeps_rule(
       "a report is written at closing, and never changes",
@@ -170,5 +197,29 @@ pub State is saved_state.Stored {
       )
     kept_teams = checks.keeps_rule("everyone's team exists", teams_exist)
     proved require kept_teams
+
+    kept_reports = checks.keeps_rule(
+      "a survey has a report just when it's closed",
+      survey_rows.reports_match_stages(before, after),
+    )
+    proved require kept_reports
+
+    kept_tallies = checks.keeps_rule(
+      "only an open survey has tallies",
+      survey_rows.tallies_match_stages(before, after),
+    )
+    proved require kept_tallies
+
+    kept_charts = checks.keeps_rule(
+      "a survey has a chart just when it has been opened",
+      survey_rows.charts_match_stages(before, after),
+    )
+    proved require kept_charts
+
+    kept_seats = checks.keeps_rule(
+      "nobody is asked a draft or a deleted survey",
+      survey_rows.seats_match_stages(before, after),
+    )
+    proved require kept_seats
   }
 }

@@ -2,6 +2,7 @@
 // would notice if a rule were weakened or removed.
 
 import ./surveys { spring }
+import ./tally { Rating }
 
 // Returns the rule that `user_id` would break by this edit, or "" if it's allowed. Only the user
 // "admin" is an administrator.
@@ -60,6 +61,7 @@ fn with_survey(stage: Stage, has_replied: Bool = false) -> State {
   db.surveys.put("s", Survey { plan: spring, stage })
   db.charts.put("s", db.outline())
   db.seats.put(("s", "ann"), Seat { team: "web", has_replied })
+  if stage is :closed(_) { ballot_box.count(edit db, "s", spring) }
   db
 }
 
@@ -93,9 +95,14 @@ fn mark_ann(edit db: State, has_replied: Bool) {
   db.seats.put(("s", "ann"), Seat { team: "web", has_replied })
 }
 
+fn reply_as_ann(edit db: State, ratings: [Rating?] = [4, none]) {
+  mark_ann(edit db, true)
+  ballot_box.add(edit db, "s", "web", ratings)
+}
+
 test "each person replies once, for themselves, while the survey is open" {
   rule = "each person replies once, for themselves, while the survey is open"
-  expect broken_by(with_survey(open), "ann", db => mark_ann(edit db, true)) == ""
+  expect broken_by(with_survey(open), "ann", db => reply_as_ann(edit db)) == ""
   expect broken_by(with_survey(open), "admin", db => mark_ann(edit db, true)) == rule
   too_late = with_survey(each(closed, Stage.open(Moment.epoch())))
   expect broken_by(too_late, "ann", db => mark_ann(edit db, true)) == rule
@@ -121,6 +128,37 @@ test "a reply adds at most one rating to each question, in its author's team" {
   expect broken_by_tally("web", Tally { replies: 2, points: 4 }) == rule
 }
 
+test "a tally is never lowered, and isn't dropped while its survey is open" {
+  rule = "a reply adds at most one rating to each question, in its author's team"
+  var before = with_survey(open)
+  ballot_box.add(edit before, "s", "web", [5, 5])
+  expect broken_by(before, "ann", db => reply_as_ann(edit db)) == ""
+  expect broken_by(before, "admin", db => db.tallies.remove(("s", "web"))) == rule
+  expect broken_by(before, "ann", db => {
+    db.tallies.remove(("s", "web"))
+    reply_as_ann(edit db)
+  }) == rule
+}
+
+test "every reply is counted, whether or not it's the team's first" {
+  rule = "every reply is counted"
+  var before = with_survey(open)
+  expect broken_by(before, "ann", db => reply_as_ann(edit db, [4])) == rule
+  if each(false, true) { ballot_box.add(edit before, "s", "web", [5, 5]) }
+  expect broken_by(before, "ann", db => mark_ann(edit db, true)) == rule
+  expect broken_by(before, "ann", db => reply_as_ann(edit db, [none, none])) == rule
+}
+
+test "people are only asked while a survey is open, and stay in their teams" {
+  rule = "people are only asked while a survey is open, and stay in their teams"
+  seat = Seat { team: "acme" }
+  expect broken_by(with_survey(open), "admin", db => db.seats.put(("s", "ann"), seat)) == rule
+  for (stage, broken) in [(open, ""), (closed, rule)] {
+    expect broken_by(with_survey(stage), "admin", db => db.seats.put(("s", "bo"), seat)) == broken
+    expect broken_by(with_survey(stage), "admin", db => db.seats.remove(("s", "ann"))) == broken
+  }
+}
+
 fn put_report(edit db: State, stage: Stage, replies: Int) {
   row = TeamFigures { unit: db.chart_of("s")[0], figures: [:published(3.0, replies), :too_few] }
   db.surveys.put("s", Survey { plan: spring, stage })
@@ -143,4 +181,72 @@ test "a report is written at closing, and never changes" {
 test "no figure or remainder covers too few people" {
   expect broken_by(with_survey(open), "admin", db => put_report(edit db, closed, 2))
     == "no figure or remainder covers too few people"
+}
+
+// ## The rows that go with each stage
+
+fn with_draft() -> State {
+  var db = with_chart()
+  db.surveys.put("s", Survey { plan: spring })
+  db
+}
+
+fn broken_by_opening(units: List<Unit>?) -> Text {
+  broken_by(with_draft(), "admin", db => {
+    db.surveys.put("s", Survey { plan: spring, stage: open })
+    if units is some(saved) { db.charts.put("s", saved) }
+  })
+}
+
+test "a survey opens with the chart as it is then" {
+  rule = "a survey opens with the chart as it is then"
+  [acme, web] = with_chart().outline() else never
+  expect broken_by_opening([acme, web]) == ""
+  expect broken_by_opening([acme]) == rule
+  expect broken_by_opening([acme, Unit { ..web, above: [] }]) == rule
+  expect broken_by_opening(none) == "a survey has a chart just when it has been opened"
+}
+
+test "a draft has no chart and no seats" {
+  expect broken_by(with_draft(), "admin", db => db.charts.put("s", db.outline()))
+    == "a survey has a chart just when it has been opened"
+  expect broken_by(with_draft(), "admin", db => mark_ann(edit db, false))
+    == "people are only asked while a survey is open, and stay in their teams"
+}
+
+// Closes the survey after Ann's reply, and then makes an edit in the same change.
+fn broken_by_closing(make_edit: fn(edit State)) -> Text {
+  var before = with_survey(open)
+  reply_as_ann(edit before)
+  broken_by(before, "admin", db => {
+    db.surveys.put("s", Survey { plan: spring, stage: closed })
+    ballot_box.count(edit db, "s", spring)
+    make_edit(edit db)
+  })
+}
+
+test "closing leaves a report, and no tallies" {
+  expect broken_by_closing(_ => {}) == ""
+  expect broken_by_closing(db => db.reports.remove("s"))
+    == "a survey has a report just when it's closed"
+  expect broken_by_closing(db => ballot_box.add(edit db, "s", "web", [4, none]))
+    == "only an open survey has tallies"
+}
+
+type Leftover = nothing | chart | report | seat
+
+fn broken_by_deleting(left: Leftover) -> Text {
+  broken_by(with_survey(closed), "admin", db => {
+    db.surveys.remove("s")
+    if left is not :chart { db.charts.remove("s") }
+    if left is not :report { db.reports.remove("s") }
+    if left is not :seat { db.seats.remove(("s", "ann")) }
+  })
+}
+
+test broken_by_deleting {
+  :nothing => ""
+  :chart   => "a survey has a chart just when it has been opened"
+  :report  => "a survey has a report just when it's closed"
+  :seat    => "nobody is asked a draft or a deleted survey"
 }

@@ -2,6 +2,7 @@
 import server/private_rows { Reader }
 import ./audit
 import ./state { State }
+import ./survey { Seat }
 import ./tally { Tally }
 
 // Without an administrator, a survey can only close at its deadline, and nobody is added or moved.
@@ -36,12 +37,39 @@ pub fn charts_stay_fixed(before: State, after: State) -> Bool {
   )
 }
 
+pub fn charts_are_todays(before: State, after: State) -> Bool {
+  after.charts.all_changes(
+    before.charts,
+    (_, _, saved) => saved is none or saved == after.outline(),
+  )
+}
+
 pub fn each_replies_once(before: State, after: State, user_id: Str, now: Moment) -> Bool {
   after.seats.all_changes(before.seats, ((id, person), old_seat, new_seat) => {
     asked = after.surveys.get(id) else return new_seat is none
     if old_seat?.has_replied == true { return false }
     new_seat?.has_replied != true
       or (person == user_id and asked.takes_replies(now) and old_seat?.team == new_seat?.team)
+  })
+}
+
+// Nobody is asked or let off unless the survey is open, and nobody changes teams within it.
+pub fn seats_stay_put(before: State, after: State) -> Bool {
+  after.seats.all_changes(before.seats, ((id, _), old_seat, new_seat) => {
+    if old_seat is some(was) and new_seat is some(now) { return was.team == now.team }
+    after.stage_of(id) is none | some(:open(_))
+  })
+}
+
+// Whoever is marked as having replied has added at least one rating to their team's tallies.
+pub fn replies_reach_tallies(before: State, after: State, reader: Reader) -> Bool {
+  after.seats.all_changes(before.seats, ((id, _), _, new_seat) => {
+    some(Seat { team, has_replied: true }) = new_seat else return true
+    stored = after.tallies.get((id, team)) else return false
+    now = stored.read(reader) else return false
+    old_row = before.tallies.get((id, team))
+    was = old_row?.read(reader) else List.filled(now.size, Tally {})
+    now.size == after.surveys.get(id)?.plan.questions.size and was != now
   })
 }
 

@@ -121,7 +121,7 @@ export mutation remove(_: Staff, edit db: State, seen: Seen<ListedSurvey>) {
   db.surveys.remove(current.id)
   db.charts.remove(current.id)
   db.reports.remove(current.id)
-  for key in db.seats.keys_in(:under(current.id)) { db.seats.remove(key) }
+  roll.clear(edit db, current.id)
 }
 
 fn listed(db: State, id: Str) -> ListedSurvey {
