@@ -1,7 +1,10 @@
-// Tries SPEC.md's subtraction on a finished report, as a manager could. It shares no code with
-// withholding.stet, and `State.rules` saves no report that fails it.
+// Checks a finished report against what it was made from. It shares no code with what wrote it, and
+// `State.rules` saves no report that fails.
+import ./chart { Unit }
 import ./report { TeamFigures }
+import ./tally { Tally }
 
+// Tries SPEC.md's subtraction on the report alone, as a manager could.
 pub fn hides_small_groups(rows: [TeamFigures], minimum: Int) -> Bool {
   var remainders = Map<(Text, Int), Int>()  // by team and question
   for row in rows {
@@ -22,3 +25,75 @@ pub fn hides_small_groups(rows: [TeamFigures], minimum: Int) -> Bool {
 
   remainders.all((_, left) => left == 0 or left >= minimum)
 }
+
+// The rows are the survey's chart, less the branches in which nobody was asked.
+pub fn follows_chart(rows: [TeamFigures], units: [Unit], teams_asked: Set<Text>) -> Bool {
+  var wanted = Set<Text>()
+  for unit in units {
+    if not teams_asked.has(unit.id) { continue }
+    for id in line_up_from(unit) { wanted.add(id) }
+  }
+
+  rows.map(row => copy row.unit) == units.filter(unit => wanted.has(unit.id))
+}
+
+// Every tally is counted, each figure is its branch's, and none is withheld without need.
+pub fn follows_tallies(
+  rows: [TeamFigures],
+  tallies: Map<Text, List<Tally>>,
+  question_count: Int,
+  minimum: Int,
+) -> Bool {
+  is_complete = rows.count(row => tallies.has(row.unit.id)) == tallies.size
+    and rows.all(row => row.figures.size == question_count)
+    and tallies.all((_, own) => own.size == question_count)
+  if not is_complete { return false }
+  for question in 0..question_count {
+    branches = add_up(rows, tallies, question)
+    if not rows.all(row => is_fair(row, question, branches, minimum)) { return false }
+  }
+
+  true
+}
+
+// `loose` counts the branch's replies that aren't in a published figure further down.
+data Branch { is_published: Bool, replies: Int = 0, points: Int = 0, loose: Int = 0 }
+
+fn add_up(
+  rows: [TeamFigures],
+  tallies: Map<Text, List<Tally>>,
+  question: Int,
+) -> Map<Text, Branch> {
+  var branches = Map.of(rows, row => {
+    (copy row.unit.id, Branch { is_published: row.figures[question] is :published(_, _) })
+  })
+
+  for row in rows {
+    own = (tallies.get(row.unit.id) else continue)[question]
+    var is_loose = true
+    for id in line_up_from(row.unit) {
+      edit branch = branches[id]
+      branch.replies += own.replies
+      branch.points += own.points
+      if is_loose { branch.loose += own.replies }
+      if branch.is_published { is_loose = false }
+    }
+  }
+
+  branches
+}
+
+fn is_fair(row: TeamFigures, question: Int, branches: Map<Text, Branch>, minimum: Int) -> Bool {
+  Branch { replies, points, loose, .. } = branches[row.unit.id]
+  if replies < minimum { return row.figures[question] is :too_few }
+  match row.figures[question] {
+    :published(average, count) =>
+      count == replies and average.units == (20 * points + replies) / (2 * replies)
+    :too_few => false
+    // Publishing it would leave too few in the nearest figure above.
+    :shielding => row.unit.above.last_where(id => branches[id].is_published) is some(nearest)
+      and 0 < branches[nearest].loose - loose < minimum
+  }
+}
+
+fn line_up_from(unit: Unit) -> List<Text> { [copy unit.id] + unit.above.reversed() }

@@ -2,14 +2,14 @@ import ./audit
 import ./chart { TeamName, teams_of }
 
 // The outline is Acme, Legal, Sales, Tech, Apps, Web.
-fn acme() -> List<Unit> {
+pub fn acme() -> List<Unit> {
   chart.outline(teams_of([
     ("Acme", ""), ("Legal", "Acme"), ("Sales", "Acme"), ("Tech", "Acme"), ("Apps", "Tech"),
     ("Web", "Tech"),
   ]))
 }
 
-fn tallies_of(pairs: [(Size, Size)]) -> List<Tally> {
+pub fn tallies_of(pairs: [(Size, Size)]) -> List<Tally> {
   pairs.map(((replies, points)) => Tally { replies, points })
 }
 
@@ -64,8 +64,28 @@ test "any chart's report passes the audit" (drawn: List<(u8, u8)>) {
   var pairs = List<(TeamName, Text)>(), tallies = Map<Text, List<Tally>>()
   for at, (parent, size) in drawn {
     pairs.push((TeamName.of("{at}") else never, if at == 0 { "" } else { "{Int(parent) % at}" }))
-    tallies["{at}"] = tallies_of([(size % 8, size % 8), (size % 3, size % 3)])
+    tallies["{at}"] = tallies_of([(size % 8, size % 8 * (1 + parent % 5)), (size % 3, size % 3)])
   }
 
-  expect audit.hides_small_groups(write(chart.outline(teams_of(pairs)), tallies, 2, 4), 4)
+  rows = write(chart.outline(teams_of(pairs)), tallies, 2, 4)
+  expect audit.hides_small_groups(rows, 4)
+  expect audit.follows_tallies(rows, tallies, 2, 4)
+}
+
+// A fair report that failed the audit would keep its survey from closing.
+test "every chart of five teams passes the audit, with up to three replies in each" {
+  parents = [each(0..1), each(0..2), each(0..3), each(0..4)]
+  units = chart.outline(teams_of(List.filled_by(5, at => {
+    (TeamName.of("{at}") else never, if at == 0 { Text("") } else { Text("{parents[at - 1]}") })
+  })))
+
+  for choice in 0..1024 {
+    tallies = Map.of([0, 1, 2, 3, 4], at => {
+      replies = Size((choice >> (2 * at)) % 4)
+      (Text("{at}"), tallies_of([(replies, replies * (at + 1))]))
+    })
+
+    rows = write(units, tallies, 1, 3)
+    expect audit.hides_small_groups(rows, 3) and audit.follows_tallies(rows, tallies, 1, 3)
+  }
 }

@@ -178,6 +178,10 @@ pub State is saved_state.Stored {
       "no figure or remainder covers too few people",
       survey_rules.reports_pass_audit(before, after, reader),
     )
+    tx.guard_rule(
+      "a report is true to its survey's chart and tallies",
+      survey_rules.reports_follow_replies(before, after, reader),
+    )
   }
 
   // These are also tested on all the stored rows when a new release starts.

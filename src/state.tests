@@ -165,11 +165,15 @@ fn put_report(edit db: State, stage: Stage, replies: Int) {
   db.reports.put("s", Private(ballot_box.owner, [row]))
 }
 
+fn close(edit db: State) {
+  db.surveys.put("s", Survey { plan: spring, stage: closed })
+  ballot_box.count(edit db, "s", spring)
+}
+
 test "only an administrator closes a survey before its deadline" {
   (due, early) = (with_survey(:open(Moment.epoch())), with_survey(:open(Moment.epoch() + 1s)))
-  expect broken_by(due, "", db => put_report(edit db, closed, 3)) == ""
-  expect broken_by(early, "", db => put_report(edit db, closed, 3))
-    == "only an administrator changes a survey"
+  expect broken_by(due, "", db => close(edit db)) == ""
+  expect broken_by(early, "", db => close(edit db)) == "only an administrator changes a survey"
 }
 
 test "a report is written at closing, and never changes" {
@@ -181,6 +185,30 @@ test "a report is written at closing, and never changes" {
 test "no figure or remainder covers too few people" {
   expect broken_by(with_survey(open), "admin", db => put_report(edit db, closed, 2))
     == "no figure or remainder covers too few people"
+}
+
+// Closes a survey that has three replies, with the report that an edit to its rows would give.
+fn broken_by_miscount(make_edit: fn(edit State)) -> Text {
+  var before = with_survey(open)
+  for _ in 0..3 { ballot_box.add(edit before, "s", "web", [4, 2]) }
+  var other = copy before
+  make_edit(edit other)
+  close(edit other)
+  broken_by(before, "admin", db => {
+    close(edit db)
+    db.reports.put("s", other.reports.get("s") else never)
+  })
+}
+
+test "a report is true to its survey's chart and tallies" {
+  rule = "a report is true to its survey's chart and tallies"
+  expect broken_by_miscount(_ => {}) == ""
+  expect broken_by_miscount(db => ballot_box.add(edit db, "s", "web", [4, 2])) == rule
+  expect broken_by_miscount(db => db.tallies.remove(("s", "web"))) == rule
+  expect broken_by_miscount(db => db.seats.remove(("s", "ann"))) == rule
+
+  on_top = Unit { id: "web", name: "Web", above: [] }
+  expect broken_by_miscount(db => db.charts.put("s", [on_top])) == rule
 }
 
 // ## The rows that go with each stage
@@ -219,8 +247,7 @@ fn broken_by_closing(make_edit: fn(edit State)) -> Text {
   var before = with_survey(open)
   reply_as_ann(edit before)
   broken_by(before, "admin", db => {
-    db.surveys.put("s", Survey { plan: spring, stage: closed })
-    ballot_box.count(edit db, "s", spring)
+    close(edit db)
     make_edit(edit db)
   })
 }

@@ -110,3 +110,19 @@ pub fn reports_pass_audit(before: State, after: State, reader: Reader) -> Bool {
       and audit.hides_small_groups(rows, closed.plan.minimum)
   })
 }
+
+pub fn reports_follow_replies(before: State, after: State, reader: Reader) -> Bool {
+  after.reports.all_changes(before.reports, (id, _, new_row) => {
+    stored = new_row else return true
+    rows = stored.read(reader) else return false
+    plan = after.surveys.get(id)?.plan else return false
+    teams_asked = Set.of(after.seats.all().under(id).map(row => row.value().team))
+    var tallies = Map<Text, List<Tally>>()
+    for key, own in before.tallies.all().under(id).to_map() {
+      tallies[key.1] = own.read(reader) else return false
+    }
+
+    audit.follows_chart(rows, after.chart_of(id), teams_asked)
+      and audit.follows_tallies(rows, tallies, plan.questions.size, plan.minimum)
+  })
+}
