@@ -24,6 +24,7 @@ pub fn decide(top: Group, minimum: Size) -> Ruling {
 
   // Withholding everything would be safe too.
   claim (result.verdict is :published) == (top.replies >= minimum)
+  claim needs_each_shield(result, minimum, outside: 0)
 
   rule_on(top, minimum, exposed: 0)
 }
@@ -34,6 +35,7 @@ pub fn decide(top: Group, minimum: Size) -> Ruling {
 fn rule_on(group: Group, minimum: Size, exposed: Size) -> Ruling {
   claim is_about(result, group) and is_safe(result, minimum)
   claim (result.verdict is :published) == (group.replies >= minimum and exposed == 0)
+  claim needs_each_shield(result, minimum, exposed)
   claim if group.replies < minimum { published_in(result) == 0 }
   claim if result.verdict is :shielding {
     exposed + group.replies - published_in(result) >= minimum
@@ -94,6 +96,20 @@ pub spec fn is_safe(ruling: Ruling, minimum: Int) -> Bool {
   (ruling.verdict is :too_few) == (ruling.replies < minimum)
     and (ruling.verdict is not :published or remainder == 0 or remainder >= minimum)
     and every subgroup in ruling.subgroups { is_safe(subgroup, minimum) }
+}
+
+// Publishing any shield would let subtraction uncover a few. `outside` counts the replies that this
+// team is itself shielding.
+spec fn needs_each_shield(ruling: Ruling, minimum: Int, outside: Int) -> Bool {
+  remainder = outside + ruling.replies - ruling.subgroups.sum(it => published_in(it))
+  every subgroup in ruling.subgroups {
+    uncovered = remainder - (subgroup.replies - published_in(subgroup))
+    if subgroup.verdict is :shielding {
+      0 < uncovered < minimum and needs_each_shield(subgroup, minimum, uncovered)
+    } else {
+      needs_each_shield(subgroup, minimum, 0)
+    }
+  }
 }
 
 // How many of a team's replies are in a published figure, whether its own or one further down.
