@@ -27,6 +27,17 @@ export query one(user: User, db: State, now: Now, id: Text) -> MySurvey {
 
 // `ratings` has an item for each question, which is none for one that's skipped.
 export mutation send(user: User, edit db: State, edit tx: Tx, id: Text, ratings: List<Rating?>) {
+  spec seat = (old db).seats.row((id, user.id))
+  claim succeeds
+    == (seat?.has_replied == false
+      and (old db).surveys.row(id) is some(asked)
+      and asked.takes_replies(tx.now)
+      and ratings.size == asked.plan.questions.size
+      and any rating in ratings { rating is not none })
+  claim if succeeds {
+    seat is some(own) and ballot_box.has_added(old db, db, id, own.team, ratings)
+  }
+
   asked = access.survey_asked(db, user, id)
   check_reply(asked, ratings, tx.now)
   db.seats.put((id, user.id), Seat { ..asked.seat, has_replied: true })

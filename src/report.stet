@@ -25,12 +25,7 @@ pub fn write(
   require tallies.all((_, own) => own.size == question_count)
   proved require chart.is_outline(units)
 
-  claim result.map(row => row.unit) == units
-  claim every row in result { row.figures.size == question_count }
-  claim every question in 0..question_count {
-    are_true(column(result, question), units, tallies, question, minimum)
-      and resist_subtraction(column(result, question), units, tallies, question, minimum)
-  }
+  claim is_report_of(result, units, tallies, question_count, minimum)
 
   var columns = List<List<Figure>>()
   for question in 0..question_count { columns.push(figures_for(units, tallies, question, minimum)) }
@@ -97,13 +92,30 @@ fn figure_for(ruling: Ruling, points: Size) -> Figure {
 
 // ## What the claims mean
 
+pub spec fn is_report_of(
+  rows: [TeamFigures],
+  units: [Unit],
+  tallies: Map<Text, List<Tally>>,
+  question_count: Size,
+  minimum: Int,
+) -> Bool {
+  opaque
+
+  rows.map(row => row.unit) == units
+    and (every row in rows { row.figures.size == question_count })
+    and every question in 0..question_count {
+      are_true(column(rows, question), units, tallies, question, minimum)
+        and resist_subtraction(column(rows, question), units, tallies, question, minimum)
+    }
+}
+
 // Each team's figure for one question.
-pub spec fn column(rows: [TeamFigures], question: Int) -> [Figure] {
+spec fn column(rows: [TeamFigures], question: Int) -> [Figure] {
   rows.map(row => if 0 <= question < row.figures.size { row.figures[question] } else { :too_few })
 }
 
 // Each figure is that of its team's whole branch, for this question.
-pub spec fn are_true(
+spec fn are_true(
   figures: [Figure],
   units: [Unit],
   tallies: Map<Text, List<Tally>>,
@@ -131,7 +143,7 @@ spec fn is_rounded(average: Average, points: Int, replies: Int) -> Bool {
 
 // Whichever published teams are taken out of a published team, nobody is left, or at least the
 // minimum.
-pub spec fn resist_subtraction(
+spec fn resist_subtraction(
   figures: [Figure],
   units: [Unit],
   tallies: Map<Text, List<Tally>>,

@@ -174,6 +174,12 @@ pub State is saved_state.Stored {
     )
     proved require kept_reports
 
+    // However a survey closes, its report is all that `report.write` claims. The audit below checks
+    // the same as the server runs, so the two would have to be wrong together.
+    if not tx.skips_proof {
+      proved require survey_rules.closings_are_counted(before, after)
+    }
+
     tx.guard_rule(
       "no figure or remainder covers too few people",
       survey_rules.reports_pass_audit(before, after, reader),

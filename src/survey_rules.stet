@@ -1,6 +1,7 @@
 // How a survey's rows may change. `State.rules` holds every change to these.
 import server/private_rows { Reader }
 import ./audit
+import ./ballot_box
 import ./state { State }
 import ./survey { Seat }
 import ./tally { Tally }
@@ -100,6 +101,16 @@ pub fn reports_stay_fixed(before: State, after: State) -> Bool {
     if new_row is none { return not after.surveys.has(id) }
     before.stage_of(id) is some(:open(_)) and after.stage_of(id) is some(:closed(_))
   })
+}
+
+pub spec fn closings_are_counted(before: State, after: State) -> Bool {
+  every id: Text {
+    if before.surveys.row(id)?.stage is some(:open(_))
+        and after.surveys.row(id) is some(now)
+        and now.stage is :closed(_) {
+      ballot_box.has_counted(before, after, id, now.plan)
+    }
+  }
 }
 
 pub fn reports_pass_audit(before: State, after: State, reader: Reader) -> Bool {

@@ -107,8 +107,8 @@ pub fn close_at_deadline(edit db: State, edit tx: saved_state.Tx, id: Str) {
 }
 
 fn publish(edit db: State, id: Str, plan: Plan, closed_at: Moment) {
-  db.surveys.put(id, Survey { plan, stage: :closed(closed_at) })
   ballot_box.count(edit db, id, plan)
+  db.surveys.put(id, Survey { plan, stage: :closed(closed_at) })
 }
 
 export mutation remove(_: Staff, edit db: State, seen: Seen<ListedSurvey>) {

@@ -8,15 +8,18 @@ pub data Tally { replies: Size = 0, points: Size = 0 } where replies <= points <
 // A question that was skipped has no rating.
 pub fn with_reply(tallies: [Tally], ratings: [Rating?]) -> List<Tally> {
   require tallies.size == ratings.size
-  claim result.size == tallies.size
-  claim every at in 0..ratings.size {
-    result[at].replies == tallies[at].replies + (if ratings[at] is none { 0 } else { 1 })
-      and result[at].points
-        == tallies[at].points + (if ratings[at] is some(rating) { Int(rating) } else { 0 })
-  }
+  claim adds_ratings(tallies, result, ratings)
 
   List.filled_by(tallies.size, at => {
     rating = ratings[at] else return tallies[at]
     Tally { replies: tallies[at].replies + 1, points: tallies[at].points + rating }
   })
+}
+
+pub spec fn adds_ratings(was: [Tally], now: [Tally], ratings: [Rating?]) -> Bool {
+  was.size == ratings.size and now.size == ratings.size and every at in 0..ratings.size {
+    now[at].replies == was[at].replies + (if ratings[at] is none { 0 } else { 1 })
+      and now[at].points
+        == was[at].points + (if ratings[at] is some(rating) { Int(rating) } else { 0 })
+  }
 }
