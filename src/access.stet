@@ -3,6 +3,8 @@
 import calls
 import server/backend { User }
 import server/private_rows
+import ./ballot_box
+import ./chart { Unit }
 import ./report { TeamFigures }
 import ./state { State }
 import ./survey { Seat, Survey }
@@ -25,11 +27,11 @@ fn find_asked(db: State, user: User, id: Str) -> Asked? {
 
 // The rows of a closed survey's report that are in the user's branches.
 pub fn branch_figures(db: State, user_id: Str, survey_id: Str) -> List<TeamFigures> {
-  claim every row in result {
-    manages(db, user_id, row.unit.id) or any id in row.unit.above { manages(db, user_id, id) }
-  }
-
+  claim every row in result { is_in_branch(db, user_id, row.unit) }
   claim if db.reports.row(survey_id) is none { result.is_empty() }
+  claim if ballot_box.contents(db.reports.row(survey_id)) is some(rows) {
+    result == rows.filter(row => is_in_branch(db, user_id, row.unit))
+  }
 
   if db.teams_managed_by(user_id).is_empty() { return [] }  // Most people manage nothing.
   stored = db.reports.get(survey_id) else return []
@@ -39,6 +41,10 @@ pub fn branch_figures(db: State, user_id: Str, survey_id: Str) -> List<TeamFigur
 
 fn is_manager(db: State, user_id: Str, team_id: Str) -> Bool {
   db.teams.get(team_id)?.managers.has(user_id) == true
+}
+
+pub spec fn is_in_branch(db: State, user_id: Str, unit: Unit) -> Bool {
+  manages(db, user_id, unit.id) or any id in unit.above { manages(db, user_id, id) }
 }
 
 spec fn manages(db: State, user_id: Str, team_id: Str) -> Bool {

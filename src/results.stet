@@ -2,6 +2,7 @@
 import calls
 import server/backend { User }
 import ./access
+import ./ballot_box
 import ./report { Figure, TeamFigures }
 import ./state { State }
 import ./survey { Plan, Stage }
@@ -14,17 +15,29 @@ pub data Results { key id: Text, plan: Plan, stage: Stage, teams: List<ResultTea
 
 // The newest come first, and each has only the top of each branch.
 export query mine(user: User, db: State) -> List<Results> {
+  claim succeeds and every found in result { is_theirs(found, db, user.id) }
+
   var all = db.surveys.all().reversed().keys().filter_map(id => find(db, user.id, id))
   for edit found in all { found.teams.retain(team => team.above.is_empty()) }
   all
 }
 
 export query one(user: User, db: State, id: Text) -> Results {
+  claim succeeds == (db.surveys.row(id) is not none and not branch_of(db, user.id, id).is_empty())
+  claim if succeeds {
+    result.id == id and is_theirs(result, db, user.id) and is_whole(result, db, user.id)
+  }
+
   find(db, user.id, id) else fail calls.not_found("There are no results for you here.")
 }
 
 // The last survey to close before this one that asked any of the same questions.
 export query previous(user: User, db: State, id: Text) -> Results? {
+  claim succeeds
+    and if result is some(found) {
+      is_theirs(found, db, user.id) and is_whole(found, db, user.id)
+    }
+
   current = try find(db, user.id, id)
   :closed(closed_at) = current.stage else return none
   var earlier = List<(Moment, Text)>()
@@ -40,6 +53,12 @@ export query previous(user: User, db: State, id: Text) -> Results? {
 }
 
 fn find(db: State, user_id: Str, id: Str) -> Results? {
+  claim (result is not none)
+    == (db.surveys.row(id) is not none and not branch_of(db, user_id, id).is_empty())
+  claim if result is some(found) {
+    found.id == id and is_theirs(found, db, user_id) and is_whole(found, db, user_id)
+  }
+
   rows = access.branch_figures(db, user_id, id)
   if rows.is_empty() { return none }
   closed = try db.surveys.get(id)
@@ -54,4 +73,30 @@ fn shown_teams(rows: [TeamFigures]) -> List<ResultTeam> {
     above: row.unit.above.filter(id => ids.has(id)),
     figures: row.figures,
   })
+}
+
+// ## What the claims mean
+
+spec fn branch_of(db: State, user_id: Str, id: Str) -> [TeamFigures] {
+  rows = ballot_box.contents(db.reports.row(id)) else return []
+  rows.filter(row => access.is_in_branch(db, user_id, row.unit))
+}
+
+// Each team is in the user's branch, has the report's figures for it, and names none from outside.
+spec fn is_theirs(found: Results, db: State, user_id: Str) -> Bool {
+  branch = branch_of(db, user_id, found.id)
+  every team in found.teams {
+    (any row in branch {
+      row.unit.id == team.id and row.unit.name == team.name and row.figures == team.figures
+    })
+      and every id in team.above {
+        any row in branch { row.unit.id == id }
+      }
+  }
+}
+
+// No team of theirs is left out, and the questions are that survey's.
+spec fn is_whole(found: Results, db: State, user_id: Str) -> Bool {
+  found.teams.map(team => team.id) == branch_of(db, user_id, found.id).map(row => row.unit.id)
+    and db.surveys.row(found.id)?.plan == found.plan
 }

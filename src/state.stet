@@ -21,6 +21,10 @@ pub data TeamIndexes { manager: store.Index<Text> }
 
 pub TeamIndexes is store.Indexes<Text, Team> {
   fn add_keys(edit self, _id: Text, team: Team) {
+    claim every person: Text {
+      @manager.has(person) == ((old @manager).has(person) or team.managers.has(person))
+    }
+
     for person in team.managers { @manager.add(person) }
   }
 }
@@ -178,6 +182,7 @@ pub State is saved_state.Stored {
     // the same as the server runs, so the two would have to be wrong together.
     if not tx.skips_proof {
       proved require survey_rules.closings_are_counted(before, after)
+      proved require survey_rules.reports_keep_to_charts(before, after)
     }
 
     tx.guard_rule(

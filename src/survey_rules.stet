@@ -113,6 +113,15 @@ pub spec fn closings_are_counted(before: State, after: State) -> Bool {
   }
 }
 
+// Who may see a row goes by its `above` list, so that has to be the saved chart's.
+pub spec fn reports_keep_to_charts(before: State, after: State) -> Bool {
+  every id: Text {
+    if before.reports.row(id) is none and ballot_box.contents(after.reports.row(id)) is some(rows) {
+      every row in rows { after.charts.row(id) is some(units) and units.has(row.unit) }
+    }
+  }
+}
+
 pub fn reports_pass_audit(before: State, after: State, reader: Reader) -> Bool {
   after.reports.all_changes(before.reports, (id, _, new_row) => {
     stored = new_row else return true
