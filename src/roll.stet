@@ -11,11 +11,24 @@ pub fn not_yet_asked(db: State, survey_id: Str) -> List<Text> {
 }
 
 pub fn ask_everyone(edit db: State, edit tx: Tx, survey_id: Str) {
+  claim if succeeds {
+    every person: Text { is_asked(old db, db, survey_id, person) }
+  }
+
   survey_mail.queue(edit tx, survey_id, not_yet_asked(db, survey_id))
   counted_in = nearest_teams(db.outline(), db.chart_of(survey_id))
-  for person, team in db.placements.all().to_map() {
+  placed = db.placements.all().to_map()
+  for person, team in placed {
     invariant every key: (Text, Text) {
       if (old db).seats.row(key) is some(seat) { db.seats.row(key) == seat }
+    }
+
+    invariant every other: Text {
+      if _rest.has(other) {
+        db.seats.row((survey_id, other)) == (old db).seats.row((survey_id, other))
+      } else {
+        is_asked(old db, db, survey_id, other)
+      }
     }
 
     if db.seats.has((survey_id, person)) { continue }
@@ -25,6 +38,8 @@ pub fn ask_everyone(edit db: State, edit tx: Tx, survey_id: Str) {
 
 // For each of today's teams, this gives the nearest one at or above it that the survey's chart has.
 fn nearest_teams(today: [Unit], at_opening: [Unit]) -> Map<Text, Text> {
+  claim every team, nearest in result { counts_toward(team, nearest, at_opening) }
+
   known = Set.of(at_opening.map(unit => copy unit.id))
   Map.of(today, unit => {
     nearest = unit.path().last_where(id => known.has(id))
@@ -53,10 +68,6 @@ fn teams_with_seats(db: State, survey_id: Str) -> Set<Text> {
   Set.of(db.seats.all().under(survey_id).values().map(seat => copy seat.team))
 }
 
-spec fn has_seat(db: State, survey_id: Str, team: Str) -> Bool {
-  any key, seat in db.seats.contents() { key.0 == survey_id and seat.team == team }
-}
-
 // For someone whose account never came to be used.
 pub fn stop_asking(edit db: State, person: Str) {
   for id in db.surveys.all().keys() {
@@ -71,4 +82,25 @@ pub fn clear(edit db: State, survey_id: Str) {
 
   for key in db.seats.keys_in(:under(survey_id)) { db.seats.remove(key) }
   prove every person: Text { db.seats.row((survey_id, person)) is none }
+}
+
+// ## What the claims mean
+
+spec fn has_seat(db: State, survey_id: Str, team: Str) -> Bool {
+  any key, seat in db.seats.contents() { key.0 == survey_id and seat.team == team }
+}
+
+// Someone who had no seat now has one just if they're in a team.
+spec fn is_asked(before: State, after: State, survey_id: Str, person: Str) -> Bool {
+  if before.seats.row((survey_id, person)) is not none { return true }
+  seat = after.seats.row((survey_id, person))
+  team = before.placements.row(person) else return seat is none
+  seat is some(given)
+    and not given.has_replied
+    and counts_toward(team, given.team, before.chart_of(survey_id))
+}
+
+// A team counts toward one on the survey's chart, which is itself if it's there.
+spec fn counts_toward(team: Text, counted_in: Text, at_opening: [Unit]) -> Bool {
+  chart.lists(at_opening, counted_in) and (counted_in == team or not chart.lists(at_opening, team))
 }
