@@ -1,6 +1,6 @@
 import server/access_test { Customer }
 import server/request_search
-import server/scenarios { Reply, TestClient, anonymous }
+import server/scenarios { Reply, TestClient, anonymous, wait }
 import server/two_worlds
 import ./account { joined, signed_in }
 import ./main { play }
@@ -92,6 +92,15 @@ test "an administrator who manages everyone can't tell who replied, or what they
       },
     )
     close_now(admin, closing)
+
+    // Dropping someone who hadn't replied, and not someone who had, would show in the turnout.
+    admin.send(invitation("cy", "cy@example.com"))
+    admin.send(Server.people.withdraw(id_of(admin, "cy")))
+    for name in ["ann", "bo"] {
+      expect admin.send(Server.people.withdraw(id_of(admin, name))) fails e and e.kind is :invalid
+    }
+
+    admin.send(Server.people.set_disabled(id_of(admin, "bo"), true))
   })
 }
 
@@ -136,6 +145,77 @@ test "a manager can't tell how another branch rated, or whether it replied" with
   })
 }
 
+test "the comparison with last time shows no other branch, and no figure that was withheld"
+    with scenarios {
+  set_time_limit(5m)
+  two_worlds.run(play, worlds => {
+    acme = Acme()
+    earlier = opened(acme.admin, spring)
+    for name in ["web2", "web3", "sales2", "sales3"] { _ = rate(acme.staff[name], earlier, 4) }
+    _ = worlds.secretly_either(
+      owner: acme.chief,
+      outsiders: [copy acme.tech_boss],
+      () => rate_each(acme, earlier, [("sales1", 1), ("web1", 5), ("lab1", 1)]),
+      () => rate_each(acme, earlier, [("sales1", 5), ("web1", 1), ("lab1", 5)]),
+    )
+    close_now(acme.admin, earlier)
+    expect compared_for(acme.tech_boss, acme.surveyed()) == ["Tech", "Lab", "Web"]
+  })
+}
+
+test "a manager who takes over a team can't tell how it rated in a survey that opened before"
+    with scenarios {
+  set_time_limit(5m)
+  moves_while_open = each(false, true)
+  two_worlds.run(play, worlds => {
+    acme = Acme()
+    earlier = opened(acme.admin, spring)
+    moving = Server.teams.move(acme.team_ids["Sales"], acme.team_ids["Tech"])
+    if moves_while_open { acme.admin.send(moving) }
+    _ = worlds.secretly_either(
+      owner: acme.chief,
+      outsiders: [copy acme.tech_boss],
+      () => rate_each(acme, earlier, [("sales1", 1), ("sales2", 1), ("sales3", 2)]),
+      () => rate_each(acme, earlier, [("sales1", 5), ("sales2", 5), ("sales3", 4)]),
+    )
+    close_now(acme.admin, earlier)
+    if not moves_while_open { acme.admin.send(moving) }
+
+    later = acme.surveyed()
+    expect acme.tech_boss.send(Server.results.one(later)).teams.any(team => team.name == "Sales")
+    expect compared_for(acme.tech_boss, later) == ["Tech", "Lab", "Web"]
+  })
+}
+
+test "a former manager can't tell how their old branch rated, even after being enabled again"
+    with scenarios {
+  set_time_limit(5m)
+  two_worlds.run(play, worlds => {
+    acme = Acme()
+    (_, returner_id) = invited("returner")
+    acme.set_manager("Tech", "returner", true)
+    (earlier, later) = (opened(acme.admin, spring), opened(acme.admin, spring))
+    for is_disabled in [true, false] {
+      acme.admin.send(Server.people.set_disabled(returner_id, is_disabled))
+    }
+
+    _ = worlds.secretly_either(
+      owner: acme.chief,
+      outsiders: [copy acme.tech_boss, signed_in("returner")],
+      () => rate_web(acme, [earlier, later], 1),
+      () => rate_web(acme, [earlier, later], 5),
+    )
+    for id in [earlier, later] {
+      close_now(acme.admin, id)
+      wait(1s)
+    }
+
+    acme.set_manager("Tech", "boss", false)
+    expect compared_for(acme.chief, later).has("Tech")
+    expect compared_for(acme.tech_boss, later).is_empty()
+  })
+}
+
 test "only an administrator can tell what someone's email address is" with scenarios {
   set_time_limit(5m)
   two_worlds.run(play, worlds => {
@@ -153,4 +233,20 @@ fn rate(person: TestClient, id: Str, rating: Rating) -> Reply {
   reply = person.post_call(Server.replies.send(id, [rating, rating]))
   expect reply.status() == 200
   reply
+}
+
+// Returns the last reply.
+fn rate_each(acme: Acme, id: Str, ratings: [(Str, Rating)]) -> Reply {
+  copy ratings.map(((name, rating)) => rate(acme.staff[name], id, rating))[ratings.size - 1]
+}
+
+fn rate_web(acme: Acme, ids: [Text], rating: Rating) -> Reply {
+  ratings: [(Str, Rating)] = [("web1", rating), ("web2", rating), ("web3", rating)]
+  copy ids.map(id => rate_each(acme, id, ratings))[0]
+}
+
+// The teams whose earlier figures are sent with this survey's.
+fn compared_for(manager: TestClient, id: Str) -> List<Text> {
+  earlier = manager.send(Server.results.previous(id)) else return []
+  earlier.teams.map(team => copy team.name)
 }
