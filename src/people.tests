@@ -2,7 +2,7 @@ import calls { ExportCall }
 import test_tabs { css, role }
 import server/scenarios { TestClient, anonymous, checkpoint }
 import ./account { mailed_code, signed_in }
-import ./main { play }
+import ./main { play, race }
 import ./people
 import ./reset
 import ./roles { Role }
@@ -60,6 +60,28 @@ test "an admin can disable another, even the first, but not themselves" with sce
     ann.send(Server.people.set_disabled(id_of(ann, "admin"), true))
     expect first.send(Server.people.list()) fails e and e.kind is :signed_out
     expect ann.send(Server.people.set_disabled(ann_id, true)) fails e and e.kind is :forbidden
+  })
+}
+
+test "of two admins who demote or disable each other at once, one is left" with scenarios {
+  play(() => {
+    ((ann, ann_id), first) = (invited("ann", :admin), signed_in("admin"))
+    is_demotion = each(false, true)
+    pairs = [(copy ann, id_of(ann, "admin")), (copy first, ann_id)]
+    replies = race(
+      pairs.map(
+        ((admin, other)) => admin.new_call(
+          if is_demotion {
+            Server.people.set_role(other, :employee)
+          } else {
+            Server.people.set_disabled(other, true)
+          }
+        )
+      )
+    )
+
+    expect replies.count(reply => reply.status() == 200) == 1
+    expect [ann, first].count(admin => admin.post_call(Server.people.list()).status() == 200) == 1
   })
 }
 

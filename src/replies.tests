@@ -1,9 +1,8 @@
 import calls { Edit, Seen }
-import tasks
 import test_tabs { in_row }
 import server/scenarios { TestClient, anonymous, kill, start, wait }
 import ./account { joined, signed_in }
-import ./main { play }
+import ./main { play, race }
 import ./people { id_of, invitation, invited }
 import ./surveys { opened, spring }
 import ./teams { add_team, hired }
@@ -22,12 +21,24 @@ fn turnout(admin: TestClient, id: Str) -> (Int, Int) {
 
 test "of three replies that one person sends at once, one counts" with scenarios {
   play(() => {
-    simulate(only: [], () => {
-      (admin, ann, id) = ann_is_asked()
-      sent = tasks.map_index(3, _ => ann.post_call(Server.replies.send(id, [4, none])))
-      expect sent.count(reply => reply.contains("already replied")) == 2
-      expect turnout(admin, id) == (1, 1)
-    })
+    (admin, ann, id) = ann_is_asked()
+    sent = race(List.filled_by(3, _ => ann.new_call(Server.replies.send(id, [4, none]))))
+    expect sent.count(reply => reply.contains("already replied")) == 2
+    expect turnout(admin, id) == (1, 1)
+  })
+}
+
+test "a newcomer who is added as the survey closes is asked, or else that's refused"
+    with scenarios {
+  play(() => {
+    (admin, _, id) = ann_is_asked()
+    _ = hired("bo", admin.send(Server.teams.list())[0].unit.id)
+    [asking, closing] = race([
+      admin.new_call(Server.surveys.ask_newcomers(id)),
+      admin.new_call(Server.surveys.close(id)),
+    ]) else never
+    expect closing.status() == 200 and (asking.status() == 200) != asking.contains("isn't open")
+    expect turnout(admin, id) == (0, if asking.status() == 200 { 2 } else { 1 })
   })
 }
 

@@ -1,13 +1,14 @@
 import calls { Seen }
-import tasks
 import test_tabs { css, role }
-import server/scenarios { TestClient, kill, start, wait }
+import server/scenarios { TestClient, kill, start, stored_rows, wait }
 import ./account { signed_in }
-import ./main { play }
+import ./main { play, race }
 import ./people { id_of, invited }
 import ./replies
+import ./report { Average }
 import ./survey { Question }
 import ./surveys { close_now, opened, spring }
+import ./tally { Rating }
 import ./teams { add_team, hired }
 
 // Acme has Sales (3 people) and Tech, which has Lab (1) and Web (3). The managers are in no team.
@@ -133,18 +134,40 @@ test "a survey closes at its deadline, even after a restart" with scenarios {
 }
 
 test "a reply that races the closing is either counted or refused" with scenarios {
+  set_time_limit(5m)
   play(() => {
     acme = Acme()
     id = opened(acme.admin, spring)
     for n in 1..=3 { acme.staff["web{n}"].send(Server.replies.send(id, [3, 3])) }
-    replies = simulate(only: [], () => tasks.map_index(4, n => {
-      if n == 0 { return acme.admin.post_call(Server.surveys.close(id)) }
-      acme.staff["sales{n}"].post_call(Server.replies.send(id, [3, 3]))
-    }))
+    ratings: [Rating] = [1, 2, 5]
+    replying = [0, 1, 2].map(n => acme.staff["sales{n + 1}"].new_call(Server.replies.send(id, [
+      3,
+      ratings[n],
+    ])))
+    replies = race(replying + [acme.admin.new_call(Server.surveys.close(id))])
 
+    counted = [0, 1, 2].filter(n => replies[n].status() == 200)
     refused = replies.count(reply => reply.contains("weren't counted"))
-    expect acme.chief.send(Server.results.one(id)).teams[0].figures[0]
-      == :published(3.0, 6 - refused)
+    expect counted.size + refused == 3
+    average = Average.from_ratio(9 + counted.sum(n => ratings[n]), 6 - refused, :half_up) else never
+    expect acme.chief.send(Server.results.one(id)).teams[0].figures
+      == [:published(3.0, 6 - refused), :published(average, 6 - refused)]
+  })
+}
+
+test "a survey closes whole, even if the server crashes or its disk fails" with scenarios {
+  play(() => {
+    acme = Acme()
+    id = opened(acme.admin, spring)
+    acme.reply_to(id)
+    expect stored_rows("tallies").size == 3
+    (same_call, closing) =
+      (acme.admin.with_header("idempotency-key", "k1"), Server.surveys.close(id))
+    _ = simulate(() => same_call.post_call(closing))
+    same_call.send(closing)
+    expect acme.chief.send(Server.results.one(id)).teams[0].figures
+      == [:published(2.9, 7), :published(3.3, 6)]
+    expect stored_rows("tallies").is_empty()
   })
 }
 

@@ -1,8 +1,7 @@
-import tasks
 import test_tabs { css, role }
 import server/scenarios { TestClient }
 import ./account { joined, signed_in }
-import ./main { play }
+import ./main { play, race }
 import ./people { invited }
 
 pub fn add_team(admin: TestClient, parent: Text?, name: Str) -> Text {
@@ -68,17 +67,12 @@ test "a change that would spoil the chart is refused, with the reason" with scen
 
 test "of two teams that are moved under each other at once, one moves" with scenarios {
   play(() => {
-    simulate(only: [], () => {
-      admins = [signed_in("admin"), invited("ann", :admin).0]
-      acme = admins[0].send(Server.teams.add(none, "Acme"))
-      ids = [
-        admins[0].send(Server.teams.add(acme, "A")),
-        admins[0].send(Server.teams.add(acme, "B")),
-      ]
-      replies = tasks.map_index(2, i => admins[i].post_call(Server.teams.move(ids[i], ids[1 - i])))
-      expect replies.count(reply => reply.contains("can't go under itself")) == 1
-      expect admins[0].send(Server.teams.list()).map(team => team.unit.above.size) == [0, 1, 2]
-    })
+    admins = [signed_in("admin"), invited("ann", :admin).0]
+    acme = add_team(admins[0], none, "Acme")
+    ids = [add_team(admins[0], acme, "A"), add_team(admins[0], acme, "B")]
+    replies = race([0, 1].map(i => admins[i].new_call(Server.teams.move(ids[i], ids[1 - i]))))
+    expect replies.count(reply => reply.contains("can't go under itself")) == 1
+    expect admins[0].send(Server.teams.list()).map(team => team.unit.above.size) == [0, 1, 2]
   })
 }
 
