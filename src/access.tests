@@ -1,12 +1,15 @@
+import calls { Edit, Seen }
 import server/access_test { Customer }
 import server/request_search
-import server/scenarios { Reply, TestClient, anonymous, wait }
+import server/scenarios { Reply, TestClient, anonymous, checkpoint, wait }
 import server/two_worlds
-import ./account { joined, signed_in }
+import ./account { joined, mailed_code, signed_in }
 import ./main { play }
 import ./people { id_of, invitation, invited }
 import ./replies
+import ./reset
 import ./results { Acme }
+import ./roles { Role }
 import ./survey { Plan }
 import ./surveys { close_now, opened, spring }
 import ./tally { Rating }
@@ -21,7 +24,7 @@ test "each route keeps users apart" with scenarios {
 
 test "no sequence of requests breaks a rule or panics" (seed: request_search.Seed) with scenarios {
   set_time_limit(5m)
-  request_search.run(play_with_top_team, seed, set_up_users)
+  request_search.run(play_with_top_team, seed, set_up_search)
 }
 
 fn play_with_top_team(scene: fn()) {
@@ -56,6 +59,43 @@ fn set_up_users(name: Str) -> Customer {
     refused: [(signed_out, "/_calls/account/my_name")],
     leavers: [(leaver, admin.new_call(Server.people.set_disabled(leaver_id, true)))],
   }
+}
+
+// Only `people` send a search's requests, so here the administrator is one. They make each change
+// that `set_up_users` doesn't, and leave a draft and an invitation for the search to work on.
+fn set_up_search(name: Str) -> Customer {
+  var customer = set_up_users(name)
+  admin = signed_in("admin")
+  _ = admin.send(Server.surveys.add(spring))
+  draft = admin.send(Server.surveys.add(spring))
+  _ = admin.send(Server.surveys.change(draft, Edit.of(spring, Plan { ..spring, minimum: 4 })))
+  admin.send(Server.surveys.remove(Seen.of(admin.send(Server.surveys.one(draft)))))
+
+  spare = id_of(admin, "old-{name}")
+  for role in [Role.admin, :employee] { admin.send(Server.people.set_role(spare, role)) }
+  for is_disabled in [true, false] { admin.send(Server.people.set_disabled(spare, is_disabled)) }
+
+  top = admin.send(Server.teams.list())[0].unit.id
+  asking = customer.people[0].send(Server.replies.mine())[0].id
+  admin.send(Server.teams.remove(admin.send(Server.teams.add(top, "Empty {name}"))))
+  admin.send(Server.teams.place([spare], top))
+  admin.send(Server.surveys.ask_newcomers(asking))
+  admin.send(Server.surveys.set_deadline(asking, Clock.now() + 50h))
+
+  since = checkpoint()
+  for guest in ["late-{name}", "gone-{name}"] {
+    admin.send(invitation(guest, "{guest}@example.com"))
+  }
+
+  admin.send(Server.people.withdraw(id_of(admin, "gone-{name}")))
+
+  // The search reads no mail, so this shows it a code without using the code up.
+  expect anonymous()
+      .send(Server.reset.set_password(mailed_code("late-{name}", since), "short")) fails e
+    and e.kind is :invalid
+
+  customer.people.insert(0, admin)
+  customer
 }
 
 // Opens a survey that no other employee is asked, and returns its id.
