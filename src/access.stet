@@ -33,17 +33,32 @@ pub fn branch_figures(db: State, user_id: Str, survey_id: Str) -> List<TeamFigur
     result == rows.filter(row => is_in_branch(db, user_id, row.unit))
   }
 
+  claim result == branch_of(db, user_id, survey_id)
+
   if db.teams_managed_by(user_id).is_empty() { return [] }  // Most people manage nothing.
   stored = db.reports.get(survey_id) else return []
   rows = stored.read(private_rows.read_as(stored.owner)) else return []
-  rows.filter(row => row.unit.path().any(id => is_manager(db, user_id, id)))
+  rows.filter(row => may_see(db, user_id, row.unit))
+}
+
+fn may_see(db: State, user_id: Str, unit: Unit) -> Bool {
+  claim result == is_in_branch(db, user_id, unit)
+
+  unit.path().any(id => is_manager(db, user_id, id))
 }
 
 fn is_manager(db: State, user_id: Str, team_id: Str) -> Bool {
   db.teams.get(team_id)?.managers.has(user_id) == true
 }
 
-pub spec fn is_in_branch(db: State, user_id: Str, unit: Unit) -> Bool {
+pub spec fn branch_of(db: State, user_id: Str, id: Str) -> [TeamFigures] {
+  opaque
+
+  rows = ballot_box.contents(db.reports.row(id)) else return []
+  rows.filter(row => is_in_branch(db, user_id, row.unit))
+}
+
+spec fn is_in_branch(db: State, user_id: Str, unit: Unit) -> Bool {
   manages(db, user_id, unit.id) or any id in unit.above { manages(db, user_id, id) }
 }
 

@@ -2,10 +2,9 @@
 import calls
 import server/backend { User }
 import ./access
-import ./ballot_box
 import ./report { Figure, TeamFigures }
 import ./state { State }
-import ./survey { Plan, Stage }
+import ./survey { Plan, Stage, Survey }
 
 // `above` stops at the top of the manager's branch, so it has no id from outside.
 pub data ResultTeam { key id: Text, name: Text, above: List<Text>, figures: List<Figure> }
@@ -17,13 +16,23 @@ pub data Results { key id: Text, plan: Plan, stage: Stage, teams: List<ResultTea
 export query mine(user: User, db: State) -> List<Results> {
   claim succeeds and every found in result { is_theirs(found, db, user.id) }
 
-  var all = db.surveys.all().reversed().keys().filter_map(id => find(db, user.id, id))
-  for edit found in all { found.teams.retain(team => team.above.is_empty()) }
+  only_tops(db.surveys.all().to_list().reversed().map(((id, _)) => find(db, user.id, id)))
+}
+
+fn only_tops(take found: List<Results?>) -> List<Results> {
+  var all = List<Results>()
+  for item in take found {
+    var kept = item else continue
+    kept.teams.retain(team => team.above.is_empty())
+    all.push(kept)
+  }
+
   all
 }
 
 export query one(user: User, db: State, id: Text) -> Results {
-  claim succeeds == (db.surveys.row(id) is not none and not branch_of(db, user.id, id).is_empty())
+  claim succeeds
+    == (db.surveys.row(id) is not none and not access.branch_of(db, user.id, id).is_empty())
   claim if succeeds {
     result.id == id and is_theirs(result, db, user.id) and is_whole(result, db, user.id)
   }
@@ -39,9 +48,13 @@ export query previous(user: User, db: State, id: Text) -> Results? {
     }
 
   current = try find(db, user.id, id)
+  find(db, user.id, try last_before(current, db.surveys.all().to_list()))
+}
+
+fn last_before(current: Results, surveys: [(Text, Survey)]) -> Text? {
   :closed(closed_at) = current.stage else return none
   var earlier = List<(Moment, Text)>()
-  for (other_id, other) in db.surveys.all().to_list() {
+  for (other_id, other) in surveys {
     shares_question =
       other.plan.questions.any(it => current.plan.questions.any(ours => ours.text == it.text))
     if shares_question and other.stage is :closed(at) and at < closed_at {
@@ -49,19 +62,22 @@ export query previous(user: User, db: State, id: Text) -> Results? {
     }
   }
 
-  find(db, user.id, (try earlier.max()).1)
+  (try earlier.max()).1
 }
 
 fn find(db: State, user_id: Str, id: Str) -> Results? {
   claim (result is not none)
-    == (db.surveys.row(id) is not none and not branch_of(db, user_id, id).is_empty())
+    == (db.surveys.row(id) is not none and not access.branch_of(db, user_id, id).is_empty())
   claim if result is some(found) {
     found.id == id and is_theirs(found, db, user_id) and is_whole(found, db, user_id)
   }
 
-  rows = access.branch_figures(db, user_id, id)
+  results_from(id, db.surveys.get(id), access.branch_figures(db, user_id, id))
+}
+
+fn results_from(id: Str, saved: Survey?, rows: [TeamFigures]) -> Results? {
   if rows.is_empty() { return none }
-  closed = try db.surveys.get(id)
+  closed = try saved
   Results { id, plan: closed.plan, stage: closed.stage, teams: shown_teams(rows) }
 }
 
@@ -77,14 +93,9 @@ fn shown_teams(rows: [TeamFigures]) -> List<ResultTeam> {
 
 // ## What the claims mean
 
-spec fn branch_of(db: State, user_id: Str, id: Str) -> [TeamFigures] {
-  rows = ballot_box.contents(db.reports.row(id)) else return []
-  rows.filter(row => access.is_in_branch(db, user_id, row.unit))
-}
-
 // Each team is in the user's branch, has the report's figures for it, and names none from outside.
 spec fn is_theirs(found: Results, db: State, user_id: Str) -> Bool {
-  branch = branch_of(db, user_id, found.id)
+  branch = access.branch_of(db, user_id, found.id)
   every team in found.teams {
     (any row in branch {
       row.unit.id == team.id and row.unit.name == team.name and row.figures == team.figures
@@ -97,6 +108,7 @@ spec fn is_theirs(found: Results, db: State, user_id: Str) -> Bool {
 
 // No team of theirs is left out, and the questions are that survey's.
 spec fn is_whole(found: Results, db: State, user_id: Str) -> Bool {
-  found.teams.map(team => team.id) == branch_of(db, user_id, found.id).map(row => row.unit.id)
+  found.teams.map(team => team.id)
+      == access.branch_of(db, user_id, found.id).map(row => row.unit.id)
     and db.surveys.row(found.id)?.plan == found.plan
 }

@@ -185,6 +185,23 @@ test "a reply is counted once, even if the server crashes or its disk fails" wit
   })
 }
 
+test "surveys that close at one moment are listed newest first, and compared with an earlier one"
+    with scenarios {
+  play(() => {
+    acme = Acme()
+    (earlier, deadline) = (acme.surveyed(), Clock.now() + 1h)
+    (first, second) = (opened(acme.admin, spring, deadline), opened(acme.admin, spring, deadline))
+    _ = opened(acme.admin, spring, deadline + 24h * 365 * 5_000)
+    wait(61m)
+    listed = acme.tech_boss.send(Server.results.mine())
+    expect listed.map(it => copy it.id) == [second, first, earlier]
+    expect listed.all(it => it.teams.map(team => copy team.name) == ["Tech"])
+    for id in [first, second] {
+      expect acme.tech_boss.send(Server.results.previous(id))?.id == earlier
+    }
+  })
+}
+
 test "a deleted survey leaves nothing to see" with scenarios {
   play(() => {
     acme = Acme()

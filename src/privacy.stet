@@ -1,0 +1,46 @@
+// Proves that a manager's results depend only on the surveys and on their own branch of each
+// report. So neither a reply nor a refusal can give away a tally, another branch, or who replied.
+// Nothing calls this code. Add any new query of results.stet here.
+import server/backend { User }
+import ./access
+import ./results
+import ./state { State }
+
+// The two may differ in every other way.
+spec fn look_alike(one: State, other: State, user: User) -> Bool {
+  identical(one.surveys, other.surveys) and every id: Text {
+    access.branch_of(one, user.id, id) == access.branch_of(other, user.id, id)
+  }
+}
+
+pub fn one_keeps_secrets(db: State, other: State, user: User, id: Text) -> ProofOnly<Bool>
+    fails nothing {
+  claim result
+
+  first = outcome(() => results.one(user, db, id))
+  second = outcome(() => results.one(user, other, id))
+  proof_only(not look_alike(db, other, user) or identical(first, second))
+}
+
+pub fn previous_keeps_secrets(db: State, other: State, user: User, id: Text) -> ProofOnly<Bool>
+    fails nothing {
+  claim result
+
+  first = outcome(() => results.previous(user, db, id))
+  second = outcome(() => results.previous(user, other, id))
+  proof_only(not look_alike(db, other, user) or identical(first, second))
+}
+
+pub fn mine_keeps_secrets(db: State, other: State, user: User) -> ProofOnly<Bool> fails nothing {
+  claim result
+
+  first = outcome(() => results.mine(user, db))
+  second = outcome(() => results.mine(user, other))
+  proof_only(not look_alike(db, other, user) or identical(first, second))
+}
+
+type Outcome<T, E> = replied(T) | refused(E)
+
+fn outcome<T, E>(query: fn() -> T fails E) -> Outcome<T, E> {
+  :replied(query() catch refusal { return :refused(refusal) })
+}
