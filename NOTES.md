@@ -7,6 +7,7 @@
 3. **Should the minimum allow for insiders?** Whoever knows some of a group's ratings can take them out: a manager their own, or an administrator those of accounts that they made up. The app counts replies and can't tell. So the minimum is never below 3, and the administrator is trusted to list real people.
 4. **May an administrator see results?** The spec gives them to managers, so an administrator sees only the branches that they manage. They can appoint themselves, which shows on the chart.
 5. **Whose branch is it after a reorganization?** Results follow the chart as it was when the survey opened. They're shown to whoever manages each of those teams today.
+6. **Should one survey's figures be guarded against another's?** If a team of five gains a person, and the five rate a statement as they did last time, the two averages give the newcomer's rating away, roughly. The app can't tell whether they did, and the spec only subtracts subgroups, so each survey is judged by itself.
 
 ## Rules that must always hold
 
@@ -24,11 +25,13 @@
 - A survey goes from draft to open to closed, and never back.
 - Once it's open, its questions, its minimum and its copy of the chart don't change.
 - Each person replies at most once, for themselves, while the survey is open. A reply can't be changed or taken back.
-- A reply adds at most one rating to each question, in its author's own team.
+- A reply adds at most one rating to each question, in its author's own team. Every reply that's accepted is counted.
+- A closed survey has a report, and the totals behind it are gone.
 
 **Results**
 - No screen shows one person's ratings, not even to that person.
 - Nobody sees a figure before the survey closes, and no figure changes afterward.
+- A published count and average are those of that team's branch, for that question. No figure is withheld without need.
 - Counting each question separately, no published figure covers fewer people than the minimum.
 - What remains of a published figure, after subtracting its published subgroups, covers nobody or at least the minimum.
 - The same figures are withheld from every manager, so comparing screens uncovers nothing.

@@ -18,30 +18,47 @@ To check a change, run `stet prove --thorough` and `stet test --thorough --scrip
 
 ## What's proved, and what's tested
 
-**Proved**
-- Given a tree of teams and how many replied in each, the choice of what to publish never includes a team below the minimum. Subtracting any selection of a published team's published subgroups leaves nobody, or at least the minimum. The top team is published whenever it has enough replies.
-- Only four functions can look inside a tally or a report: the rules, adding a reply, counting at closing, and fetching a branch. Each row that the last gives is for a team that the person named manages, or one that the report has under it. It gives nothing until there's a report.
-- A report is written only as its survey closes, and is never edited. A survey never goes back a stage, and its questions, minimum and chart are fixed once it's open.
-- A person is marked as having replied only by themselves, while the survey takes replies, and the mark stays until the survey is deleted.
+**Proved about the figures,** however a survey closes, and for each question by itself
+- A published count and average are those of that team's whole branch, from that survey's tallies, rounded half up to a tenth.
+- No published figure covers fewer people than the survey's minimum. Taking any selection of published teams out of a published team leaves nobody, or at least the minimum.
+- A figure says that it had too few replies just when it did. The top team is published whenever it has enough.
+- The report's teams are those of the survey's saved chart, in the same places, less the branches in which nobody was asked.
+- The choice of what to withhold names a shield only if publishing it would uncover a few. That proof stops at the choice, and the audit checks the same of the report.
+
+**Proved about who sees them**
+- A survey's results have the report's figures for just the teams that the caller manages today, and those that were under them when it opened. The list of results and the comparison with last time have no other teams.
+- Those three queries, with their refusals, depend only on the surveys' wording, settings and stages, and on the caller's own branch of each report.
+- Only four functions can look inside a tally or a report: the rules, adding a reply, counting at closing, and fetching a branch.
+
+**Proved about replies**
+- A reply is accepted just when its sender was asked and hasn't replied, the survey takes replies, and it has a place for each question and at least one rating. Exactly those ratings are added to their team's tallies.
+- No route or job marks someone as having replied without counting a rating, or adds to a tally without marking the sender. Only they can make the mark, and it stays until the survey is deleted.
+- Asking everyone leaves out nobody who is in a team. Each counts toward a team on the survey's chart, which is their own if it's there, and that never changes.
+
+**Proved about saved data,** for every route and job, and also checked on every change
+- A survey never goes back a stage. It opens with the chart as it is then, and from then on its questions, minimum and chart are fixed.
+- It has a report just when it's closed, and that's never edited. It has tallies only while it's open, and people are only asked then. Deleting it leaves none of its chart, report or list of who was asked.
 - Only an administrator changes the teams, who is in them, or a survey, apart from its closing at its deadline. Nobody is left in a team that doesn't exist.
 
-**Checked on every change,** which is refused if it fails
-- A finished report passes the spec's subtraction, by code that's separate from the code that wrote it.
-- A tally grows only as its sender is marked as having replied, in their own team, by at most one rating for each question.
+The proofs take Stet's word for its store, and for who is signed in. They end at what the server sends, and don't show that a call never panics.
+
+**Checked as the server runs,** and the change is refused if one fails
+- Each report is audited, by code that's separate from the code that wrote it. It has to pass the spec's subtraction, match the saved chart and the tallies, leave no tally out, and need each of its shields.
+- At closing, the saved chart lists each team once, after its parent, and each tally fits the questions. The proofs about the figures start from there.
 - The teams form one tree, and only an administrator names people.
 
 **Only tested**
-- Building the tree from the chart, and the averages themselves. test/large.sh checks every figure of a survey of 1,000 people.
-- That no withheld neighbor could be published safely, with the other figures left as they are.
-- That each query asks for the person who is signed in, and that a manager gets all of their branch.
-- That no reply from the server gives away a rating, or how another branch rated. Scenes are played twice with different secrets, and the replies compared.
-- Accounts, mail, deadlines, crashes, and everything on the page.
+- That a fair report passes the audit, so that a survey can close. That's tried on every chart of five teams with up to three replies in each, and on generated ones. test/large.sh checks every published figure of a survey of 1,000 people.
+- Which earlier survey is compared, that the list of results is complete, which older team a newer one counts toward, and the forecast's headcounts.
+- That no other route gives away a rating, who replied, or how another branch rated. Scenes are played twice with different secrets, and the replies compared. They include two closed surveys, a reorganization and former managers.
+- Races, in every order of sending, and crashes during a reply or a closing.
+- Accounts, mail, deadlines, and everything on the page.
 
 **What it doesn't hide.** Replies are anonymous to the app's users, and not to whoever runs its server. The app keeps only teams' totals, and drops those at closing, but the store's files and backups record who made each change. Keep them away from managers. A count of replies can show who took part, and NOTES.md has the limits of averages.
 
 ## Reading the code
 
-Start with src/withholding.stet, which decides what's published. src/state.stet has the saved data and its rules, and src/access.stet says who sees what. The screens are in site/src/.
+Start with src/withholding.stet, which decides what's published, and src/report.stet, which turns that into figures. src/state.stet has the saved data and its rules, and src/access.stet says who sees what. A file's claims are defined at its end, and src/proofs/ has only the steps between them. The screens are in site/src/.
 
 The page uses Stet's data table, tree view, sortable list, dialogs, menus, tabs, toasts and MultiSelect. It leaves out tooltips, since the reason for withholding a figure should show without a pointer. Stet has no part for charts, so the bars are drawn by hand.
 

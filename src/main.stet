@@ -15,7 +15,7 @@ import server/saved_state
 import ./access
 import ./ballot_box
 import ./people
-import ./privacy
+import ./privacy  // so that a release proves it
 import ./routes
 import ./state { database }
 
