@@ -40,7 +40,7 @@ To check a change, run `stet prove --thorough` and `stet test --thorough --scrip
 - It has a report just when it's closed, and that's never edited. It has tallies only while it's open, and people are only asked then. Deleting it leaves none of its chart, report or list of who was asked.
 - Only an administrator changes the teams, who is in them, or a survey, apart from its closing at its deadline. Nobody is left in a team that doesn't exist.
 
-The proofs take Stet's word for its store, and for who is signed in. They end at what the server sends, and don't show that a call never panics.
+The proofs take Stet's word for its store, and for who is signed in. They end at what a query returns, and don't show that a call never panics.
 
 **Checked as the server runs,** and the change is refused if one fails
 - Each report is audited, by code that's separate from the code that wrote it. It has to pass the spec's subtraction, match the saved chart and the tallies, leave no tally out, and need each of its shields.

@@ -82,6 +82,9 @@ fn results_from(id: Str, saved: Survey?, rows: [TeamFigures]) -> Results? {
 }
 
 fn shown_teams(rows: [TeamFigures]) -> List<ResultTeam> {
+  claim result.map(team => team.id) == rows.map(row => row.unit.id)
+  claim every team in result { is_from(team, rows) }
+
   ids = Set.of(rows.map(row => copy row.unit.id))
   rows.map(row => ResultTeam {
     id: row.unit.id,
@@ -93,17 +96,18 @@ fn shown_teams(rows: [TeamFigures]) -> List<ResultTeam> {
 
 // ## What the claims mean
 
-// Each team is in the user's branch, has the report's figures for it, and names none from outside.
 spec fn is_theirs(found: Results, db: State, user_id: Str) -> Bool {
-  branch = access.branch_of(db, user_id, found.id)
-  every team in found.teams {
-    (any row in branch {
-      row.unit.id == team.id and row.unit.name == team.name and row.figures == team.figures
-    })
-      and every id in team.above {
-        any row in branch { row.unit.id == id }
-      }
-  }
+  every team in found.teams { is_from(team, access.branch_of(db, user_id, found.id)) }
+}
+
+// The team is in the branch, has the report's figures for it, and names no team from outside.
+spec fn is_from(team: ResultTeam, branch: [TeamFigures]) -> Bool {
+  (any row in branch {
+    row.unit.id == team.id and row.unit.name == team.name and row.figures == team.figures
+  })
+    and every id in team.above {
+      any row in branch { row.unit.id == id }
+    }
 }
 
 // No team of theirs is left out, and the questions are that survey's.
