@@ -115,6 +115,27 @@ test "a reorganization changes no figure, and a former manager loses the branch"
   })
 }
 
+test "a team that moves out of a branch is no longer shown to that branch's managers"
+    with scenarios {
+  play(() => {
+    acme = Acme()
+    (earlier, id) = (acme.surveyed(), opened(acme.admin, spring))
+    acme.admin.send(Server.teams.move(acme.team_ids["Web"], acme.team_ids["Sales"]))
+    acme.reply_to(id)
+    close_now(acme.admin, id)
+
+    // Web has never been under this manager.
+    acme.set_manager("Tech", "lab1", true)
+    for manager in [copy acme.tech_boss, copy acme.staff["lab1"]] {
+      expect seen_by(manager, id) == ["Tech", "-Lab"]
+      expect seen_by(manager, earlier) == ["Tech", "-Lab"]
+      expect manager.send(Server.results.previous(id))?.teams.size == 2
+    }
+
+    expect seen_by(acme.chief, id) == ["Acme", "-Sales", "-Tech", "--Lab", "--Web"]
+  })
+}
+
 test "a survey closes at its deadline, even after a restart" with scenarios {
   play(() => {
     acme = Acme()
