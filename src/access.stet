@@ -35,6 +35,15 @@ pub fn branch_figures(db: State, user_id: Str, survey_id: Str) -> List<TeamFigur
 
   claim result == branch_of(db, user_id, survey_id)
 
+  // Whatever an old chart says, nobody gets a team that today's has outside their branch.
+  claim every row in result {
+    every team in db.outline() {
+      if team.id == row.unit.id {
+        manages(db, user_id, team.id) or any id in team.above { manages(db, user_id, id) }
+      }
+    }
+  }
+
   if db.teams_managed_by(user_id).is_empty() { return [] }  // Most people manage nothing.
   stored = db.reports.get(survey_id) else return []
   rows = stored.read(private_rows.read_as(stored.owner)) else return []
