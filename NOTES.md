@@ -6,7 +6,7 @@
 2. **Should a unanimous average be withheld?** An average of 1.0 says what everyone who replied said, however many they are. It's published, because withholding a figure for its value would give that value away too.
 3. **Should the minimum allow for insiders?** Whoever knows some of a group's ratings can take them out: a manager their own, or an administrator those of accounts that they made up. The app counts replies and can't tell. So the minimum is never below 3, and the administrator is trusted to list real people.
 4. **May an administrator see results?** The spec gives them to managers, so an administrator sees only the branches that they manage. They can appoint themselves, which shows on the chart.
-5. **Whose branch is it after a reorganization?** Results follow the chart as it was when the survey opened. They're shown to whoever manages each of those teams today.
+5. **Whose branch is it after a reorganization?** Figures follow the chart as it was when the survey opened, and go to today's managers. They see a team only if it was in their branch then and still is, and a deleted team goes with the nearest one that it was under. A team that has left still counts in its old parent's figure, so subtraction may give its average, though never one of fewer than the minimum. The alternative is to hide the parent's figure too.
 6. **Should one survey's figures be guarded against another's?** If a team of five gains a person, and the five rate a statement as they did last time, the two averages give the newcomer's rating away, roughly. The app can't tell whether they did, and the spec only subtracts subgroups, so each survey is judged by itself.
 
 ## Rules that must always hold

@@ -25,7 +25,7 @@ fn find_asked(db: State, user: User, id: Str) -> Asked? {
   Asked { id, seat: try db.seats.get((id, user.id)), survey: try db.surveys.get(id) }
 }
 
-// The rows of a closed survey's report that are in the user's branches.
+// The rows of a closed survey's report that were in the user's branches, and still are.
 pub fn branch_figures(db: State, user_id: Str, survey_id: Str) -> List<TeamFigures> {
   claim every row in result { is_in_branch(db, user_id, row.unit) }
   claim if db.reports.row(survey_id) is none { result.is_empty() }
@@ -47,11 +47,23 @@ pub fn branch_figures(db: State, user_id: Str, survey_id: Str) -> List<TeamFigur
   if db.teams_managed_by(user_id).is_empty() { return [] }  // Most people manage nothing.
   stored = db.reports.get(survey_id) else return []
   rows = stored.read(private_rows.read_as(stored.owner)) else return []
-  rows.filter(row => may_see(db, user_id, row.unit))
+  today = todays_branch(db, user_id)
+  rows.filter(row => {
+    is_led_by(db, user_id, row.unit) and successor(db, row.unit) is some(id) and today.has(id)
+  })
 }
 
-fn may_see(db: State, user_id: Str, unit: Unit) -> Bool {
-  claim result == is_in_branch(db, user_id, unit)
+fn todays_branch(db: State, user_id: Str) -> Set<Text> {
+  claim every id: Text { result.has(id) == oversees_today(db, user_id, id) }
+
+  Set.of(db.outline().filter(unit => is_led_by(db, user_id, unit)).map(unit => copy unit.id))
+}
+
+// The team itself, or if it has been deleted, the nearest one above it that hasn't.
+fn successor(db: State, unit: Unit) -> Text? { unit.path().last_where(id => db.teams.has(id)) }
+
+fn is_led_by(db: State, user_id: Str, unit: Unit) -> Bool {
+  claim result == oversees(db, user_id, unit)
 
   unit.path().any(id => is_manager(db, user_id, id))
 }
@@ -68,6 +80,16 @@ pub spec fn branch_of(db: State, user_id: Str, id: Str) -> [TeamFigures] {
 }
 
 spec fn is_in_branch(db: State, user_id: Str, unit: Unit) -> Bool {
+  oversees(db, user_id, unit)
+    and successor(db, unit) is some(id)
+    and oversees_today(db, user_id, id)
+}
+
+spec fn oversees_today(db: State, user_id: Str, team_id: Str) -> Bool {
+  any unit in db.outline() { unit.id == team_id and oversees(db, user_id, unit) }
+}
+
+spec fn oversees(db: State, user_id: Str, unit: Unit) -> Bool {
   manages(db, user_id, unit.id) or any id in unit.above { manages(db, user_id, id) }
 }
 

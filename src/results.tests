@@ -136,6 +136,26 @@ test "a team that moves out of a branch is no longer shown to that branch's mana
   })
 }
 
+test "a deleted team follows the one that it was under, and a team that returns is shown again"
+    with scenarios {
+  play(() => {
+    acme = Acme()
+    (lab, web) = (acme.team_ids["Lab"], acme.team_ids["Web"])
+    acme.admin.send(Server.teams.move(lab, web))
+    id = acme.surveyed()
+    acme.admin.send(Server.teams.move(web, acme.team_ids["Sales"]))
+    expect seen_by(acme.tech_boss, id) == ["Tech"]
+    acme.admin.send(Server.teams.move(lab, acme.team_ids["Tech"]))
+    expect seen_by(acme.tech_boss, id) == ["Tech", "-Lab"]
+
+    acme.admin.send(Server.teams.place([id_of(acme.admin, "lab1")], web))
+    acme.admin.send(Server.teams.remove(lab))
+    expect seen_by(acme.tech_boss, id) == ["Tech"]
+    acme.admin.send(Server.teams.move(web, acme.team_ids["Tech"]))
+    expect seen_by(acme.tech_boss, id) == ["Tech", "-Web", "--Lab"]
+  })
+}
+
 test "a survey closes at its deadline, even after a restart" with scenarios {
   play(() => {
     acme = Acme()

@@ -81,6 +81,11 @@ pub fn State.outline(self) -> List<Unit> { outline_of(@teams) }
 fn outline_of(teams: store.Table<Text, Team, store.InMemory, TeamIndexes>) -> List<Unit> {
   claim chart.is_outline(result)
 
+  // Who sees a team goes by its place here, so that has to be its saved one.
+  claim every unit in result {
+    teams.row(unit.id) is some(team) and team.parent == unit.above.last()
+  }
+
   chart.outline(teams.all().to_map())
 }
 
