@@ -111,6 +111,17 @@ test "a pasted list is invited into a team, all or none, and can then be moved"
   })
 }
 
+test "a list that gives two people one address is refused" with scenarios {
+  play(() => {
+    admin = signed_in("admin")
+    ann = Invitee { name: "Ann", email: "ann@example.com" }
+    bo = Invitee { name: "Bo", email: "Ann@Example.com" }
+    expect admin.send(Server.people.invite([ann, bo], none)) fails e
+      and e.message == "Ann@Example.com is in the list twice."
+    expect admin.send(Server.people.list()).size == 1
+  })
+}
+
 test "an admin corrects a name" with scenarios, test_tabs {
   play(() => {
     tab = signed_in("admin").open_tab("/people")
