@@ -122,6 +122,33 @@ test "a list that gives two people one address is refused" with scenarios {
   })
 }
 
+// The administrator has an account already, and Bo has been invited.
+test "everyone in a list gets an account of their own, or else nothing changes" with scenarios {
+  play(() => {
+    admin = signed_in("admin")
+    admin.send(invitation("Bo", "bo@example.com"))
+    before = admin.send(Server.people.list())
+    invitees = List.filled_by(each(2, 3), at => Invitee {
+      name: "Person {at}",
+      email: each("ann@example.com", "ANN@Example.com", "bo@example.com", "admin@example.com"),
+    })
+
+    is_accepted = admin.post_call(Server.people.invite(invitees, none)).status() == 200
+    mailboxes = Set.of(invitees.map(it => it.email.lower_ascii()))
+    after = admin.send(Server.people.list())
+    if is_accepted {
+      for invitee in invitees {
+        expect after.any(it => it.name == invitee.name and it.email == invitee.email.lower_ascii())
+      }
+    } else {
+      expect after == before
+    }
+
+    expect is_accepted
+      == (mailboxes.size == invitees.size and not mailboxes.has("admin@example.com"))
+  })
+}
+
 test "an admin corrects a name" with scenarios, test_tabs {
   play(() => {
     tab = signed_in("admin").open_tab("/people")
