@@ -43,7 +43,8 @@
 - Teams under one parent have different names, and are listed by name. Only a team with no people or teams in it can be deleted.
 - A team can have several managers, and they can be members of any team or of none.
 - Disabling someone takes them off the chart, as a member and as a manager. Enabling them doesn't put them back.
-- A pasted list of people is invited whole or not at all.
+- A pasted list of people is invited whole or not at all. One that repeats an address is refused.
+- Inviting an address again before it's accepted sends a new link, and replaces the name, and the team if one is chosen. It never takes away the administrator's role.
 - A survey has 1 to 20 different questions. Its minimum is from 3 to 1,000, and starts at 5.
 - Opening a survey asks everyone who is in a team, even if they haven't accepted their invitation yet. Moving someone afterward doesn't change which team they count toward.
 - An administrator can add newcomers to an open survey. If their team is newer than the survey, they count toward the nearest older team above it.

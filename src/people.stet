@@ -70,9 +70,11 @@ data Invitations { invitees: List<Invitee>, team: Text? }
 
 Invitations is backend.Change {
   fn save(self, staff: Staff, edit db: State, edit tx: Tx) {
+    var invited = Set<Text>()  // by account, since an address has several spellings
     for invitee in @invitees {
       check_can_invite(tx, invitee.email)
       member = password_reset.invite(edit tx, invitee.email, members.as_staff(staff), database)
+      if not invited.add(member.id) { fail calls.invalid("{invitee.email} is in the list twice.") }
       if invitee.is_admin {
         members.set_role(edit tx, member.id, Role.admin.rank(), members.as_staff(staff), database)
       }

@@ -138,7 +138,9 @@ test "everyone in a list gets an account of their own, or else nothing changes" 
     after = admin.send(Server.people.list())
     if is_accepted {
       for invitee in invitees {
-        expect after.any(it => it.name == invitee.name and it.email == invitee.email.lower_ascii())
+        expect after.any(
+          it => it.name == invitee.name and it.email.equals_no_case_ascii(invitee.email)
+        )
       }
     } else {
       expect after == before
