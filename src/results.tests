@@ -1,4 +1,4 @@
-import calls { Seen }
+import calls { Edit, Seen }
 import test_tabs { css, role }
 import server/scenarios { TestClient, kill, start, stored_rows, wait }
 import ./account { signed_in }
@@ -358,5 +358,17 @@ test "the spreadsheet has the manager's branch, and withholds the same figures"
       "Tech / Web,I like my work.,,,Shields a small group",
       "Tech / Web,I feel heard.,4.3,3,",
     ]
+  })
+}
+
+test "the spreadsheet says that it's UTF-8, so that Excel keeps its accents"
+    with scenarios, test_tabs {
+  play(() => {
+    acme = Acme()
+    _ = acme.admin.send(Server.teams.rename(acme.team_ids["Tech"], Edit.of("Tech", "Zürich")))
+    tab = acme.tech_boss.open_tab("/results/{acme.surveyed()}")
+    tab.click("Download CSV")
+    sheet = copy tab.downloads()[0].body
+    expect sheet.starts_with("\u{feff}Team,") and sheet.contains("Zürich / Web,")
   })
 }
