@@ -17,7 +17,7 @@ pub fn write(found: Results) -> Text {
     }
   }
 
-  sheet.take_text()
+  "\u{feff}{sheet.take_text()}"  // Without this mark, Excel garbles whatever isn't ASCII.
 }
 
 fn cells_for(figure: Figure) -> List<Text> {
