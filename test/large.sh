@@ -1,4 +1,4 @@
 #!/bin/sh
 # Runs a whole survey of a large organization through the built server.
 cd "$(dirname "$0")" || exit
-exec python3 support/large.py "$PROGRAM"
+exec python3 -B support/large.py "$PROGRAM"

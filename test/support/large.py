@@ -1,48 +1,12 @@
 """Surveys 1,000 people in 200 teams on 20 questions, and checks each figure against their ratings."""
-import json, os, random, re, socket, subprocess, sys, tempfile, time
+import random, re, time
 from collections import Counter
 from concurrent.futures import ThreadPoolExecutor
-from http.client import HTTPConnection
+
+from server import PASSWORD, call, sign_in, wait_for, with_new_server
 
 PEOPLE, TEAMS, QUESTIONS, MINIMUM = 1000, 200, 20, 5
-PASSWORD = "a-long-password"
 rng = random.Random(1)
-
-with socket.socket() as probe:
-    probe.bind(("127.0.0.1", 0))
-    PORT = probe.getsockname()[1]
-
-
-def post(cookie, route, args):
-    connection = HTTPConnection("127.0.0.1", PORT, timeout=60)
-    headers = {"content-type": "application/json", "origin": f"http://127.0.0.1:{PORT}", "cookie": cookie}
-    connection.request("POST", f"/_calls/{route}", json.dumps(args), headers)
-    reply = connection.getresponse()
-    body = reply.read()
-    assert reply.status == 200, (route, reply.status, body)
-    return reply, json.loads(body)
-
-
-def call(cookie, route, **args):
-    return post(cookie, route, args)[1]
-
-
-def sign_in(name):
-    reply, _ = post("", "account/sign_in", {"email": f"{name}@example.com", "password": PASSWORD})
-    return reply.getheader("set-cookie").split(";")[0]
-
-
-def wait_for(what, attempt):
-    for _ in range(600):
-        if result := attempt():
-            return result
-        time.sleep(0.1)
-    sys.exit(f"gave up waiting for {what}")
-
-
-def is_listening():
-    with socket.socket() as client:
-        return client.connect_ex(("127.0.0.1", PORT)) == 0
 
 
 def build_chart(admin):
@@ -86,7 +50,6 @@ def check_question(figures, rated):
 
 
 def run_survey(log_path):
-    wait_for("the server", is_listening)
     admin = sign_in("admin")
     placed = build_chart(admin)
     ratings = [[rng.choice([None, 1, 2, 3, 3, 4, 4, 5]) for _ in range(QUESTIONS)] for _ in placed]
@@ -107,12 +70,4 @@ def run_survey(log_path):
         check_question({team["id"]: team["figures"][question] for team in teams}, rated)
 
 
-with tempfile.TemporaryDirectory() as folder, open(f"{folder}/log", "w") as log:
-    settings = {"PORT": str(PORT), "DATA": f"{folder}/data", "SMTP": "log"}
-    first_admin = {"ADMIN_EMAIL": "admin@example.com", "ADMIN_PASSWORD": PASSWORD}
-    server = subprocess.Popen([sys.argv[1]], env=os.environ | settings | first_admin, stdout=log, stderr=log)
-    try:
-        run_survey(log.name)
-    finally:
-        server.terminate()
-        server.wait()
+with_new_server(run_survey)
