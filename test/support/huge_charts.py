@@ -1,0 +1,39 @@
+"""Surveys charts that are large enough to strain a request's memory."""
+from server import call, sign_in, with_new_server
+
+
+def add_team(admin, parent, number):
+    """Adds a team with one person in it, and with the longest name that there can be."""
+    team = call(admin, "teams/add", parent=parent, name=str(number).ljust(60, "𠮷"))
+    call(admin, "people/invite", invitees=[{"name": "P", "email": f"p{number}@example.com"}], team=team)
+    return team
+
+
+def add_chain(admin, levels):
+    """Adds teams that are each under the last, with the administrator managing them. Returns the lowest."""
+    team = add_team(admin, None, 0)
+    call(admin, "teams/set_manager", id=team, person=call(admin, "people/list")[0]["id"], is_manager=True)
+    for number in range(1, levels):
+        team = add_team(admin, team, number)
+    return team
+
+
+def open_survey(admin):
+    questions = [{"id": n, "text": f"Statement {n}"} for n in range(20)]
+    survey = call(admin, "surveys/add", plan={"title": "Huge", "questions": questions})
+    call(admin, "surveys/open", seen=call(admin, "surveys/one", id=survey))
+    return survey
+
+
+def deep_chart_is_refused_or_closes(_log_path):
+    admin = sign_in("admin")
+    add_chain(admin, 1400)
+    try:
+        survey = open_survey(admin)
+    except AssertionError as refusal:
+        assert "too large to survey" in str(refusal), refusal
+    else:
+        call(admin, "surveys/close", id=survey)
+
+
+with_new_server(deep_chart_is_refused_or_closes)
