@@ -88,6 +88,15 @@ pub fn is_one_tree(teams: Map<Text, Team>) -> Bool {
   teams.count((_, team) => team.parent is none) <= 1 and outline(teams).size == teams.size
 }
 
+// A survey is counted in one change, which has to fit in a request's memory. slow/huge_charts.sh
+// closes one at these limits.
+pub const max_teams = 10_000
+pub const max_levels = 30
+
+pub fn can_be_counted(units: [Unit]) -> Bool {
+  units.size <= max_teams and units.all(unit => unit.above.size < max_levels)
+}
+
 // For a list that was saved, which a proof knows nothing about.
 pub fn holds_together(units: [Unit]) -> Bool {
   claim result == is_outline(units)

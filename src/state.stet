@@ -158,6 +158,12 @@ pub State is saved_state.Stored {
     )
     proved require kept_copy
 
+    kept_size = tx.keeps_rule(
+      "a survey only opens with a chart that's small enough to count",
+      survey_rules.charts_can_be_counted(before, after),
+    )
+    proved require kept_size
+
     kept_seats = tx.keeps_rule(
       "people are only asked while a survey is open, and stay in their teams",
       survey_rules.seats_stay_put(before, after),

@@ -235,6 +235,27 @@ test "a survey opens with the chart as it is then" {
   expect broken_by_opening(none) == "a survey has a chart just when it has been opened"
 }
 
+fn broken_by_growing(levels: Int, teams: Int) -> Text {
+  broken_by(with_draft(), "admin", db => {
+    var parent = Text("web")
+    for number in 3..=teams {
+      db.teams.put("{number}", Team { name: "Team", parent })
+      if number < levels { parent = "{number}" }
+    }
+
+    db.surveys.put("s", Survey { plan: spring, stage: open })
+    db.charts.put("s", db.outline())
+  })
+}
+
+test "a survey only opens with a chart that's small enough to count" {
+  rule = "a survey only opens with a chart that's small enough to count"
+  expect broken_by_growing(levels: 30, teams: 30) == ""
+  expect broken_by_growing(levels: 31, teams: 31) == rule
+  expect broken_by_growing(levels: 3, teams: 10_000) == ""
+  expect broken_by_growing(levels: 3, teams: 10_001) == rule
+}
+
 test "a draft has no chart and no seats" {
   expect broken_by(with_draft(), "admin", db => db.charts.put("s", db.outline()))
     == "a survey has a chart just when it has been opened"

@@ -2,6 +2,7 @@
 import server/private_rows { Reader }
 import ./audit
 import ./ballot_box
+import ./chart
 import ./state { State }
 import ./survey { Seat }
 import ./tally { Tally }
@@ -43,6 +44,13 @@ pub fn charts_are_todays(before: State, after: State) -> Bool {
     before.charts,
     (_, _, saved) => saved is none or saved == after.outline(),
   )
+}
+
+pub fn charts_can_be_counted(before: State, after: State) -> Bool {
+  after.charts.all_changes(before.charts, (_, _, saved) => {
+    units = saved else return true
+    chart.can_be_counted(units)
+  })
 }
 
 pub fn each_replies_once(before: State, after: State, user_id: Str, now: Moment) -> Bool {

@@ -36,4 +36,16 @@ def deep_chart_is_refused_or_closes(_log_path):
         call(admin, "surveys/close", id=survey)
 
 
+def largest_chart_closes(_log_path):
+    admin = sign_in("admin")
+    parent = add_chain(admin, 29)
+    for number in range(29, 10_000):
+        add_team(admin, parent, number)
+    survey = open_survey(admin)
+    call(admin, "surveys/close", id=survey)
+    assert len(call(admin, "results/one", id=survey)["teams"]) == 10_000
+    assert len(call(admin, "surveys/forecast", id=survey)) == 10_000
+
+
 with_new_server(deep_chart_is_refused_or_closes)
+with_new_server(largest_chart_closes)
