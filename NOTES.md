@@ -46,6 +46,7 @@
 - A pasted list of people is invited whole or not at all. One that repeats an address is refused.
 - Inviting an address again before it's accepted sends a new link, and replaces the name, and the team if one is chosen. It never takes away the administrator's role.
 - A survey has 1 to 20 different questions. Its minimum is from 3 to 1,000, and starts at 5.
+- A survey can't be opened while the chart has over 10,000 teams or 30 levels, since a much larger one couldn't be closed.
 - Opening a survey asks everyone who is in a team, even if they haven't accepted their invitation yet. Moving someone afterward doesn't change which team they count toward.
 - An administrator can add newcomers to an open survey. If their team is newer than the survey, they count toward the nearest older team above it.
 - Someone who is disabled still counts as asked, since dropping them would show whether they had replied. Someone whose invitation is withdrawn doesn't.

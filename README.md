@@ -14,7 +14,7 @@ A staff survey that reports ratings down an organization chart. It withholds sma
 
 Open http://127.0.0.1:8081 and sign in, and the home screen leads you through the rest. `stet run` prints the mail that it would send, with each invitation's link. It needs Node 22.15 or later.
 
-To check a change, run `stet prove --thorough` and `stet test --thorough --scripts`. The tests also need Chromium and Python 3.
+To check a change, run `stet prove --thorough` and `stet test --thorough --scripts`. The tests also need Chromium and Python 3. If you change how a survey is counted, run `stet build` and slow/huge_charts.sh too.
 
 ## What's proved, and what's tested
 
@@ -36,7 +36,7 @@ To check a change, run `stet prove --thorough` and `stet test --thorough --scrip
 - Asking everyone leaves out nobody who is in a team. Each counts toward a team on the survey's chart, which is their own if it's there, and that never changes.
 
 **Proved about saved data,** for every route and job, and also checked on every change
-- A survey never goes back a stage. It opens with the chart as it is then, and from then on its questions, minimum and chart are fixed.
+- A survey never goes back a stage. It opens with the chart as it is then, which is within the limits on its size, and from then on its questions, minimum and chart are fixed.
 - It has a report just when it's closed, and that's never edited. It has tallies only while it's open, and people are only asked then. Deleting it leaves none of its chart, report or list of who was asked.
 - Only an administrator changes the teams, who is in them, or a survey, apart from its closing at its deadline. Nobody is left in a team that doesn't exist.
 
@@ -48,7 +48,7 @@ The proofs take Stet's word for its store, and for who is signed in. They end at
 - The teams form one tree, and only an administrator names people.
 
 **Only tested**
-- That a fair report passes the audit, so that a survey can close. That's tried on every chart of five teams with up to three replies in each, and on generated ones. test/large.sh checks every published figure of a survey of 1,000 people.
+- That a fair report passes the audit, so that a survey can close. That's tried on every chart of five teams with up to three replies in each, and on generated ones. test/large.sh checks every published figure of a survey of 1,000 people, and slow/huge_charts.sh that the largest chart, with no replies, can be counted in a request's memory.
 - Which earlier survey is compared, that the list of results is complete, which older team a newer one counts toward, whose branch a deleted team is still in, and the forecast's headcounts.
 - That no other route gives away a rating, who replied, or how another branch rated. Scenes are played twice with different secrets, and the replies compared. They include two closed surveys, a reorganization and former managers.
 - Races, in every order of sending, and crashes during a reply or a closing.

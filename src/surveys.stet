@@ -77,8 +77,15 @@ export mutation open(
     fail calls.invalid("There's nobody to ask. Place people in teams first.")
   }
 
+  units = db.outline()
+  if not chart.can_be_counted(units) {
+    fail calls.invalid(
+      "The chart is too large to survey. Keep it to {chart.max_teams.with_commas()} teams and {chart.max_levels} levels."
+    )
+  }
+
   db.surveys.put(id, Survey { plan, stage: :open(deadline) })
-  db.charts.put(id, db.outline())
+  db.charts.put(id, units)
   roll.ask_everyone(edit db, edit tx, id)
 }
 

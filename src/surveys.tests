@@ -41,6 +41,18 @@ test "a survey isn't opened with nobody to ask, too late, or unread" with scenar
   })
 }
 
+test "a chart that's too deep can't be surveyed until it's made shallower" with scenarios {
+  play(() => {
+    admin = signed_in("admin")
+    var lowest = add_team(admin, none, "Acme")
+    _ = hired("ann", lowest)
+    for level in 2..=31 { lowest = add_team(admin, lowest, "Level {level}") }
+    expect opened(admin, spring) fails e and e.message.contains("10,000 teams and 30 levels")
+    admin.send(Server.teams.remove(lowest))
+    close_now(admin, opened(admin, spring))
+  })
+}
+
 test "one administrator's edit doesn't undo another's, and nor does a late delete" with scenarios {
   play(() => {
     admin = signed_in("admin")
