@@ -28,7 +28,7 @@ To check a change, run `stet prove --thorough` and `stet test --thorough --scrip
 **Proved about who sees them**
 - A survey's results have the report's figures for just the teams that the caller manages today, and those that were under them when it opened and are still in the caller's branch. The list of results and the comparison with last time have no other teams.
 - Those three queries, with their refusals, depend only on the surveys' wording, settings and stages, and on the caller's own branch of each report.
-- Only four functions can look inside a tally or a report: the rules, adding a reply, counting at closing, and fetching a branch.
+- Only four functions can read a tally or a report: the rules, adding a reply, counting at closing, and fetching a branch. Only those three queries can fetch a branch. Other code could still see who replied, or test a guess at a tally, and that none gives those away is only tested.
 
 **Proved about replies**
 - A reply is accepted just when its sender was asked and hasn't replied, the survey takes replies, and it has a place for each question and at least one rating. Exactly those ratings are added to their team's tallies.

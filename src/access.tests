@@ -144,6 +144,21 @@ test "an administrator who manages everyone can't tell who replied, or what they
   })
 }
 
+// Watching an average move would give away each reply as it came.
+test "nobody can tell how an open survey is going, even once it has enough replies" with scenarios {
+  set_time_limit(5m)
+  two_worlds.run(play, worlds => {
+    acme = Acme()
+    id = opened(acme.admin, spring)
+    _ = worlds.secretly_either(
+      owner: acme.staff["web3"],
+      outsiders: [copy acme.admin, copy acme.chief, copy acme.tech_boss, copy acme.staff["sales1"]],
+      () => rate_each(acme, id, [("web1", 1), ("web2", 1), ("web3", 1)]),
+      () => rate_each(acme, id, [("web1", 5), ("web2", 5), ("lab1", 5)]),
+    )
+  })
+}
+
 test "no manager can tell whether a low rating came from a small team or from its shield"
     with scenarios {
   set_time_limit(5m)

@@ -1,5 +1,5 @@
-// The only code that can look at an open survey's totals, apart from the rules. It returns none of
-// them, so no query can show one. main.stet has the claim that makes that so.
+// The only code that can read an open survey's totals, apart from the rules. It returns none of
+// them. main.stet has the claims that keep other code out, and says where they stop.
 import server/private_rows { Private }
 import ./report
 import ./roll

@@ -16,16 +16,24 @@ import ./access
 import ./ballot_box
 import ./people
 import ./privacy  // so that a release proves it
+import ./results
 import ./routes
 import ./state { database }
 
-// Only these can look inside a tally or a report, and only the first returns any of what it sees.
+// Only these can read a tally or a report, and only the first returns any of what it sees. Any code
+// can still test a guess at one with `==`, which only the scenes in access.tests could notice.
 claim never uses private_rows.read_as except [
   access.branch_figures,
   ballot_box.add,
   ballot_box.count,
   state.State.rules,
 ]
+
+// An index could copy one out without a Reader.
+claim never uses private_rows.Private.read_for_index
+
+// It takes anyone's id, and only these queries are proved to pass it the caller's.
+claim never uses access.branch_figures except [results.mine, results.one, results.previous]
 
 fn main() {
   system.private_file_modes()  // so that this machine's other users can't read what it saves
