@@ -26,7 +26,7 @@ To check a change, run `stet prove --thorough` and `stet test --thorough --scrip
 - The choice of what to withhold names a shield only if publishing it would uncover a few. That proof stops at the choice, and the audit checks the same of the report.
 
 **Proved about who sees them**
-- A survey's results have the report's figures for just the teams that the caller manages today, and those that were under them when it opened and are still in the caller's branch. The list of results and the comparison with last time have no other teams.
+- A survey's results have the report's figures for just the teams that the caller manages today, and those that were under them when it opened and are still in the caller's branch. The list of results and the comparison with last time have no other teams, and the list leaves out no survey that has results for the caller.
 - Those three queries, with their refusals, depend only on the surveys' wording, settings and stages, and on the caller's own branch of each report.
 - Only four functions can read a tally or a report: the rules, adding a reply, counting at closing, and fetching a branch. Only those three queries can fetch a branch. Other code could still see who replied, or test a guess at a tally, and that none gives those away is only tested.
 
@@ -49,7 +49,7 @@ The proofs take Stet's word for its store, and for who is signed in. They end at
 
 **Only tested**
 - That a fair report passes the audit, so that a survey can close. That's tried on every chart of five teams with up to three replies in each, and on generated ones. test/large.sh checks every published figure of a survey of 1,000 people, and slow/huge_charts.sh that the largest chart, with no replies, can be counted in a request's memory.
-- Which earlier survey is compared, that the list of results is complete, which older team a newer one counts toward, whose branch a deleted team is still in, and the forecast's headcounts.
+- Which earlier survey is compared, which older team a newer one counts toward, whose branch a deleted team is still in, and the forecast's headcounts.
 - That no other route gives away a rating, who replied, or how another branch rated. Scenes are played twice with different secrets, and the replies compared. They include two closed surveys, a reorganization and former managers.
 - Races, in every order of sending, and crashes during a reply or a closing.
 - Accounts, mail, deadlines, and everything on the page.

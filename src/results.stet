@@ -15,11 +15,28 @@ pub data Results { key id: Text, plan: Plan, stage: Stage, teams: List<ResultTea
 // The newest come first, and each has only the top of each branch.
 export query mine(user: User, db: State) -> List<Results> {
   claim succeeds and every found in result { is_theirs(found, db, user.id) }
+  claim succeeds and every id, _ in db.surveys.contents() {
+    access.branch_of(db, user.id, id).is_empty() or any found in result { found.id == id }
+  }
 
-  only_tops(db.surveys.all().to_list().reversed().map(((id, _)) => find(db, user.id, id)))
+  surveys = db.surveys.all().to_list().reversed()
+  prove every id, _ in db.surveys.contents() {
+    any row in surveys { row.0 == id }
+  }
+
+  each_found = surveys.map(((id, _)) => find(db, user.id, id))
+  prove every at, row in surveys {
+    access.branch_of(db, user.id, row.0).is_empty() or each_found[at]?.id == row.0
+  }
+
+  only_tops(each_found)
 }
 
 fn only_tops(take found: List<Results?>) -> List<Results> {
+  claim every item in old found {
+    item is none or any kept in result { kept.id == item?.id }
+  }
+
   var all = List<Results>()
   for item in take found {
     var kept = item else continue
