@@ -26,7 +26,9 @@ fn find_asked(db: State, user: User, id: Str) -> Asked? {
 }
 
 // The rows of a closed survey's report that were in the user's branches, and still are.
-pub fn branch_figures(db: State, user_id: Str, survey_id: Str) -> List<TeamFigures> {
+pub fn branch_figures(db: State, user_id: Str, today: Set<Text>, survey_id: Str) -> List<TeamFigures> {
+  proved require is_todays_branch(today, db, user_id)
+
   claim every row in result { is_in_branch(db, user_id, row.unit) }
   claim if db.reports.row(survey_id) is none { result.is_empty() }
   claim if ballot_box.contents(db.reports.row(survey_id)) is some(rows) {
@@ -44,18 +46,19 @@ pub fn branch_figures(db: State, user_id: Str, survey_id: Str) -> List<TeamFigur
     }
   }
 
-  if db.teams_managed_by(user_id).is_empty() { return [] }  // Most people manage nothing.
+  if today.is_empty() { return [] }
   stored = db.reports.get(survey_id) else return []
   rows = stored.read(private_rows.read_as(stored.owner)) else return []
-  today = todays_branch(db, user_id)
   rows.filter(row => {
-    is_led_by(db, user_id, row.unit) and successor(db, row.unit) is some(id) and today.has(id)
+    successor(db, row.unit) is some(id) and today.has(id) and is_led_by(db, user_id, row.unit)
   })
 }
 
-fn todays_branch(db: State, user_id: Str) -> Set<Text> {
-  claim every id: Text { result.has(id) == oversees_today(db, user_id, id) }
+// This walks the whole chart, so call it once for all the surveys in a query.
+pub fn todays_branch(db: State, user_id: Str) -> Set<Text> {
+  claim is_todays_branch(result, db, user_id)
 
+  if db.teams_managed_by(user_id).is_empty() { return Set() }  // Most people manage nothing.
   Set.of(db.outline().filter(unit => is_led_by(db, user_id, unit)).map(unit => copy unit.id))
 }
 
@@ -83,6 +86,10 @@ spec fn is_in_branch(db: State, user_id: Str, unit: Unit) -> Bool {
   oversees(db, user_id, unit)
     and successor(db, unit) is some(id)
     and oversees_today(db, user_id, id)
+}
+
+pub spec fn is_todays_branch(teams: Set<Text>, db: State, user_id: Str) -> Bool {
+  every id: Text { teams.has(id) == oversees_today(db, user_id, id) }
 }
 
 spec fn oversees_today(db: State, user_id: Str, team_id: Str) -> Bool {

@@ -24,7 +24,8 @@ export query mine(user: User, db: State) -> List<Results> {
     any row in surveys { row.0 == id }
   }
 
-  each_found = surveys.map(((id, _)) => find(db, user.id, id))
+  today = access.todays_branch(db, user.id)
+  each_found = surveys.map(((id, _)) => find(db, user.id, today, id))
   prove every at, row in surveys {
     access.branch_of(db, user.id, row.0).is_empty() or each_found[at]?.id == row.0
   }
@@ -54,7 +55,8 @@ export query one(user: User, db: State, id: Text) -> Results {
     result.id == id and is_theirs(result, db, user.id) and is_whole(result, db, user.id)
   }
 
-  find(db, user.id, id) else fail calls.not_found("There are no results for you here.")
+  today = access.todays_branch(db, user.id)
+  find(db, user.id, today, id) else fail calls.not_found("There are no results for you here.")
 }
 
 // The last survey to close before this one that asked any of the same questions.
@@ -64,8 +66,9 @@ export query previous(user: User, db: State, id: Text) -> Results? {
       is_theirs(found, db, user.id) and is_whole(found, db, user.id)
     }
 
-  current = try find(db, user.id, id)
-  find(db, user.id, try last_before(current, db.surveys.all().to_list()))
+  today = access.todays_branch(db, user.id)
+  current = try find(db, user.id, today, id)
+  find(db, user.id, today, try last_before(current, db.surveys.all().to_list()))
 }
 
 fn last_before(current: Results, surveys: [(Text, Survey)]) -> Text? {
@@ -82,14 +85,15 @@ fn last_before(current: Results, surveys: [(Text, Survey)]) -> Text? {
   (try earlier.max()).1
 }
 
-fn find(db: State, user_id: Str, id: Str) -> Results? {
+fn find(db: State, user_id: Str, today: Set<Text>, id: Str) -> Results? {
+  proved require access.is_todays_branch(today, db, user_id)
   claim (result is not none)
     == (db.surveys.row(id) is not none and not access.branch_of(db, user_id, id).is_empty())
   claim if result is some(found) {
     found.id == id and is_theirs(found, db, user_id) and is_whole(found, db, user_id)
   }
 
-  results_from(id, db.surveys.get(id), access.branch_figures(db, user_id, id))
+  results_from(id, db.surveys.get(id), access.branch_figures(db, user_id, today, id))
 }
 
 fn results_from(id: Str, saved: Survey?, rows: [TeamFigures]) -> Results? {
