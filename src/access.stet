@@ -48,7 +48,7 @@ pub fn branch_figures(db: State, user_id: Str, today: Set<Text>, survey_id: Str)
 
   if today.is_empty() { return [] }
   stored = db.reports.get(survey_id) else return []
-  rows = stored.read(private_rows.read_as(stored.owner)) else return []
+  rows = stored.read(private_rows.read_as(stored.owner)) else panic("its owner can read it")
   rows.filter(row => {
     successor(db, row.unit) is some(id) and today.has(id) and is_led_by(db, user_id, row.unit)
   })

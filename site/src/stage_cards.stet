@@ -126,5 +126,8 @@ view TurnoutMeter(turnout: Turnout) {
 
 // The day's last minute, in the administrator's time zone.
 fn end_of(day: time.Date?) -> Moment? {
-  locale.moment_at(try day, try time.TimeOfDay.parse("23:59"))
+  last_minute = time.TimeOfDay.parse("23:59") else panic("that's a time")
+  deadline = locale.moment_at(try day, last_minute)
+    else fail calls.invalid("This browser doesn't know its time zone, so it can't set a deadline.")
+  deadline
 }
