@@ -2,12 +2,15 @@
 
 ## Open questions about the spec
 
+**Please decide 2, 3 and 6 before a real survey.** Each can give away one person's rating while every rule below holds.
+
 1. **May nothing remain after subtracting?** Read to the letter, a remainder of nobody is "fewer people than the minimum". It exposes nobody, so it's allowed: a department that is exactly its two large teams shows all three figures.
-2. **Should a unanimous average be withheld?** An average of 1.0 says what everyone who replied said, however many they are. It's published, because withholding a figure for its value would give that value away too.
-3. **Should the minimum allow for insiders?** Whoever knows some of a group's ratings can take them out: a manager their own, or an administrator those of accounts that they made up. The app counts replies and can't tell. So the minimum is never below 3, and the administrator is trusted to list real people.
-4. **May an administrator see results?** The spec gives them to managers, so an administrator sees only the branches that they manage. They can appoint themselves, which shows on the chart.
+2. **Should a unanimous average be withheld?** An average of 1.0 says what everyone who replied said, however many they are, even someone whose own small team is withheld. It's published, because withholding a figure for its value would give that value away too. The alternative is to show the ends of the scale as bands, such as "under 2".
+3. **Should the minimum allow for insiders?** Whoever knows some of a group's ratings can take them out: a manager their own, or an administrator those of accounts that they made up. With two such accounts that rate 3, an average of 2.3 shows that the third person said 1. The app counts replies and can't tell. So the minimum is never below 3, and the administrator is trusted to list real people. The alternative is to have a second administrator approve each opening.
+4. **May an administrator see results?** The spec gives them to managers, so an administrator sees only the branches that they manage. But they can appoint themselves, look, and step down, and no screen shows that they did. The alternative is to bar administrators from managing.
 5. **Whose branch is it after a reorganization?** Figures follow the chart as it was when the survey opened, and go to today's managers. They see a team only if it was in their branch then and still is, and a deleted team goes with the nearest one that it was under. A team that has left still counts in its old parent's figure, so subtraction may give its average, though never one of fewer than the minimum. The alternative is to hide the parent's figure too.
-6. **Should one survey's figures be guarded against another's?** If a team of five gains a person, and the five rate a statement as they did last time, the two averages give the newcomer's rating away, roughly. The app can't tell whether they did, and the spec only subtracts subgroups, so each survey is judged by itself.
+6. **Should one survey's figures be guarded against another's?** If three people average 5.0 in one survey and rate the same in another, an average of 4.3 there shows that a fourth said 2. That only takes someone joining, leaving or skipping the question, and an administrator can arrange it by opening two copies at once. The spec only subtracts subgroups, so each survey is judged by itself. The alternative is to withhold a figure whose people differ from last time's by fewer than the minimum, which would hide many, and means saving who rated each question.
+7. **Is it a secret whether someone replied?** The spec only guards what they said, so counts are exact. An administrator who asks one newcomer can watch the turnout rise. A manager whose team is a shield learns that a few people outside their branch rated that question, and there may be only one who could have. Rounded counts would blur the first, and the second comes with withholding a neighbor at all.
 
 ## Rules that must always hold
 
@@ -15,7 +18,7 @@
 - A visitor can only sign in or reset a password. Everyone joins by invitation.
 - An employee can answer the open surveys that they were asked, and see whether they have.
 - A manager is an employee who is named on a team. They see closed surveys' figures for that team and those under it, and nothing outside that branch.
-- Only an administrator changes the chart, the people or the surveys. They see how many people have replied in all, and never who.
+- Only an administrator changes the chart, the people or the surveys. They're shown how many people have replied in all, and no names.
 
 **The chart**
 - The teams form one tree. No team is under itself.

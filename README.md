@@ -54,7 +54,7 @@ The proofs take Stet's word for its store, and for who is signed in. They end at
 - Races, in every order of sending, and crashes during a reply or a closing.
 - Accounts, mail, deadlines, and everything on the page.
 
-**What it doesn't hide.** Replies are anonymous to the app's users, and not to whoever runs its server. The app keeps only teams' totals, and drops those at closing, but the store's files and backups record who made each change. Keep them away from managers. A count of replies can show who took part, and NOTES.md has the limits of averages.
+**What it doesn't hide.** Replies are anonymous to the app's users, and not to whoever runs its server. The app keeps only teams' totals, and drops those at closing, but the store's files and backups record who made each change, and the server's log says who replied and when. Keep them away from managers. A count of replies or a shield can show who took part. The proofs are about one survey at a time, and NOTES.md has three ways in which averages can still give away a rating.
 
 ## Reading the code
 

@@ -162,5 +162,6 @@ test "an employee can read where their protection ends" with scenarios, test_tab
     tab = joined("ann").open_tab("/")
     tab.click("Privacy")
     expect tab.is_visible("What this can't hide")
+    expect tab.screen().contains("two surveys") and tab.screen().contains("real people")
   })
 }

@@ -61,6 +61,12 @@ view Limits() {
         "Someone who knows some of a group's ratings, such as their own, can take those out of its average."
       </li>
       <li>
+        "If two surveys ask the same question, and only you join or drop out, comparing their averages can give your rating away."
+      </li>
+      <li>
+        "Administrators choose each group's members and managers, so you rely on them to list real people."
+      </li>
+      <li>
         "Whoever can read the server's own files could tie a reply to the person who sent it."
       </li>
     </ul>
