@@ -26,7 +26,12 @@ fn find_asked(db: State, user: User, id: Str) -> Asked? {
 }
 
 // The rows of a closed survey's report that were in the user's branches, and still are.
-pub fn branch_figures(db: State, user_id: Str, today: Set<Text>, survey_id: Str) -> List<TeamFigures> {
+pub fn branch_figures(
+  db: State,
+  user_id: Str,
+  today: Set<Text>,
+  survey_id: Str,
+) -> List<TeamFigures> {
   proved require is_todays_branch(today, db, user_id)
 
   claim every row in result { is_in_branch(db, user_id, row.unit) }

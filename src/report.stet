@@ -34,6 +34,7 @@ pub fn write(
     figures: columns.map(it => it[at]),
   })
 
+  // The claim is about columns, and turning them into rows has changed none.
   prove every question in 0..question_count { column(rows, question) == columns[question] }
   rows
 }
