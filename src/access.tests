@@ -156,6 +156,10 @@ test "nobody can tell how an open survey is going, even once it has enough repli
       () => rate_each(acme, id, [("web1", 1), ("web2", 1), ("web3", 1)]),
       () => rate_each(acme, id, [("web1", 5), ("web2", 5), ("lab1", 5)]),
     )
+
+    // The test can't find arguments for this route by itself.
+    acme.admin.send(invitation("cy", "cy@example.com"))
+    acme.admin.send(Server.people.withdraw(id_of(acme.admin, "cy")))
   })
 }
 
