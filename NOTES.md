@@ -2,15 +2,7 @@
 
 ## Open questions about the spec
 
-**Please decide 2, 3 and 6 before a real survey.** Each can give away one person's rating while every rule below holds.
-
-1. **May nothing remain after subtracting?** Read to the letter, a remainder of nobody is "fewer people than the minimum". It exposes nobody, so it's allowed: a department that is exactly its two large teams shows all three figures.
-2. **Should a unanimous average be withheld?** An average of 1.0 says what everyone who replied said, however many they are, even someone whose own small team is withheld. It's published, because withholding a figure for its value would give that value away too. The alternative is to show the ends of the scale as bands, such as "under 2".
-3. **Should the minimum allow for insiders?** Whoever knows some of a group's ratings can take them out: a manager their own, or an administrator those of accounts that they made up. With two such accounts that rate 3, an average of 2.3 shows that the third person said 1. The app counts replies and can't tell. So the minimum is never below 3, and the administrator is trusted to list real people. The alternative is to have a second administrator approve each opening.
-4. **May an administrator see results?** The spec gives them to managers, so an administrator sees only the branches that they manage. But they can appoint themselves, look, and step down, and no screen shows that they did. The alternative is to bar administrators from managing.
-5. **Whose branch is it after a reorganization?** Figures follow the chart as it was when the survey opened, and go to today's managers. They see a team only if it was in their branch then and still is, and a deleted team goes with the nearest one that it was under. A team that has left still counts in its old parent's figure, so subtraction may give its average, though never one of fewer than the minimum. The alternative is to hide the parent's figure too.
-6. **Should one survey's figures be guarded against another's?** If three people average 5.0 in one survey and rate the same in another, an average of 4.3 there shows that a fourth said 2. That only takes someone joining, leaving or skipping the question, and an administrator can arrange it by opening two copies at once. The spec only subtracts subgroups, so each survey is judged by itself. The alternative is to withhold a figure whose people differ from last time's by fewer than the minimum, which would hide many, and means saving who rated each question.
-7. **Is it a secret whether someone replied?** The spec only guards what they said, so counts are exact. An administrator who asks one newcomer can watch the turnout rise. A manager whose team is a shield learns that a few people outside their branch rated that question, and there may be only one who could have. Rounded counts would blur the first, and the second comes with withholding a neighbor at all.
+- **Should a team that moves in a sheet carry its namesakes with it?** If Tech and Sales each have an Ops, and one sheet moves both departments, the name Ops belongs to two teams that would go. So both are deleted and added afresh, as the ticket says, though dragging would have kept them. The preview shows it, and dragging the departments first avoids it.
 
 ## Rules that must always hold
 
@@ -23,6 +15,12 @@
 **The chart**
 - The teams form one tree. No team is under itself.
 - Each person is in at most one team, and that team exists.
+
+**HR's sheet**
+- Only an administrator can preview or apply a sheet, and a preview changes nothing.
+- Applying makes exactly the previewed changes or none, and loading the same sheet again then changes nothing.
+- No sheet gives or takes away an administrator's role or sign-in.
+- No sheet changes a figure or a reply, or shows who has replied. Loading asks nobody.
 
 **Surveys and replies**
 - A survey goes from draft to open to closed, and never back.
@@ -41,11 +39,34 @@
 
 ## Other rules that a user would notice
 
+**Decided by the owner**
+1. **Nothing may remain after subtracting.** A remainder of nobody exposes nobody, so a department that is exactly its two large teams shows all three figures.
+2. **A unanimous average is published,** since withholding a figure for its value would give that value away too.
+3. **The minimum doesn't allow for insiders.** It's never below 3, and the administrator is trusted to list real people.
+4. **An administrator sees only the results of branches that they manage.** They may appoint themselves, look, and step down, and no screen shows that they did.
+5. **After a reorganization, figures follow the chart as it was when the survey opened, and go to today's managers.** They see a team only if it was in their branch then and still is, and a deleted team goes with the nearest one that it was under. A team that has left still counts in its old parent's figure, so subtraction may give its average, though never one of fewer than the minimum.
+6. **Each survey is judged by itself.** One survey's figures aren't guarded against another's.
+7. **Counts of replies are exact,** though the turnout or a shield can then show that someone took part.
+
+**Loading a sheet**
+- Everyone listed gets just the name, team and managed teams of their row. Addresses match in any letter case, as at sign-in.
+- A new address is invited, and nobody else is mailed. A listed person who is disabled is enabled. If they had never accepted, their invitation has to be sent again by hand.
+- Someone who isn't listed is disabled, or has their invitation withdrawn if they haven't accepted it, even if they're disabled already. An unlisted administrator only leaves the chart, even one who hasn't accepted.
+- The teams become just those on the Team column's paths. One whose path is there stays the same team, and keeps its spelling. A new one takes its first spelling in that column.
+- Of the rest, a team has moved if its name belongs to exactly one that would go and exactly one that would be added. It keeps its spelling and its past results. Any other is deleted or added.
+- The preview counts and names each kind of change, with those who lose access first. A team that only goes along with its parent isn't listed as moved.
+- Applying is refused if the changes would now be different, and the new preview is shown. Other changes in the meantime don't matter.
+- A faulty sheet is refused whole, with each faulty row's number and reasons. A row is faulty for a name, team name or address that the app refuses, an address that's on an earlier row, a path over 30 levels or from another top team, a managed team that's on nobody's Team path, or a disabled administrator.
+- A file is also refused if it's unreadable, lacks or repeats a heading, places nobody, or has over 10,000 people or teams.
+- A row is blank if those four columns are, and a short row's missing cells are blank. An empty or repeated path in Manages is ignored.
+- Surveys are affected just as by the same changes made by hand.
+
+**The rest**
 - Ratings run from 1 (strongly disagree) to 5 (strongly agree). Any question can be skipped, but not all of them.
 - When subtraction would uncover a small group, the neighbor with the fewest replies to that question is withheld too, and the first by name if there's a tie. If its own teams would add up to it, one of them is withheld in turn.
 - Teams under one parent have different names, and are listed by name. Only a team with no people or teams in it can be deleted.
 - A team can have several managers, and they can be members of any team or of none.
-- Disabling someone takes them off the chart, as a member and as a manager. Enabling them doesn't put them back.
+- Disabling someone takes them off the chart, as a member and as a manager. Enabling them by hand doesn't put them back.
 - A pasted list of people is invited whole or not at all. One that repeats an address is refused.
 - Inviting an address again before it's accepted sends a new link, and replaces the name, and the team if one is chosen. It never takes away the administrator's role.
 - A survey has 1 to 20 different questions. Its minimum is from 3 to 1,000, and starts at 5.

@@ -6,7 +6,7 @@ A staff survey that reports ratings down an organization chart. It withholds sma
 - **Employees** get a link, and rate each statement once, from 1 to 5.
 - **Managers** see their own branch once it has closed: each team's averages, a heat map, the change since last time, and a spreadsheet.
 
-[NOTES.md](NOTES.md) has the rules, and the questions that the spec left open.
+[NOTES.md](NOTES.md) has the rules, and the owner's decisions on what the spec left open.
 
 ## Starting it
 
@@ -54,7 +54,12 @@ The proofs take Stet's word for its store, and for who is signed in. They end at
 - Races, in every order of sending, and crashes during a reply or a closing.
 - Accounts, mail, deadlines, and everything on the page.
 
-**What it doesn't hide.** Replies are anonymous to the app's users, and not to whoever runs its server. The app keeps only teams' totals, and drops those at closing, but the store's files and backups record who made each change, and the server's log says who replied and when. Keep them away from managers. A count of replies or a shield can show who took part. The proofs are about one survey at a time, and NOTES.md has three ways in which averages can still give away a rating.
+**What it doesn't hide.** Replies are anonymous to the app's users, and not to whoever runs its server. The app keeps only teams' totals, and drops those at closing, but the store's files and backups record who made each change, and the server's log says who replied and when. Keep them away from managers. A count of replies or a shield can show who took part.
+
+The proofs are about one survey at a time, and an average can still give away a rating in three ways. The owner has decided to allow each.
+- **Everyone agrees.** An average of 1.0 or 5.0 says what everyone who replied said, even someone whose own small team is withheld.
+- **An insider knows the other ratings.** A manager can take their own out of an average, and an administrator those of accounts that they made up. With two such accounts that rate 3, an average of 2.3 shows that the third person said 1.
+- **Two surveys differ by one person.** If three people average 5.0 in one survey and rate the same in another, an average of 4.3 there shows that a fourth said 2. That only takes someone joining, leaving or skipping the question, and an administrator can arrange it by opening two copies at once.
 
 ## Reading the code
 
