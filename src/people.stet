@@ -44,15 +44,19 @@ pub data Person {
 pub Person is fields.Fields
 
 export query list(staff: Staff) -> List<Person> {
-  database.members().list().items.map(member => Person {
+  everyone(database.state(), database.members().list().items, staff.id)
+}
+
+pub fn everyone(db: State, accounts: [members.Member], caller_id: Str) -> List<Person> {
+  accounts.map(member => Person {
     id: member.id,
-    name: account.name_of(database.state(), member.id),
+    name: account.name_of(db, member.id),
     email: member.name,
     role: roles.with_rank(member.role),
-    team: database.state().placements.get(member.id),
+    team: db.placements.get(member.id),
     is_invited: member.invited,
     is_disabled: member.disabled,
-    may_change: member.id != staff.id,
+    may_change: member.id != caller_id,
   })
 }
 

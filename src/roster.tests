@@ -1,0 +1,107 @@
+import server/account
+import ./chart { teams_of }
+import ./sheet { headings, sheet_a }
+
+pub const nobody = Organization { people: [], teams: Map() }
+
+// Someone who has accepted their invitation, and whose id is their name.
+pub fn employee(name: UserName, team: Text? = none) -> Person {
+  Person {
+    id: name,
+    name,
+    email: "{name.lower_ascii()}@example.com",
+    role: :employee,
+    team,
+    is_invited: false,
+    is_disabled: false,
+    may_change: true,
+  }
+}
+
+fn faults_in(file: Str, today: Organization = nobody) -> List<Text> {
+  _ = from_rows(sheet.rows(file), today) catch FaultyRows(refusal) {
+    return refusal.faults.map(fault => "{fault.row}. {fault.reasons.join(" ")}")
+  }
+
+  []
+}
+
+test "the teams are those on the paths, each with its first spelling" {
+  found = from_rows(sheet.rows(sheet_a), nobody)
+  expect found.teams.map(team => "{team.name} {team.parent else -1}")
+    == ["Acme -1", "Tech 0", "Web 1", "Sales 0", "UI/UX 3"]
+  expect found.people.map(person => person.team else -1) == [0, 1, 2, 2, 2, 3, 4]
+  expect found.people[5].manages.keys() == [3, 4]
+}
+
+test "every faulty row is listed, with each of its reasons" {
+  more = [
+    "Nan,ANN@example.com,Acme,",
+    "",
+    "Hal,hal@example.com,Globex / Ops,",
+    "Ivy,ivy@example.com,Acme,Acme / Tehc",
+    "{"é".repeat(101)},jo@example.com,Acme,",
+    "{"é".repeat(100)},kit@example.com,Acme / {"é".repeat(60)},",
+    ",,Acme / / Web,",
+    "Lu,lu@example,,Globex",
+  ]
+  expect faults_in(sheet_a + more.join("\n")) == [
+    "9. Email: ANN@example.com is already on row 2.",
+    "11. Team: “Globex / Ops” doesn't start at the top team, Acme.",
+    "12. Manages: “Acme / Tehc” is on nobody's Team path.",
+    "13. Name: enter one of up to 100 characters.",
+    "15. Name: enter one of up to 100 characters. Email: “” isn't an email address. Team: “Acme / / Web” has a team name that's blank or over 60 characters.",
+    "16. Email: “lu@example” isn't an email address. Manages: “Globex” is on nobody's Team path.",
+  ]
+}
+
+test "a row isn't blamed for managing a team that's only on a faulty row's path" {
+  faulty = each(",bo@example.com,A / B,", "Bo,bo@example.com,A / B / {"x".repeat(61)},")
+  faults = faults_in("{headings}Ann,ann@example.com,,a / b\n{faulty}")
+  expect faults.size == 1 and faults[0].starts_with("3. ")
+}
+
+test "a path has up to 30 levels, and starts at the chart's top team" {
+  deepest = "Acme" + " / Unit".repeat(29)
+  expect faults_in("{headings}Ann,ann@example.com,{deepest},{deepest}").is_empty()
+  expect faults_in("{headings}Ann,ann@example.com,{deepest} / X,")
+    == ["2. Team: “{deepest} / X” has over 30 levels."]
+
+  today = Organization { people: [], teams: teams_of([("Web", "Globex"), ("Globex", "")]) }
+  expect faults_in("{headings}Ann,ann@example.com,Acme,\nBo,bo@example.com,GLOBEX,", today)
+    == ["2. Team: “Acme” doesn't start at the top team, Globex."]
+}
+
+test "a disabled administrator can't be listed, but one with an unusual address can" {
+  ivy = Person { ..employee("Ivy"), role: :admin, is_disabled: true }
+  jo = Person { ..employee("Jo"), role: :admin, email: "jo@müller.de" }
+  today = Organization { people: [ivy, jo], teams: Map() }
+  expect faults_in("{sheet_a}Ivy,IVY@example.com,,\nJo,JO@MÜLLER.de,,", today)
+    == ["9. Email: IVY@example.com is a disabled administrator, who has to be enabled by hand."]
+}
+
+test "a sheet has to place someone, and may have 10,000 teams and no more" {
+  expect faults_in(headings + each("", "Ann,ann@example.com,,")) fails e
+    and e.message == "The sheet places nobody in a team."
+
+  full = headings + List.filled_by(9_999, n => "P,p{n}@example.com,Acme / {n},\n").join("")
+  expect faults_in(full).is_empty()
+  expect faults_in("{full}Ann,ann@example.com,Acme / Web,") fails e
+    and e.message == "The sheet has over 10,000 teams."
+}
+
+// Otherwise a sheet could pass its preview, and then fail with no row's number.
+test "every address that passes is one that can have an account" {
+  var addresses = ["{"a".repeat(64)}@b.co", "{"a".repeat(65)}@b.co", "a..b@c.de", ".a.@b.co"].list()
+  for n in 50..70 {
+    addresses.push("a@{"{"b".repeat(62)}.".repeat(3)}{"c".repeat(n)}")
+  }
+
+  for code in 0..128 {
+    addresses.append(["a{Char(u8(code))}a@b.co", "a@b{Char(u8(code))}b.co"])
+  }
+
+  for address in addresses {
+    expect Email.read(address) is none or account.is_email(address)
+  }
+}
