@@ -1,10 +1,9 @@
 // Checks a sheet's rows, and gathers the people and the teams that they list.
-import calls
 import email { Email }
 import unicode
 import ./chart { Team, TeamName, max_levels, max_teams }
 import ./people { Person }
-import ./sheet { Row }
+import ./sheet { BadFile, Row }
 import ./state { UserName }
 
 // All that a sheet is compared with. It has nothing about surveys, so a preview can't either.
@@ -51,9 +50,12 @@ pub fn from_rows(rows: [Row], today: Organization) -> Roster {
   }
 
   if not faults.is_empty() { fail FaultyRows { faults } }
-  if tree.teams.is_empty() { fail calls.invalid("The sheet places nobody in a team.") }
+  if tree.teams.is_empty() {
+    fail BadFile { message: "The sheet places nobody in a team." }
+  }
+
   if tree.teams.size > max_teams {
-    fail calls.invalid("The sheet has over {max_teams.with_commas()} teams.")
+    fail BadFile { message: "The sheet has over {max_teams.with_commas()} teams." }
   }
 
   Roster { teams: tree.teams, people: listed }

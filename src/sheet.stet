@@ -1,5 +1,4 @@
 // Reads the rows of HR's sheet, which is a CSV file as a spreadsheet saves it.
-import calls
 import csv
 import unicode
 
@@ -7,6 +6,9 @@ pub const max_people = 10_000
 
 // `number` is the one that a spreadsheet shows beside the row. The cells are trimmed.
 pub data Row { number: Int, name: Text, email: Text, team: Text, manages: Text }
+
+// What's wrong with the file as a whole.
+pub data BadFile { message: Text }
 
 // Refuses a file that's unreadable, has the wrong headings or lists too many people.
 pub fn rows(file: Str) -> List<Row> {
@@ -29,7 +31,7 @@ pub fn rows(file: Str) -> List<Row> {
 
     if row.name == "" and row.email == "" and row.team == "" and row.manages == "" { continue }
     if found.size == max_people {
-      fail calls.invalid("The sheet lists over {max_people.with_commas()} people.")
+      fail BadFile { message: "The sheet lists over {max_people.with_commas()} people." }
     }
 
     found.push(row)
@@ -40,7 +42,7 @@ pub fn rows(file: Str) -> List<Row> {
 
 fn next_row(edit reader: csv.Reader) -> Bool {
   reader.next() catch e {
-    fail calls.invalid("The file can't be read as CSV: on line {e.line}, {e.kind.message()}.")
+    fail BadFile { message: "The file can't be read as CSV: on line {e.line}, {e.kind.message()}." }
   }
 }
 
@@ -48,10 +50,10 @@ fn column(headings: [Text], heading: Str) -> Size {
   names = headings.map(it => unicode.name_key(it))
   wanted = unicode.name_key(heading)
   if names.count(name => name == wanted) > 1 {
-    fail calls.invalid("The sheet repeats the heading {heading}.")
+    fail BadFile { message: "The sheet repeats the heading {heading}." }
   }
 
-  names.find(wanted) else fail calls.invalid("The sheet lacks the heading {heading}.")
+  names.find(wanted) else fail BadFile { message: "The sheet lacks the heading {heading}." }
 }
 
 // A spreadsheet may leave the blank cells off the end of a row.

@@ -16,7 +16,7 @@ pub fn hired(name: Str, team: Str) -> TestClient {
 }
 
 // Each line has a team's name, indented by its depth, and its headcount.
-fn lines(admin: TestClient) -> List<Text> {
+pub fn lines(admin: TestClient) -> List<Text> {
   admin.send(Server.teams.list()).map(team => {
     "{"-".repeat(team.unit.above.size)}{team.unit.name} {team.headcount}"
   })
