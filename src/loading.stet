@@ -105,15 +105,18 @@ fn carry_out(found: Changes, staff: Staff, edit db: State, edit tx: Tx) {
 
 fn change_accounts(found: Changes, staff: Staff, edit db: State, edit tx: Tx) {
   for it in found.disabled {
-    people.set_disabled(staff, edit db, edit tx, id_of(it.who, tx), true)
+    people.set_disabled(staff, edit db, edit tx, account_id(it.who, tx), true)
   }
 
-  for it in found.withdrawn { people.withdraw(staff, edit db, edit tx, id_of(it.who, tx)) }
+  for it in found.withdrawn {
+    people.withdraw(staff, edit db, edit tx, account_id(it.who, tx))
+  }
+
   for who in found.enabled {
-    people.set_disabled(staff, edit db, edit tx, id_of(who, tx), false)
+    people.set_disabled(staff, edit db, edit tx, account_id(who, tx), false)
   }
 
-  for it in found.renamed { db.names.put(id_of(it.who, tx), it.who.name) }
+  for it in found.renamed { db.names.put(account_id(it.who, tx), it.who.name) }
   for it in found.invited {
     member = password_reset.invite(edit tx, it.who.email, members.as_staff(staff), database)
     db.names.put(member.id, it.who.name)
@@ -122,9 +125,9 @@ fn change_accounts(found: Changes, staff: Staff, edit db: State, edit tx: Tx) {
 
 fn place(edit db: State, tx: Tx, who: Who, team: TeamId?, new_ids: Map<Size, Text>) {
   if team is some(id) {
-    teams.put_in_team(edit db, tx, id_of(who, tx), saved_id(id, new_ids))
+    teams.put_in_team(edit db, tx, account_id(who, tx), saved_id(id, new_ids))
   } else {
-    db.placements.remove(id_of(who, tx))
+    db.placements.remove(account_id(who, tx))
   }
 }
 
@@ -136,13 +139,13 @@ fn edit_team(edit db: State, id: Str, change: fn(edit Team)) {
 fn by_team(managers: [Manager], new_ids: Map<Size, Text>, tx: Tx) -> Map<Text, Set<Text>> {
   var groups = Map<Text, Set<Text>>()
   for it in managers {
-    _ = groups.get_or_insert(saved_id(it.team.id, new_ids), Set()).add(id_of(it.who, tx))
+    _ = groups.get_or_insert(saved_id(it.team.id, new_ids), Set()).add(account_id(it.who, tx))
   }
 
   groups
 }
 
-fn id_of(who: Who, tx: Tx) -> Text {
+fn account_id(who: Who, tx: Tx) -> Text {
   tx.members.by_name(who.email)?.id else panic("someone who changes has an account")
 }
 

@@ -2,8 +2,15 @@
 import server/scenarios { TestClient, anonymous, checkpoint, wait }
 import ./account { mailed_code, signed_in }
 import ./main { play }
+import ./people { id_of, invitation, invited }
+import ./replies
+import ./report { Figure }
 import ./reset
 import ./sheet { headings, sheet_a }
+import ./survey { Plan, Question }
+import ./surveys { close_now, opened, spring }
+import ./tally { Rating }
+import ./results
 
 // Returns a line for each change, and their fingerprint.
 fn previewed_by(admin: TestClient, file: Str) -> (List<Text>, Text) {
@@ -51,5 +58,206 @@ test "1 and 2. a first sheet sets up everything, and saving it another way chang
     expect load(admin, resaved.join("\r\n")).is_empty()
     wait(1m)
     expect since.outgoing_calls("MAIL").size == 7
+  })
+}
+
+// Loads sheet A, whose first `accepting` people accept their invitations. Returns the
+// administrator.
+pub fn with_sheet_a(accepting: Size = 7) -> TestClient {
+  (admin, since) = (signed_in("admin"), checkpoint())
+  _ = load(admin, sheet_a)
+  for name in everyone_in_a[..accepting] {
+    anonymous().send(Server.reset.set_password(mailed_code(name, since), "a-password"))
+  }
+
+  admin
+}
+
+const one_question = Plan { ..spring, questions: [Question { id: 1, text: "I like my work." }] }
+
+// Only Web's three people reply, and they average 3.3.
+fn surveyed(admin: TestClient) -> Text {
+  id = opened(admin, one_question)
+  ratings: [(Str, Rating)] = [("cy", 2), ("di", 3), ("ed", 5)]
+  for (name, rating) in ratings { signed_in(name).send(Server.replies.send(id, [rating])) }
+  close_now(admin, id)
+  wait(1s)
+  id
+}
+
+fn seen_by(name: Str, id: Str) -> List<(Text, Figure)> {
+  signed_in(name).send(Server.results.one(id)).teams.map(it => (copy it.name, it.figures[0]))
+}
+
+const webs_figure = Figure.published(3.3, 3)
+
+test "3. a team that moves keeps its past results, and leaves its old managers'" with scenarios {
+  play(() => {
+    admin = with_sheet_a()
+    id = surveyed(admin)
+    moved = sheet_a.replace("Tech / Web", "Sales / Web").replace("tech / web", "Sales / Web")
+    expect load(admin, moved) == ["drag Acme / Tech / Web to Acme / Sales / Web"]
+    expect seen_by("cy", id) == [("Web", webs_figure)]
+    expect seen_by("bo", id) == [("Tech", webs_figure)]
+    expect seen_by("flo", id) == [("Sales", :too_few), ("UI/UX", :too_few)]
+
+    // The page compares teams by their ids.
+    (cy, next) = (signed_in("cy"), surveyed(admin))
+    earlier = cy.send(Server.results.previous(next))?.teams else []
+    expect earlier.map(it => (copy it.id, it.figures[0]))
+      == [(copy cy.send(Server.results.one(next)).teams[0].id, webs_figure)]
+  })
+}
+
+test "4. a renamed team starts afresh" with scenarios {
+  play(() => {
+    admin = with_sheet_a()
+    id = surveyed(admin)
+    expect load(admin, sheet_a.replace("Web", "Online").replace("web", "Online")) == [
+      "Cy stops managing Acme / Tech / Web", "delete Acme / Tech / Web",
+      "move Cy to Acme / Tech / Online", "move Di to Acme / Tech / Online",
+      "move Ed to Acme / Tech / Online", "add Acme / Tech / Online",
+      "Cy manages Acme / Tech / Online",
+    ]
+    expect seen_by("cy", id) fails e and e.kind is :not_found
+    expect seen_by("bo", id) == [("Tech", webs_figure), ("Web", webs_figure)]
+  })
+}
+
+pub fn without_ed_and_gus() -> Text {
+  kept = sheet_a.lines().filter(line => not line.starts_with("Ed") and not line.starts_with("Gus"))
+  kept.join("\n").replace("; Acme / Sales / UI/UX", "") + "\nHal,hal@example.com,Acme / Tech / Web,"
+}
+
+fn turnout(admin: TestClient, id: Str) -> (Int, Int) {
+  found = admin.send(Server.surveys.turnout(id))
+  (found.replied, found.asked)
+}
+
+test "5. an open survey loses only a withdrawn invitation, and asks nobody new" with scenarios {
+  play(() => {
+    admin = with_sheet_a(accepting: 6)
+    (id, ed) = (opened(admin, one_question), signed_in("ed"))
+    before_reply = admin.send(Server.loading.preview(without_ed_and_gus()))
+    ed.send(Server.replies.send(id, [4]))
+    expect turnout(admin, id) == (1, 7)
+    expect admin.send(Server.loading.preview(without_ed_and_gus())) == before_reply
+
+    wait(1m)
+    since = checkpoint()
+    expect load(admin, without_ed_and_gus()) == [
+      "disable Ed",
+      "withdraw Gus",
+      "Fox, Flo stops managing Acme / Sales / UI/UX",
+      "delete Acme / Sales / UI/UX",
+      "invite Hal to Acme / Tech / Web",
+    ]
+    wait(1m)
+    expect since.outgoing_calls("MAIL").size == 1 and mailed_code("hal", since) != ""
+    expect ed.send(Server.replies.mine()) fails e and e.kind is :signed_out
+    expect turnout(admin, id) == (1, 6)
+    admin.send(Server.surveys.ask_newcomers(id))
+    expect turnout(admin, id) == (1, 7)
+
+    lines = load(admin, sheet_a)
+    expect lines.has("enable Ed") and lines.has("move Ed to Acme / Tech / Web")
+    expect signed_in("ed").send(Server.replies.send(id, [1])) fails e
+      and e.message == "You've already replied to this survey."
+  })
+}
+
+fn team_id(admin: TestClient, name: Str) -> Text {
+  found = admin.send(Server.teams.list()).first_where(team => team.unit.name == name)
+  found?.unit.id else panic("it's on the chart")
+}
+
+fn faulty_rows(admin: TestClient, file: Str) -> List<Int> {
+  :faulty(faults) = admin.send(Server.loading.preview(file)) else return []
+  faults.map(fault => fault.row)
+}
+
+test "6. an unlisted administrator only leaves the chart, and a manager can't load a sheet"
+    with scenarios {
+  play(() => {
+    admin = with_sheet_a()
+    ((ivy, ivy_id), sales) = (invited("ivy", :admin), team_id(admin, "Sales"))
+    admin.send(Server.teams.place([ivy_id], sales))
+    admin.send(Server.teams.set_manager(sales, ivy_id, true))
+    expect load(admin, sheet_a) == ["ivy stops managing Acme / Sales", "move ivy to no team"]
+    for session in [ivy, signed_in("ivy")] { expect session.send(Server.account.is_admin()) }
+
+    // A sheet that was sound when it was previewed is checked again as it's applied.
+    with_ivy = "{sheet_a}Ivy,ivy@example.com,Acme,"
+    (_, fingerprint) = previewed_by(admin, with_ivy)
+    ann = signed_in("ann")
+    expect ann.send(Server.loading.preview(with_ivy)) fails e and e.kind is :forbidden
+    expect ann.send(Server.loading.apply(with_ivy, fingerprint)) fails e and e.kind is :forbidden
+    admin.send(Server.people.set_disabled(ivy_id, true))
+    expect faulty_rows(admin, with_ivy) == [9]
+    expect admin.send(Server.loading.apply(with_ivy, fingerprint)) fails e and e.kind is :invalid
+  })
+}
+
+pub fn faulty_sheet() -> Text {
+  more = [
+    "Nan,ANN@example.com,Acme,", "", "Hal,hal@example.com,Globex / Ops,",
+    "Ivy,ivy@example.com,Acme,Acme / Tehc", "{"J".repeat(101)},jo@example.com,Acme,",
+  ]
+  sheet_a + more.join("\n")
+}
+
+test "7. a faulty sheet is refused whole" with scenarios {
+  play(() => {
+    admin = with_sheet_a()
+    (since, before) = (checkpoint(), admin.send(Server.people.list()))
+    expect faulty_rows(admin, faulty_sheet()) == [9, 11, 12, 13]
+    expect admin.send(Server.loading.preview(headings))
+      == :bad_file("The sheet places nobody in a team.")
+
+    (_, fingerprint) = previewed_by(admin, sheet_a)
+    for file in [faulty_sheet(), Text(headings)] {
+      expect admin.send(Server.loading.apply(file, fingerprint)) fails e and e.kind is :invalid
+    }
+
+    wait(1m)
+    expect admin.send(Server.people.list()) == before and since.outgoing_calls("MAIL").is_empty()
+    expect previewed_by(admin, sheet_a).0.is_empty()
+  })
+}
+
+pub fn with_di_in_sales() -> Text {
+  sheet_a.replace("di@example.com,Acme / Tech / Web", "di@example.com,Acme / Sales")
+}
+
+test "8. a preview that's out of date can't be applied" with scenarios {
+  play(() => {
+    admin = with_sheet_a()
+    (lines, fingerprint) = previewed_by(admin, with_di_in_sales())
+    expect lines == ["move Di to Acme / Sales"]
+
+    // A change that leaves the preview as it was doesn't count.
+    (ivy, _) = invited("ivy", :admin)
+    expect previewed_by(admin, with_di_in_sales()).1 == fingerprint
+
+    ivy.send(Server.teams.place([id_of(ivy, "ed")], team_id(ivy, "Sales")))
+    before = admin.send(Server.people.list())
+    expect admin.send(Server.loading.apply(with_di_in_sales(), fingerprint)) fails e
+      and e.code == "preview_outdated"
+    expect admin.send(Server.people.list()) == before
+    expect load(admin, with_di_in_sales())
+      == ["move Di to Acme / Sales", "move Ed to Acme / Tech / Web"]
+  })
+}
+
+test "an invitation is withdrawn even if it's disabled, but never an administrator's"
+    with scenarios {
+  play(() => {
+    (admin, since) = (with_sheet_a(accepting: 6), checkpoint())
+    admin.send(invitation("Ivy", "ivy@example.com", is_admin: true))
+    code = mailed_code("ivy", since)
+    admin.send(Server.people.set_disabled(id_of(admin, "gus"), true))
+    expect load(admin, without_ed_and_gus()).has("withdraw Gus")
+    anonymous().send(Server.reset.set_password(code, "a-password"))
+    expect signed_in("ivy").send(Server.account.is_admin())
   })
 }
