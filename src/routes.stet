@@ -21,10 +21,14 @@ pub fn config() -> http.Config {
   }
 }
 
+// These leave room for 10,000 people who are each in, and manage, a team with the longest path.
+const sheet_limits =
+  http.Options { max_body: 200_000_000, memory: 2 << 30, cpu: 60s, time_limit: 120s }
+
 // A file's add_routes serves its queries and mutations.
 pub fn add(edit router: backend.Router) {
   account.add_routes(edit router)
-  loading.add_routes(edit router)
+  router.with(sheet_limits, group => loading.add_routes(edit group))
   people.add_routes(edit router)
   replies.add_routes(edit router)
   reset.add_routes(edit router)

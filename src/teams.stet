@@ -64,7 +64,7 @@ export mutation place(_: Staff, edit db: State, edit tx: Tx, people: List<Text>,
 }
 
 pub fn put_in_team(edit db: State, tx: Tx, person: Str, team: Str) {
-  _ = saved_team(db, team)
+  if not db.teams.has(team) { fail deleted_team() }  // `saved_team` would copy all its managers.
   check_is_active(tx, person)
   db.placements.put(person, team)
 }
@@ -96,8 +96,10 @@ pub fn take_off_chart(edit db: State, person: Str) {
 }
 
 fn saved_team(db: State, id: Str) -> Team {
-  db.teams.get(id) else fail calls.not_found("That team has been deleted.")
+  db.teams.get(id) else fail deleted_team()
 }
+
+fn deleted_team() -> calls.CallError { calls.not_found("That team has been deleted.") }
 
 fn put_team(edit db: State, id: Str, team: Team) {
   if team.parent is some(parent) { _ = saved_team(db, parent) }

@@ -12,7 +12,7 @@ with socket.socket() as probe:
 def post(cookie, route, args):
     connection = HTTPConnection("127.0.0.1", PORT, timeout=60)
     headers = {"content-type": "application/json", "origin": f"http://127.0.0.1:{PORT}", "cookie": cookie}
-    connection.request("POST", f"/_calls/{route}", json.dumps(args), headers)
+    connection.request("POST", f"/_calls/{route}", json.dumps(args, ensure_ascii=False).encode(), headers)
     reply = connection.getresponse()
     body = reply.read()
     assert reply.status == 200, (route, reply.status, body)
