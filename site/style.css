@@ -35,7 +35,7 @@ article.stack > * { margin-block: 0 }
 .picker { display: grid; gap: 0.4rem }
 
 .person { display: flex; align-items: center; gap: 0.75rem }
-.person b { display: block; font-weight: 550 }
+.person b, .subject b { display: block; font-weight: 550 }
 
 .halves, .tiles { display: grid; gap: 1.25rem }
 .halves { grid-template-columns: repeat(auto-fit, minmax(min(24rem, 100%), 1fr)); align-items: start }

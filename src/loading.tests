@@ -1,4 +1,5 @@
 // The numbered tests are the ticket's cases.
+import test_tabs { BrowserTab, css, role }
 import server/scenarios { TestClient, anonymous, checkpoint, wait }
 import ./account { mailed_code, signed_in }
 import ./main { play }
@@ -259,5 +260,124 @@ test "an invitation is withdrawn even if it's disabled, but never an administrat
     expect load(admin, without_ed_and_gus()).has("withdraw Gus")
     anonymous().send(Server.reset.set_password(code, "a-password"))
     expect signed_in("ivy").send(Server.account.is_admin())
+  })
+}
+
+// ## Through the page
+
+pub fn choose(tab: BrowserTab, file: [u8]) {
+  tab.add_file("hr.csv", "text/csv", file)
+  tab.drop_files(css(".drop-zone"), ["hr.csv"])
+}
+
+test "the first steps lead to a sheet, which is previewed and applied" with scenarios, test_tabs {
+  play(() => {
+    tab = signed_in("admin").open_tab("/")
+    tab.click("load an HR sheet")
+    choose(tab, sheet_a)
+    expect tab.texts(css(".stats dt")) == ["People invited", "Teams added", "Managers appointed"]
+    expect tab.texts(css(".stats dd")) == ["7", "5", "5"]
+    tab.click("Apply 17 changes")
+    expect tab.texts(role(:treeitem))
+      == ["Acme 7 people", "Sales 2 people", "UI/UX 1 person", "Tech 4 people", "Web 3 people"]
+
+    tab.click("Load an HR sheet")
+    choose(tab, sheet_a)
+    expect tab.is_visible("There are no changes. The app already matches this sheet.")
+    expect tab.count(css("button.primary")) == 0
+  })
+}
+
+// With `with_sheet_a(accepting: 6)` and Di disabled, this makes every kind of change.
+pub const reorganized = """
+  Name,Email,Team,Manages
+  Ann Lee,ann@example.com,Acme,Acme
+  Bo,bo@example.com,,
+  Cy,cy@example.com,Acme / Sales / Web,Acme / Sales / Web
+  Di,di@example.com,Acme / Tech / Lab,Acme / Tech
+  "Fox, Flo",flo@example.com,Acme / Sales,Acme / Sales
+  Hal,hal@example.com,Acme / Sales / Web,
+  """
+
+test "a preview counts and names each kind of change, with losses of access first"
+    with scenarios, test_tabs {
+  play(() => {
+    admin = with_sheet_a(accepting: 6)
+    admin.send(Server.people.set_disabled(id_of(admin, "di"), true))
+    tab = admin.open_tab("/chart/sheet")
+    choose(tab, reorganized)
+    expect tab.texts(css(".stats div")) == [
+      "People disabled 1", "Invitations withdrawn 1", "Managers removed 2", "Teams deleted 1",
+      "Teams moved 1", "People left in no team 1", "People moved 1", "People renamed 1",
+      "People enabled 1", "People invited 1", "Teams added 1", "Managers appointed 1",
+    ]
+    expect tab.texts(css("tbody tr")) == [
+      "Disabled Ed ed@example.com Was in Acme / Tech / Web",
+      "Invitation withdrawn Gus gus@example.com Was in Acme / Sales / UI/UX",
+      "Manager removed Bo bo@example.com No longer manages Acme / Tech",
+      "Manager removed Fox, Flo flo@example.com No longer manages Acme / Sales / UI/UX",
+      "Team deleted Acme / Sales / UI/UX",
+      "Team moved Acme / Tech / Web Becomes Acme / Sales / Web",
+      "Left in no team Bo bo@example.com Was in Acme / Tech",
+      "Moved Di di@example.com From no team to Acme / Tech / Lab",
+      "Renamed Ann Lee ann@example.com Was Ann",
+      "Enabled Di di@example.com",
+      "Invited Hal hal@example.com Joins Acme / Sales / Web",
+      "Team added Acme / Tech / Lab",
+      "Manager appointed Di di@example.com Manages Acme / Tech",
+    ]
+  })
+}
+
+test "a preview of thousands comes in pages, and can be searched" with scenarios, test_tabs {
+  play(() => {
+    tab = with_sheet_a().open_tab("/chart/sheet")
+    choose(
+      tab,
+      without_ed_and_gus() + List.filled_by(2_000, n => "\nP,p{n}@example.com,,").join(""),
+    )
+    expect tab.texts(css(".stats dd")) == ["2", "1", "1", "2,001"]
+    expect tab.count(css("tbody tr")) == 25 and tab.texts(css(".subject b"))[..2] == ["Ed", "Gus"]
+    tab.type("Search", "p1999@")
+    expect tab.texts(css(".subject small")) == ["p1999@example.com"]
+  })
+}
+
+test "a refusal lists the faulty rows, or says what's wrong with the file"
+    with scenarios, test_tabs {
+  play(() => {
+    tab = with_sheet_a().open_tab("/chart/sheet")
+    choose(tab, faulty_sheet())
+    expect tab.texts(css("tbody tr")) == [
+      "9 Email: ANN@example.com is already on row 2.",
+      "11 Team: “Globex / Ops” doesn't start at the top team, Acme.",
+      "12 Manages: “Acme / Tehc” is on nobody's Team path.",
+      "13 Name: enter one of up to 100 characters.",
+    ]
+    expect tab.count(css("button.primary")) == 0
+
+    choose(tab, headings)
+    expect tab.is_visible("The sheet places nobody in a team.")
+    choose(tab, concat([sheet_a, "Zo", [u8(0xeb)], ",zoe@example.com,Acme,"]))
+    expect tab.is_visible("The file can't be read. Save it as CSV in UTF-8.")
+    expect signed_in("ann").open_tab("/chart/sheet").count(css(".drop-zone")) == 0
+  })
+}
+
+test "a preview that has gone out of date is replaced when it's applied" with scenarios, test_tabs {
+  play(() => {
+    (admin, (ivy, _)) = (with_sheet_a(), invited("ivy", :admin))
+    tab = admin.open_tab("/chart/sheet")
+    choose(tab, with_di_in_sales())
+    ivy.send(Server.teams.place([id_of(ivy, "ed")], team_id(ivy, "Sales")))
+    wait(5s)
+    tab.click("Apply 1 change")
+    expect tab.texts(css(".alert"))[0].starts_with("Nothing was applied")
+    expect tab.texts(css(".subject b")) == ["Di", "Ed"]
+
+    wait(1s)
+    tab.click("Apply 2 changes")
+    expect tab.is_visible("Applied hr.csv.")
+      and previewed_by(admin, with_di_in_sales()).0.is_empty()
   })
 }

@@ -22,8 +22,12 @@ pub fn config() -> http.Config {
 }
 
 // These leave room for 10,000 people who are each in, and manage, a team with the longest path.
-const sheet_limits =
-  http.Options { max_body: 200_000_000, memory: 2 << 30, cpu: 60s, time_limit: 120s }
+const sheet_limits = http.Options {
+  max_body: 200_000_000,
+  memory: 2 << 30,
+  cpu: 60s,
+  time_limit: 120s,
+}
 
 // A file's add_routes serves its queries and mutations.
 pub fn add(edit router: backend.Router) {

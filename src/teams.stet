@@ -95,9 +95,7 @@ pub fn take_off_chart(edit db: State, person: Str) {
   }
 }
 
-fn saved_team(db: State, id: Str) -> Team {
-  db.teams.get(id) else fail deleted_team()
-}
+fn saved_team(db: State, id: Str) -> Team { db.teams.get(id) else fail deleted_team() }
 
 fn deleted_team() -> calls.CallError { calls.not_found("That team has been deleted.") }
 

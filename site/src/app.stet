@@ -12,6 +12,7 @@ import ./plan_screens
 import ./privacy_screen
 import ./reset_screens
 import ./results_screen
+import ./sheet_screen
 import ./sign_in { SignInForm }
 import ./survey_screen
 import ./surveys_screen

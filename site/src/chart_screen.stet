@@ -1,4 +1,5 @@
 // Where an administrator arranges the teams.
+import icons { Icon }
 import extra/tree_view
 import extra/tree_view/movable
 import extra/viewers/trees
@@ -20,6 +21,7 @@ view ChartScreen(edit team: Text = "") at "/chart" in Shell {
         "A survey takes a copy of the chart when it opens, so moving teams doesn't change its figures."
       </p>
     </hgroup>
+    <a class="button" href="/chart/sheet"><Icon name={icons.file_up}/>"Load an HR sheet"</a>
   </header>
   if @chosen is some(chosen) {
     <div class="with-sidebar">

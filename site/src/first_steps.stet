@@ -10,6 +10,9 @@ pub view FirstSteps() {
   if @chart is some(chart) and @written is some(written) and written.all(it => it.stage is :draft) {
     <article class="card stack">
       <h2>"Set up your first survey"</h2>
+      <p>
+        "To do the first three steps at once, " <a href="/chart/sheet">"load an HR sheet"</a> "."
+      </p>
       <ol class="list steps">
         <Step href="/chart" label="Arrange the teams" is_done={not chart.is_empty()}/>
         <Step
