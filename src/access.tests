@@ -4,6 +4,7 @@ import server/request_search
 import server/scenarios { Reply, TestClient, anonymous, checkpoint, wait }
 import server/two_worlds
 import ./account { joined, mailed_code, signed_in }
+import ./loading
 import ./main { play }
 import ./people { id_of, invitation, invited }
 import ./replies
@@ -88,6 +89,7 @@ fn set_up_search(name: Str) -> Customer {
   }
 
   admin.send(Server.people.withdraw(id_of(admin, "gone-{name}")))
+  loading.load_as_it_is(admin)
 
   // The search reads no mail, so this shows it a code without using the code up.
   expect anonymous()
@@ -141,6 +143,28 @@ test "an administrator who manages everyone can't tell who replied, or what they
     }
 
     admin.send(Server.people.set_disabled(id_of(admin, "bo"), true))
+    loading.load_as_it_is(admin)
+  })
+}
+
+test "loading a sheet doesn't show who replied" with scenarios {
+  set_time_limit(5m)
+  two_worlds.run(play, worlds => {
+    admin = loading.with_sheet_a(accepting: 6)
+    (id, di, ed) = (opened(admin, spring), signed_in("di"), signed_in("ed"))
+    _ = worlds.secretly_either(
+      owner: di,
+      outsiders: [copy admin],
+      () => rate(di, id, 1),
+      () => rate(ed, id, 5),
+    )
+
+    // Ed leaves, and then comes back as the teams are rearranged.
+    for file in [loading.without_ed_and_gus(), loading.with_di_in_sales()] {
+      _ = loading.load(admin, file)
+    }
+
+    admin.send(Server.people.withdraw(id_of(admin, "gus")))
   })
 }
 
@@ -157,7 +181,8 @@ test "nobody can tell how an open survey is going, even once it has enough repli
       () => rate_each(acme, id, [("web1", 5), ("web2", 5), ("lab1", 5)]),
     )
 
-    // The test can't find arguments for this route by itself.
+    // The test can't find arguments for these routes by itself.
+    loading.load_as_it_is(acme.admin)
     acme.admin.send(invitation("cy", "cy@example.com"))
     acme.admin.send(Server.people.withdraw(id_of(acme.admin, "cy")))
   })
@@ -279,6 +304,8 @@ test "only an administrator can tell what someone's email address is" with scena
   set_time_limit(5m)
   two_worlds.run(play, worlds => {
     (admin, (bo, _)) = (signed_in("admin"), invited("bo"))
+    _ = admin.send(Server.teams.add(none, "Acme"))
+    loading.load_as_it_is(admin)
     _ = worlds.secretly_either(
       owner: admin,
       outsiders: [bo, anonymous()],

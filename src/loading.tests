@@ -1,8 +1,8 @@
 // The numbered tests are the ticket's cases.
 import test_tabs { BrowserTab, css, role }
-import server/scenarios { TestClient, anonymous, checkpoint, wait }
+import server/scenarios { TestClient, anonymous, checkpoint, kill, start, wait }
 import ./account { mailed_code, signed_in }
-import ./main { play }
+import ./main { play, race }
 import ./people { id_of, invitation, invited }
 import ./replies
 import ./report { Figure }
@@ -14,7 +14,7 @@ import ./tally { Rating }
 import ./results
 
 // Returns a line for each change, and their fingerprint.
-fn previewed_by(admin: TestClient, file: Str) -> (List<Text>, Text) {
+pub fn previewed_by(admin: TestClient, file: Str) -> (List<Text>, Text) {
   :sound(found, fingerprint) = admin.send(Server.loading.preview(file)) else panic("it's faulty")
   (changes.lines(found), fingerprint)
 }
@@ -25,6 +25,24 @@ pub fn load(admin: TestClient, file: Str) -> List<Text> {
   admin.send(Server.loading.apply(file, fingerprint))
   expect previewed_by(admin, file).0.is_empty()
   lines
+}
+
+// Loads a sheet of the organization as it is, with a newcomer in each team that would otherwise go.
+pub fn load_as_it_is(admin: TestClient) {
+  var file = Text(headings), paths = Map<Text?, Text>()
+  listed = admin.send(Server.teams.list())
+  for team in listed {
+    above = paths.get(team.unit.above.last()).map(path => "{path} / ") else ""
+    paths[team.unit.id] = "{above}{team.unit.name}"
+    if team.headcount == 0 { file.add("New,{team.unit.id}@example.com,{paths[team.unit.id]},\n") }
+  }
+
+  for person in admin.send(Server.people.list()).filter(it => not it.is_disabled) {
+    managed = listed.filter(it => it.managers.has(person.id)).map(it => copy paths[it.unit.id])
+    file.add("{person.name},{person.email},{paths.get(person.team) else ""},{managed.join(";")}\n")
+  }
+
+  _ = load(admin, file)
 }
 
 const everyone_in_a: [Str] = ["ann", "bo", "cy", "di", "ed", "flo", "gus"]
@@ -260,6 +278,70 @@ test "an invitation is withdrawn even if it's disabled, but never an administrat
     expect load(admin, without_ed_and_gus()).has("withdraw Gus")
     anonymous().send(Server.reset.set_password(code, "a-password"))
     expect signed_in("ivy").send(Server.account.is_admin())
+  })
+}
+
+test "a server that can't send mail applies only a sheet that invites nobody" with scenarios {
+  settings: [Str] = [
+    "ADMIN_EMAIL=admin@example.com", "ADMIN_PASSWORD=a-password", "MAIL_FROM=app@example.com",
+  ]
+  scenarios.run(main.main, settings: settings, () => {
+    admin = signed_in("admin")
+    expect load(admin, sheet_a) fails e and e.message == "This site can't send email yet."
+    expect teams.lines(admin).is_empty()
+    expect load(admin, "{headings}Ada,admin@example.com,Acme,").has("rename Admin to Ada")
+  })
+}
+
+// ## At the same time
+
+fn applying(admin: TestClient, file: Str) -> scenarios.Call {
+  admin.new_call(Server.loading.apply(file, previewed_by(admin, file).1))
+}
+
+test "of two administrators who apply a sheet at once, one does" with scenarios {
+  play(() => {
+    admins = [signed_in("admin"), invited("ivy", :admin).0]
+    since = checkpoint()
+    statuses = race(admins.map(admin => applying(admin, sheet_a))).map(reply => reply.status())
+    expect statuses.sorted() == [200, 400]
+    wait(1m)
+    expect since.outgoing_calls("MAIL").size == 7 and teams.lines(admins[0]).size == 5
+  })
+}
+
+test "a leaver who is made an administrator as a sheet is applied isn't disabled as one"
+    with scenarios {
+  play(() => {
+    (admin, (ivy, _)) = (with_sheet_a(), invited("ivy", :admin))
+    promoting = ivy.new_call(Server.people.set_role(id_of(ivy, "ed"), :admin))
+    (applied, ed_id) =
+      (race([applying(admin, without_ed_and_gus()), promoting])[0], id_of(admin, "ed"))
+    ed = admin.send(Server.people.list()).first_where(it => it.id == ed_id)
+    expect ed?.is_disabled == (applied.status() == 200)
+  })
+}
+
+test "a leaver's reply is counted just if it was accepted before the sheet" with scenarios {
+  play(() => {
+    admin = with_sheet_a()
+    id = opened(admin, one_question)
+    replying = signed_in("ed").new_call(Server.replies.send(id, [4]))
+    sent = race([applying(admin, without_ed_and_gus()), replying])
+    expect sent[0].status() == 200
+    expect turnout(admin, id) == (if sent[1].status() == 200 { 1 } else { 0 }, 7)
+  })
+}
+
+test "a crash leaves all of a sheet's changes or none" with scenarios {
+  play(() => {
+    admin = with_sheet_a(accepting: 6)
+    (lines, call) = (previewed_by(admin, reorganized).0, applying(admin, reorganized))
+    reply = simulate(() => call.send())
+    kill()
+    start([])
+    left = previewed_by(admin, reorganized).0
+    expect left.is_empty() or (left == lines and reply.status() != 200)
   })
 }
 
