@@ -10,6 +10,7 @@ import ./account_mail
 import ./changes { Changes, Manager, TeamId, Who }
 import ./chart { Team }
 import ./people
+import ./roles
 import ./roster { Fault, FaultyRows, Organization }
 import ./sheet { BadFile }
 import ./state { database, State }
@@ -52,11 +53,26 @@ data Load { file: Text, fingerprint: Text, can_send_mail: Bool }
 
 Load is backend.Change {
   fn save(self, staff: Staff, edit db: State, edit tx: Tx) {
-    today = organization(db, tx.members.list().items, staff.id)
-    found = previewed(@file, today, @fingerprint)
+    accounts = tx.members.list().items
+    found = previewed(@file, organization(db, accounts, staff.id), @fingerprint)
     if not found.invited.is_empty() and not @can_send_mail { fail account_mail.cannot_send() }
     carry_out(found, staff, edit db, edit tx)
+
+    // A slip in working out the changes or in making them then saves nothing.
+    accounts_now = tx.members.list().items
+    if admins(accounts_now) != admins(accounts) {
+      panic("no sheet changes an administrator's account")
+    }
+
+    again = preview_of(@file, organization(db, accounts_now, staff.id))
+    if not (again is :sound(left, _) and left == Changes {}) {
+      panic("a sheet that's applied has no more to change")
+    }
   }
+}
+
+fn admins(accounts: [members.Member]) -> List<members.Member> {
+  accounts.filter(member => roles.with_rank(member.role) is :admin)
 }
 
 fn previewed(file: Str, today: Organization, seen: Str) -> Changes {

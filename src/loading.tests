@@ -34,7 +34,9 @@ pub fn load_as_it_is(admin: TestClient) {
   for team in listed {
     above = paths.get(team.unit.above.last()).map(path => "{path} / ") else ""
     paths[team.unit.id] = "{above}{team.unit.name}"
-    if team.headcount == 0 { file.add("New,{team.unit.id}@example.com,{paths[team.unit.id]},\n") }
+    if team.headcount == 0 {
+      file.add("New,{team.unit.id}@example.com,{paths[team.unit.id]},\n")
+    }
   }
 
   for person in admin.send(Server.people.list()).filter(it => not it.is_disabled) {
