@@ -39,6 +39,9 @@ pub data Changes {
 pub Changes is Json
 
 pub fn between(today: Organization, wanted: Roster) -> Changes {
+  claim every it in result.disabled { is_leaver(it.who, today, wanted, false) }
+  claim every it in result.withdrawn { is_leaver(it.who, today, wanted, true) }
+
   var changes = Changes {}
   old_places = saved_places(today.teams)
   new_places = changes.add_teams(today.teams, old_places, wanted.teams)
@@ -182,4 +185,16 @@ fn with_moves(take ids: List<Text?>, saved: Map<Text, Team>, listed: [ListedTeam
   }
 
   ids
+}
+
+// ## What the claims mean
+
+// They aren't an administrator, and no row was matched with their account.
+spec fn is_leaver(who: Who, today: Organization, wanted: Roster, is_invited: Bool) -> Bool {
+  any person in today.people {
+    person.email == who.email
+      and person.role is :employee
+      and person.is_invited == is_invited
+      and every listed in wanted.people { listed.account?.id != person.id }
+  }
 }

@@ -11,9 +11,11 @@ import ./changes { Changes, Manager, TeamId, Who }
 import ./chart { Team }
 import ./people
 import ./roles
+import ./roll
 import ./roster { Fault, FaultyRows, Organization }
 import ./sheet { BadFile }
 import ./state { database, State }
+import ./survey_mail
 import ./teams
 
 // `fingerprint` stands for the changes, so that the page needn't send them all back.
@@ -40,9 +42,11 @@ fn preview_of(file: Str, today: Organization) -> Preview {
   }
 
   found = changes.between(today, wanted)
-  fingerprint = codec.hex(sha256.sha256(json.encode(found)))
+  fingerprint = fingerprint_of(found)
   :sound(found, fingerprint)
 }
+
+fn fingerprint_of(found: Changes) -> Text { codec.hex(sha256.sha256(json.encode(found))) }
 
 // As in `people.invite`, the mail settings can't be checked in the transaction.
 export mutation apply(_: Staff, file: Text, fingerprint: Text) -> After<Load, ()> {
@@ -53,6 +57,12 @@ data Load { file: Text, fingerprint: Text, can_send_mail: Bool }
 
 Load is backend.Change {
   fn save(self, staff: Staff, edit db: State, edit tx: Tx) {
+    claim leaves_surveys_alone(old db, db)
+    claim strands_nobody(old db, db)
+    claim never uses members.set_role
+    claim never uses survey_mail.queue
+    claim before carry_out(found, _, _, _) { fingerprint_of(found) == @fingerprint }
+
     accounts = tx.members.list().items
     found = previewed(@file, organization(db, accounts, staff.id), @fingerprint)
     if not found.invited.is_empty() and not @can_send_mail { fail account_mail.cannot_send() }
@@ -87,6 +97,9 @@ fn previewed(file: Str, today: Organization, seen: Str) -> Changes {
 // Only the end result has to be one tree with no two neighbors of one name, so this doesn't move
 // teams by `teams.move`. That would also walk the whole chart for each.
 fn carry_out(found: Changes, staff: Staff, edit db: State, edit tx: Tx) {
+  claim leaves_surveys_alone(old db, db)
+  claim strands_nobody(old db, db)
+
   var new_ids = Map<Size, Text>()
   for team in found.added_teams {
     :added(at) = team.place.id else panic("a new team has no id yet")
@@ -112,14 +125,20 @@ fn carry_out(found: Changes, staff: Staff, edit db: State, edit tx: Tx) {
     edit_team(edit db, id, it => it.managers.append(joining.keys()))
   }
 
-  for team in found.deleted_teams {
-    id = saved_id(team.id, new_ids)
-    if db.member_count(id) > 0 { panic("a deleted team's people have left it") }
-    db.teams.remove(id)
-  }
+  for team in found.deleted_teams { delete_team(edit db, saved_id(team.id, new_ids)) }
+}
+
+fn delete_team(edit db: State, id: Str) {
+  claim strands_nobody(old db, db)
+
+  if db.member_count(id) > 0 { panic("a deleted team's people have left it") }
+  db.teams.remove(id)
 }
 
 fn change_accounts(found: Changes, staff: Staff, edit db: State, edit tx: Tx) {
+  claim leaves_surveys_alone(old db, db)
+  claim strands_nobody(old db, db)
+
   for it in found.disabled {
     people.set_disabled(staff, edit db, edit tx, account_id(it.who, tx), true)
   }
@@ -169,5 +188,24 @@ fn saved_id(team: TeamId, new_ids: Map<Size, Text>) -> Text {
   match team {
     :saved(id) => id
     :added(at) => new_ids[at]
+  }
+}
+
+// ## What the claims mean
+
+spec fn leaves_surveys_alone(before: State, after: State) -> Bool {
+  identical(after.surveys, before.surveys)
+    and identical(after.charts, before.charts)
+    and identical(after.tallies, before.tallies)
+    and identical(after.reports, before.reports)
+    and roll.only_lets_off(before, after)
+}
+
+// Nobody is put in a team that doesn't exist, or left in one that goes.
+spec fn strands_nobody(before: State, after: State) -> Bool {
+  every person: Text {
+    if after.placements.row(person) is some(team) and after.teams.row(team) is none {
+      before.placements.row(person) == team and before.teams.row(team) is none
+    }
   }
 }

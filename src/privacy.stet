@@ -2,7 +2,9 @@
 // report. So neither a reply nor a refusal can give away a tally, another branch, or who replied.
 // Nothing calls this code. Add any new query of results.stet here.
 import server/backend { User }
+import server/members { Member }
 import ./access
+import ./loading
 import ./results
 import ./state { State }
 
@@ -37,6 +39,26 @@ pub fn mine_keeps_secrets(db: State, other: State, user: User) -> ProofOnly<Bool
   first = outcome(() => results.mine(user, db))
   second = outcome(() => results.mine(user, other))
   proof_only(not look_alike(db, other, user) or identical(first, second))
+}
+
+// A sheet is only compared with this, so neither its preview nor its refusal can show who replied.
+pub fn sheets_keep_secrets(
+  db: State,
+  other: State,
+  accounts: [Member],
+  caller_id: Text,
+) -> ProofOnly<Bool> fails nothing {
+  claim result
+
+  first = loading.organization(db, accounts, caller_id)
+  second = loading.organization(other, accounts, caller_id)
+  proof_only(not have_one_chart(db, other) or identical(first, second))
+}
+
+spec fn have_one_chart(one: State, other: State) -> Bool {
+  identical(one.names, other.names)
+    and identical(one.teams, other.teams)
+    and identical(one.placements, other.placements)
 }
 
 type Outcome<T, E> = replied(T) | refused(E)

@@ -70,6 +70,8 @@ fn teams_with_seats(db: State, survey_id: Str) -> Set<Text> {
 
 // For someone whose account never came to be used.
 pub fn stop_asking(edit db: State, person: Str) {
+  claim only_lets_off(old db, db)
+
   for id in db.surveys.all().keys() {
     if db.stage_of(id) is some(:open(_)) and db.seats.get((id, person))?.has_replied == false {
       db.seats.remove((id, person))
@@ -85,6 +87,16 @@ pub fn clear(edit db: State, survey_id: Str) {
 }
 
 // ## What the claims mean
+
+// The only difference is that some who hadn't replied to an open survey are no longer asked it.
+pub spec fn only_lets_off(before: State, after: State) -> Bool {
+  every key: (Text, Text) {
+    after.seats.row(key) == before.seats.row(key)
+      or (after.seats.row(key) is none
+        and before.seats.row(key)?.has_replied == false
+        and before.surveys.row(key.0)?.stage is some(:open(_)))
+  }
+}
 
 spec fn has_seat(db: State, survey_id: Str, team: Str) -> Bool {
   any key, seat in db.seats.contents() { key.0 == survey_id and seat.team == team }

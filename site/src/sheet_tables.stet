@@ -53,7 +53,9 @@ pub view ChangeTable(changes: Changes, on.apply) {
       }
     </dl>
     if not changes.deleted_teams.is_empty() {
-      <p class="muted">"A team that's renamed in the sheet is deleted and starts afresh. To keep its past results, rename it on the chart first."</p>
+      <p class="muted">
+        "A team that's renamed in the sheet is deleted and starts afresh. To keep its past results, rename it on the chart first."
+      </p>
     }
     <DataTable table={@table} label="Changes">
       view cell(row, field) {
