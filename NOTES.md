@@ -40,7 +40,7 @@
 ## Other rules that a user would notice
 
 **Decided by the owner**
-1. **Nothing may remain after subtracting.** A remainder of nobody exposes nobody, so a department that is exactly its two large teams shows all three figures.
+1. **Subtracting may leave nobody.** That exposes nobody, so a department that is exactly its two large teams shows all three figures.
 2. **A unanimous average is published,** since withholding a figure for its value would give that value away too.
 3. **The minimum doesn't allow for insiders.** It's never below 3, and the administrator is trusted to list real people.
 4. **An administrator sees only the results of branches that they manage.** They may appoint themselves, look, and step down, and no screen shows that they did.
@@ -59,6 +59,10 @@
 - A faulty sheet is refused whole, with each faulty row's number and reasons. A row is faulty for a name, team name or address that the app refuses, an address that's on an earlier row, a path over 30 levels or from another top team, a managed team that's on nobody's Team path, or a disabled administrator.
 - A file is also refused if it's unreadable, lacks or repeats a heading, places nobody, or has over 10,000 people or teams.
 - A row is blank if those four columns are, and a short row's missing cells are blank. An empty or repeated path in Manages is ignored.
+- A file may have semicolons or tabs between its cells, as some spreadsheets write.
+- The server takes a file of up to 200 MB. The largest sheet, with the longest path in each Team and Manages cell, is 150 MB.
+- A sheet can't name a team that has " / " in its name, nor in Manages one that has a semicolon.
+- A sheet that invites someone is refused if the site can't send email.
 - Surveys are affected just as by the same changes made by hand.
 
 **The rest**

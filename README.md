@@ -2,7 +2,7 @@
 
 A staff survey that reports ratings down an organization chart. It withholds small teams, and any figure that would expose them by subtraction.
 
-- **Administrators** arrange the teams, invite people into them and write the questions. Before they open a survey, they see which teams would be withheld.
+- **Administrators** arrange the teams and invite people into them, by hand or from HR's sheet, and write the questions. Before they open a survey, they see which teams would be withheld.
 - **Employees** get a link, and rate each statement once, from 1 to 5.
 - **Managers** see their own branch once it has closed: each team's averages, a heat map, the change since last time, and a spreadsheet.
 
@@ -14,7 +14,25 @@ A staff survey that reports ratings down an organization chart. It withholds sma
 
 Open http://127.0.0.1:8081 and sign in, and the home screen leads you through the rest. `stet run` prints the mail that it would send, with each invitation's link. It needs Node 22.15 or later.
 
-To check a change, run `stet prove --thorough` and `stet test --thorough --scripts`. The tests also need Chromium and Python 3. If you change how a survey is counted, run `stet build` and slow/huge_charts.sh too.
+To check a change, run `stet prove --thorough` and `stet test --thorough --scripts`. The tests also need Chromium and Python 3. If you change how a survey is counted, run `stet build` and slow/huge_charts.sh too, or slow/longest_sheets.sh if you change how a sheet is loaded.
+
+## Loading HR's sheet
+
+Choose **Load an HR sheet** on the Chart screen or in the first steps. The sheet is a CSV file in UTF-8 that lists the whole organization, up to 10,000 people and 10,000 teams:
+
+    Name,Email,Team,Manages
+    Ann,ann@example.com,Acme,Acme
+    Bo,bo@example.com,Acme / Tech,Acme / Tech
+    Cy,cy@example.com,Acme / Tech / Web,Acme / Tech / Web
+    Di,di@example.com,Acme / Tech / Web,
+    "Fox, Flo",flo@example.com,Acme / Sales,Acme / Sales; Acme / Sales / UI/UX
+    Gus,gus@example.com,Acme / Sales / UI/UX,
+
+Team is a path from the top, or blank for no team, and only a slash with a space on each side divides it. Manages is blank, or paths divided by semicolons. The headings can come in any order, and other columns are ignored.
+
+You see every change before you apply it. New addresses are invited, and anyone who isn't listed loses their access, unless they're an administrator. The teams become just those on the Team paths.
+
+**A team that's renamed in the sheet starts afresh.** It's deleted and another is added, so its managers lose its past results, and its next figures aren't compared with them. To keep those, rename it on the chart first. A team that moves keeps them, unless another of the same name is moved, added or deleted by the same sheet. In that case, drag it on the chart first.
 
 ## What's proved, and what's tested
 
@@ -35,6 +53,12 @@ To check a change, run `stet prove --thorough` and `stet test --thorough --scrip
 - No route or job marks someone as having replied without counting a rating, or adds to a tally without marking the sender. Only they can make the mark, and it stays until the survey is deleted.
 - Asking everyone leaves out nobody who is in a team. Each counts toward a team on the survey's chart, which is their own if it's there, and that never changes.
 
+**Proved about loading a sheet**
+- Applying one changes no survey, saved chart, tally or report. It asks nobody, and whoever has replied stays marked. The most that it does is stop asking someone who hasn't replied to an open survey. That it does so only for a withdrawn invitation is tested.
+- It sets no role. It only plans to disable, or withdraw the invitation of, an employee whose account was matched with no row. The matching is only tested.
+- It only goes ahead with changes that have the preview's SHA-256 fingerprint. That it then makes just those is tested, and partly checked as below.
+- What a sheet is compared with depends only on the accounts, the names and the chart, and not on any survey or reply.
+
 **Proved about saved data,** for every route and job, and also checked on every change
 - A survey never goes back a stage. It opens with the chart as it is then, which is within the limits on its size, and from then on its questions, minimum and chart are fixed.
 - It has a report just when it's closed, and that's never edited. It has tallies only while it's open, and people are only asked then. Deleting it leaves none of its chart, report or list of who was asked.
@@ -46,12 +70,14 @@ The proofs take Stet's word for its store, and for who is signed in. They end at
 - Each report is audited, by code that's separate from the code that wrote it. It has to pass the spec's subtraction, match the saved chart and the tallies, leave no tally out, and need each of its shields.
 - At closing, the saved chart lists each team once, after its parent, and each tally fits the questions. The proofs about the figures start from there.
 - The teams form one tree, and only an administrator names people.
+- Once a sheet is applied, loading it again would change nothing, and no administrator has been added, removed, enabled or disabled.
 
 **Only tested**
 - That a fair report passes the audit, so that a survey can close. That's tried on every chart of five teams with up to three replies in each, and on generated ones. test/large.sh checks every published figure of a survey of 1,000 people, and slow/huge_charts.sh that the largest chart, with no replies, can be counted in a request's memory.
 - Which earlier survey is compared, which older team a newer one counts toward, whose branch a deleted team is still in, and the forecast's headcounts.
 - That no other route gives away a rating, who replied, or how another branch rated. Scenes are played twice with different secrets, and the replies compared. They include two closed surveys, a reorganization and former managers.
-- Races, in every order of sending, and crashes during a reply or a closing.
+- Reading a sheet, finding its faults, matching its people and teams, and that only an administrator can preview one. Generated sheets are compared with a plain model, and test/large_sheets.sh loads 10,000 people and teams.
+- Races, in every order of sending, and crashes during a reply, a closing or the applying of a sheet.
 - Accounts, mail, deadlines, and everything on the page.
 
 **What it doesn't hide.** Replies are anonymous to the app's users, and not to whoever runs its server. The app keeps only teams' totals, and drops those at closing, but the store's files and backups record who made each change, and the server's log says who replied and when. Keep them away from managers. A count of replies or a shield can show who took part.
@@ -63,9 +89,9 @@ The proofs are about one survey at a time, and an average can still give away a 
 
 ## Reading the code
 
-Start with src/withholding.stet, which decides what's published, and src/report.stet, which turns that into figures. src/state.stet has the saved data and its rules, and src/access.stet says who sees what. A file's claims are defined at its end, and src/proofs/ has only the steps between them. The screens are in site/src/.
+Start with src/withholding.stet, which decides what's published, and src/report.stet, which turns that into figures. src/state.stet has the saved data and its rules, and src/access.stet says who sees what. HR's sheet goes through src/sheet.stet, src/roster.stet, src/changes.stet and src/loading.stet, in that order. A file's claims are defined at its end, and src/proofs/ has only the steps between them. The screens are in site/src/.
 
-The page uses Stet's data table, tree view, sortable list, dialogs, menus, tabs, toasts and MultiSelect. It leaves out tooltips, since the reason for withholding a figure should show without a pointer. Stet has no part for charts, so the bars are drawn by hand.
+The page uses Stet's data table, tree view, sortable list, dialogs, menus, tabs, toasts, MultiSelect, file button and drop zone. It leaves out tooltips, since the reason for withholding a figure should show without a pointer, and the upload queue, since a sheet is read on the page and isn't kept. Stet has no part for charts, so the bars are drawn by hand.
 
 ## Putting it online
 Stet's pages are experimental, and `stet doc KNOWN.pages` lists their known bugs.

@@ -19,6 +19,7 @@ test "a row is read the same however a spreadsheet saves it" {
     "\u{feff}\"EMAIL\",manages,Start date,Team, Name \r\nflo@example.com,A; B,2020,A,\"Fox, Flo\"\r\n",
     "Name,Email,Team,Manages\r\"Fox, Flo\",flo@example.com,A,A; B\r",
     "Name;Email;Team;Manages\nFox, Flo;flo@example.com;A;\"A; B\"\n",
+    "Name\tEmail\tTeam\tManages\nFox, Flo\tflo@example.com\tA\tA; B\n",
     "Name,Email,Team,Manages,Note,Note,,\n \"Fox, Flo\" ,\u{a0}flo@example.com, A ,A; B ,x,y,,,z\n",
   )
   expect rows(file)
