@@ -1,6 +1,7 @@
 // Proves that a manager's results depend only on the surveys and on their own branch of each
 // report. So neither a reply nor a refusal can give away a tally, another branch, or who replied.
-// Nor can a sheet's preview. Nothing calls this code. Add any new query of results.stet here.
+// It also proves that what a sheet is compared with has nothing from a survey.
+// Nothing calls this code. Add any new query of results.stet here.
 import server/backend { User }
 import server/members { Member }
 import ./access
