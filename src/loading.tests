@@ -343,7 +343,7 @@ test "a crash leaves all of a sheet's changes or none" with scenarios {
     kill()
     start([])
     left = previewed_by(admin, reorganized).0
-    expect left.is_empty() or (left == lines and reply.status() != 200)
+    expect left.is_empty() or (left == lines and reply.end is not :status(200))
   })
 }
 
