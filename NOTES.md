@@ -2,7 +2,8 @@
 
 ## Open questions about the spec
 
-- **Should a team that moves in a sheet carry its namesakes with it?** If Tech and Sales each have an Ops, and one sheet moves both departments, the name Ops belongs to two teams that would go. So both are deleted and added afresh, as the ticket says, though dragging would have kept them. The preview shows it, and dragging the departments first avoids it.
+- **A shield's "Everyone else" is withheld, though the ticket reads as if it would be shown.** Say Acme has one member of its own, and Tech has four and Web's five, so Tech is a shield. Showing Tech's four would rebuild Tech, and taking that from Acme would give the one person's rating. SPEC.md forbids that, so the cell says "Shield", and those four are pooled with the one in Acme's row. Is that what you want?
+- **Should a branch in which nobody rated a question say "Nobody"?** It says "Too few", like the team itself. "Nobody" would give away a withheld count, and its absence would show that someone in a tiny team had replied.
 
 ## Rules that must always hold
 
@@ -32,9 +33,11 @@
 **Results**
 - No screen shows one person's ratings, not even to that person.
 - Nobody sees a figure before the survey closes, and no figure changes afterward.
-- A published count and average are those of that team's branch, for that question. No figure is withheld without need.
+- A team's published count and average are those of its branch, for that question. No figure is withheld without need.
+- An "Everyone else" figure is the true count and average of just the replies that it pools: those in its team's branch that no published figure further down covers.
+- Every team's own figure, published or withheld, is what it would have been without that row.
 - Counting each question separately, no published figure covers fewer people than the minimum.
-- What remains of a published figure, after subtracting its published subgroups, covers nobody or at least the minimum.
+- What remains of a published figure, after subtracting its published subgroups, covers nobody or at least the minimum. An "Everyone else" figure counts as a subgroup.
 - The same figures are withheld from every manager, so comparing screens uncovers nothing.
 
 ## Other rules that a user would notice
@@ -47,6 +50,16 @@
 5. **After a reorganization, figures follow the chart as it was when the survey opened, and go to today's managers.** They see a team only if it was in their branch then and still is, and a deleted team goes with the nearest one that it was under. A team that has left still counts in its old parent's figure, so subtraction may give its average, though never one of fewer than the minimum.
 6. **Each survey is judged by itself.** One survey's figures aren't guarded against another's.
 7. **Counts of replies are exact,** though the turnout or a shield can then show that someone took part.
+8. **Teams that share a name start afresh if one sheet moves them both.** If Tech and Sales each have an Ops, and a sheet moves both departments, each Ops is deleted and added again. The preview shows it, and dragging the departments first avoids it.
+
+**Everyone else**
+- A team has this row if the results that a manager sees have a team under it. So it has none if nobody was asked in those teams, or if they've all left that manager's branch.
+- Its figures are fixed at closing, and are the same for every manager. A team that leaves the branch later still counts as it did.
+- It comes after its team's whole branch, in "Compare teams" and in the spreadsheet, where it's the team's path and " (everyone else)".
+- A published team's cell is a figure, or "Nobody" if the figures further down cover all of its replies.
+- A withheld team's cell is withheld too. It says "Too few" if it pools fewer than the minimum, and otherwise "Shield". Its replies go on to be pooled in the row above.
+- It isn't in "Your teams", the home screen or the forecast, and isn't compared with last time.
+- A survey that closed before the row was introduced doesn't have it.
 
 **Loading a sheet**
 - Everyone listed gets just the name, team and managed teams of their row. Addresses match in any letter case, as at sign-in.
