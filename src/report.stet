@@ -1,4 +1,5 @@
 // Turns each team's totals into the figures that may be published.
+part report_pools
 part report_rulings
 part proofs/rulings
 part proofs/subtraction
@@ -12,8 +13,16 @@ pub type Average = Decimal(1)
 // A figure that's withheld has no numbers in it, so there are none to leak.
 pub type Figure = published(average: Average, replies: Int) | too_few | shielding
 
-// There's a figure for each question, and it covers the teams under this one too.
-pub data TeamFigures { unit: Unit, figures: List<Figure> }
+// A cell of an "Everyone else" row, which pools the replies that no figure further down covers.
+pub type Pooled = nobody | figure(Figure)
+
+pub data TeamFigures {
+  unit: Unit,
+  figures: List<Figure>,  // There's one for each question, and it covers the teams under this too.
+
+  // A team has none if no team is under it, or if its survey closed before there was such a row.
+  everyone_else: List<Pooled>? = none,
+}
 
 // `units` is an outline. `tallies` has a tally for each question, for the teams that had a reply.
 pub fn write(
@@ -29,9 +38,15 @@ pub fn write(
 
   var columns = List<List<Figure>>()
   for question in 0..question_count { columns.push(figures_for(units, tallies, question, minimum)) }
+  pooled = List.filled_by(question_count, question => {
+    everyone_else_for(units, columns[question], tallies, question, minimum)
+  })
+
+  parents = Set.of(units.map(unit => copy unit.above.last()))
   rows = List.filled_by(units.size, at => TeamFigures {
     unit: units[at],
     figures: columns.map(it => it[at]),
+    everyone_else: if parents.has(units[at].id) { pooled.map(it => it[at]) } else { none },
   })
 
   // The claim is about columns, and turning them into rows has changed none.
