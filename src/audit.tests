@@ -1,5 +1,5 @@
 // Each spoiled report here hides its small groups, so only its sources show that it's wrong.
-import ./report { Figure, acme, tallies_of }
+import ./report { acme, report_on, tallies_by_team, tallies_of, with_everyone_else }
 
 fn tallies() -> Map<Text, List<Tally>> {
   Map.of(
@@ -25,7 +25,7 @@ fn rows_with(changes: [(Str, Figure)]) -> List<TeamFigures> {
 fn passes_with(changes: [(Str, Figure)]) -> Bool {
   rows = rows_with(changes)
   expect hides_small_groups(rows, 3)
-  follows_tallies(rows, tallies(), 1, 3)
+  follows_tallies(with_everyone_else(rows, tallies()), tallies(), 1, 3)
 }
 
 test "the audit finds a count or an average that isn't the tallies'" {
@@ -45,11 +45,10 @@ test "the audit finds a figure that's withheld without need, or for the wrong re
 }
 
 test "the audit finds a tally or a question that was left out" {
-  var more = tallies()
+  var rows = with_everyone_else(rows_with([]), tallies()), more = tallies()
   more["Lab"] = tallies_of([(3, 3)])
-  expect not follows_tallies(rows_with([]), more, 1, 3)
+  expect not follows_tallies(rows, more, 1, 3)
 
-  var rows = rows_with([])
   rows[5].figures.clear()
   expect not follows_tallies(rows, tallies(), 1, 3)
 }
@@ -63,4 +62,66 @@ test "the audit finds a team that's missing, unasked or under the wrong parent" 
 
   rows[1].unit.above = ["Acme", "Sales"]
   expect hides_small_groups(rows, 3) and not follows_chart(rows, acme(), asked)
+}
+
+// ## Everyone else
+
+// Tech is a shield. Acme's row pools its own one member with Tech's four.
+const shielded: [(Str, Size, Size)] = [("Acme", 1, 1), ("Tech", 4, 16), ("Web", 5, 25)]
+
+fn with_pools(acmes: Pooled, techs: Pooled) -> List<TeamFigures> {
+  var rows = report_on(shielded)
+  rows[0].everyone_else = [acmes]
+  rows[3].everyone_else = [techs]
+  rows
+}
+
+fn is_true_to_shielded(rows: [TeamFigures]) -> Bool {
+  follows_tallies(rows, tallies_by_team(shielded), 1, 3)
+}
+
+const acmes_pool = Pooled.figure(:published(3.4, 5))
+
+test "the audit finds a row of everyone else that's small, or that rebuilds a shield" {
+  expect hides_small_groups(with_pools(acmes_pool, :figure(:shielding)), 3)
+  expect not hides_small_groups(with_pools(:figure(:published(3.4, each(2, 4))), :nobody), 3)
+
+  rebuilt = with_pools(:figure(:too_few), :figure(:published(4.0, 4)))
+  expect not hides_small_groups(rebuilt, 3) and not is_true_to_shielded(rebuilt)
+}
+
+test "the audit finds a row of everyone else that isn't its pool's, or is withheld without need" {
+  expect is_true_to_shielded(with_pools(acmes_pool, :figure(:shielding)))
+
+  wrong: [Pooled] = [
+    :figure(:published(3.5, 5)), :figure(:published(3.4, 6)), :figure(:too_few),
+    :figure(:shielding), :nobody,
+  ]
+  for cell in wrong {
+    expect not is_true_to_shielded(with_pools(cell, :figure(:shielding)))
+  }
+
+  expect not is_true_to_shielded(
+    with_pools(acmes_pool, each(Pooled.nobody, Pooled.figure(:too_few)))
+  )
+}
+
+test "the audit finds a row of everyone else that's missing, short or under a team with none" {
+  changes: [(Int, List<Pooled>?)] = [
+    (0, none),
+    (3, some([])),
+    (5, some([:figure(:published(5.0, 5))])),
+  ]
+  for (at, cells) in changes {
+    var rows = report_on(shielded)
+    rows[at].everyone_else = cells
+    expect not is_true_to_shielded(rows)
+  }
+}
+
+test "the audit finds a row that gives away that a withheld team had no replies" {
+  var rows = report_on([])
+  expect follows_tallies(rows, Map(), 1, 3)
+  rows[3].everyone_else = [:nobody]
+  expect not follows_tallies(rows, Map(), 1, 3)
 }

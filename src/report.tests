@@ -101,6 +101,17 @@ pub fn tallies_by_team(own: [(Str, Size, Size)]) -> Map<Text, List<Tally>> {
   Map.of(own, ((team, replies, points)) => (Text(team), tallies_of([(replies, points)])))
 }
 
+// Adds the rows that go with these teams' figures, even if those are wrong.
+pub fn with_everyone_else(
+  rows: [TeamFigures],
+  tallies: Map<Text, List<Tally>>,
+) -> List<TeamFigures> {
+  cells = everyone_else_for(acme(), rows.map(row => row.figures[0]), tallies, 0, 3)
+  var added: List<TeamFigures> = rows
+  for at in [0, 3] { added[at].everyone_else = [cells[at]] }
+  added
+}
+
 // Acme's cell, and then Tech's.
 fn pooled_in(rows: [TeamFigures]) -> List<Pooled> {
   rows.flat_map(row => row.everyone_else else [])
@@ -191,4 +202,6 @@ test "any chart's rows of everyone else are the plain model's" (drawn: List<(u8,
 
   rows = write(units, tallies, 1, minimum)
   expect pooled_in(rows) == modeled(rows, replies, minimum)
+  expect audit.hides_small_groups(rows, minimum)
+  expect audit.follows_tallies(rows, tallies, 1, minimum)
 }
