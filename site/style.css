@@ -77,6 +77,9 @@ a.tile:hover { border-color: var(--ring) }
 .heat-map table { width: 100% }
 .heat-map thead th { min-width: 7.5rem; padding-block: 0.5rem; white-space: normal; vertical-align: bottom }
 .heat-map td:has(.heat) { padding: 3px }
+.heat-map tr:has(.everyone-else) { font-style: italic }
+.everyone-else, .nobody { color: var(--muted-foreground) }
+.nobody { border: 1px dashed var(--border); background: none }
 .legend { display: flex; flex-wrap: wrap; gap: 0.25rem 1.5rem; max-width: none; font-size: 0.8rem }
 .legend span { display: flex; align-items: center; gap: 0.35rem }
 .heat-strip { display: grid; grid-template-columns: repeat(auto-fill, minmax(2.75rem, 1fr)); gap: 4px }

@@ -2,12 +2,18 @@
 import calls
 import server/backend { User }
 import ./access
-import ./report { Figure, TeamFigures }
+import ./report { Figure, Pooled, TeamFigures }
 import ./state { State }
 import ./survey { Plan, Stage, Survey }
 
 // `above` stops at the top of the manager's branch, so it has no id from outside.
-pub data ResultTeam { key id: Text, name: Text, above: List<Text>, figures: List<Figure> }
+pub data ResultTeam {
+  key id: Text,
+  name: Text,
+  above: List<Text>,
+  figures: List<Figure>,
+  everyone_else: List<Pooled>?,
+}
 
 // The teams are in the order of an outline, and there's at least one.
 pub data Results { key id: Text, plan: Plan, stage: Stage, teams: List<ResultTeam> }
@@ -107,12 +113,25 @@ fn shown_teams(rows: [TeamFigures]) -> List<ResultTeam> {
   claim every team in result { is_from(team, rows) }
 
   ids = Set.of(rows.map(row => copy row.unit.id))
+  parents = teams_above(rows)
   rows.map(row => ResultTeam {
     id: row.unit.id,
     name: row.unit.name,
     above: row.unit.above.filter(id => ids.has(id)),
     figures: row.figures,
+
+    // The teams that were under it may all have left this manager's branch.
+    everyone_else: if parents.has(row.unit.id) { row.everyone_else } else { none },
   })
+}
+
+fn teams_above(rows: [TeamFigures]) -> Set<Text> {
+  var ids = Set<Text>()
+  for row in rows {
+    for id in row.unit.above { ids.add(id) }
+  }
+
+  ids
 }
 
 // ## What the claims mean

@@ -269,6 +269,8 @@ test "the chief reads each team's figures, bars and reasons" with scenarios, tes
       "Tech 3.8 (4) 4.3 (3)",
       "Lab Too few Too few",
       "Web Shield 4.3 (3)",
+      "Everyone else 3.8 (4) Nobody",
+      "Everyone else Nobody Nobody",
     ]
     expect tab.texts(css(".heat.lowest b")) == ["1.7", "2.3"]
 
@@ -357,6 +359,8 @@ test "the spreadsheet has the manager's branch, and withholds the same figures"
       "Tech / Lab,I feel heard.,,,Too few replies",
       "Tech / Web,I like my work.,,,Shields a small group",
       "Tech / Web,I feel heard.,4.3,3,",
+      "Tech (everyone else),I like my work.,3.8,4,",
+      "Tech (everyone else),I feel heard.,,,Nobody",
     ]
   })
 }

@@ -2,9 +2,10 @@
 import fields
 import icons { Icon }
 import extra/data_table { Column }
-import ../../src/report { Figure }
+import ../../src/report { Figure, Pooled }
 import ../../src/results { Results }
 import ../../src/survey { Question }
+import ./result_rows
 import ./scale { tone }
 
 data HeatRow { name: Text, position: Int }
@@ -12,8 +13,11 @@ data HeatRow { name: Text, position: Int }
 HeatRow is fields.Fields
 
 pub view HeatMap(found: Results) {
-  live rows =
-    List.filled_by(found.teams.size, at => HeatRow { name: found.teams[at].name, position: at })
+  live order = result_rows.in_order(found.teams)
+  live rows = List.filled_by(@order.size, at => HeatRow {
+    name: if @order[at].is_everyone_else { "Everyone else" } else { found.teams[@order[at].position].name },
+    position: at,
+  })
   live columns = columns_for(found.plan.questions)
   live table = data_table.table(@rows, row => "{row.position}", @columns, is_paged: false)
 
@@ -25,9 +29,11 @@ pub view HeatMap(found: Results) {
     style.max-height="85vh"
   >
     view cell(row, field) {
-      if found.teams.get(row.position) is some(team) {
+      if @order.get(row.position) is some(shown) and found.teams.get(shown.position) is some(team) {
         if field.to_int() is some(question) {
-          <HeatCell figure={team.figures[question]}/>
+          <HeatCell cell={shown.cell(found.teams, question)}/>
+        } else if shown.is_everyone_else {
+          <span class="everyone-else" style.padding-left="{team.above.size + 1}rem">{row.name}</span>
         } else {
           <span style.padding-left="{team.above.size}rem">{team.name}</span>
         }
@@ -40,6 +46,11 @@ pub view HeatMap(found: Results) {
     <span>
       <Icon name={icons.shield}/>"Shield: withheld so that a small group can't be worked out."
     </span>
+    if @order.any(row => row.is_everyone_else) {
+      <span>
+        "Everyone else: the replies in a team's branch that no figure further down covers, such as those of its own members and its withheld teams. Nobody: those figures cover them all."
+      </span>
+    }
   </p>
 }
 
@@ -53,13 +64,14 @@ fn columns_for(questions: [Question]) -> List<Column> {
   columns
 }
 
-view HeatCell(figure: Figure) {
-  match figure {
-    :published(average, replies) => <span class="heat {tone(average)}">
+view HeatCell(cell: Pooled) {
+  match cell {
+    :figure(:published(average, replies)) => <span class="heat {tone(average)}">
       <b>"{average}"</b><small>" ({replies})"</small>
     </span>
-    :too_few => <span class="heat withheld"><Icon name={icons.eye_off}/>"Too few"</span>
-    :shielding => <span class="heat withheld"><Icon name={icons.shield}/>"Shield"</span>
+    :figure(:too_few) => <span class="heat withheld"><Icon name={icons.eye_off}/>"Too few"</span>
+    :figure(:shielding) => <span class="heat withheld"><Icon name={icons.shield}/>"Shield"</span>
+    :nobody => <span class="heat nobody">"Nobody"</span>
   }
 }
 
