@@ -214,6 +214,28 @@ test "no manager can tell whether a low rating came from a small team or from it
   })
 }
 
+test "no manager can tell whether a low rating came from above a shield or from its everyone else"
+    with scenarios {
+  set_time_limit(5m)
+  two_worlds.run(play, worlds => {
+    var acme = Acme()
+    for (name, team) in [("top", "Acme"), ("tech1", "Tech"), ("tech2", "Tech"), ("lab2", "Lab")] {
+      acme.staff[name] = hired(name, acme.team_ids[team])
+    }
+
+    acme.admin = signed_in("admin")
+    id = opened(acme.admin, spring)
+    for name in ["web1", "web2", "web3", "tech1", "tech2"] { _ = rate(acme.staff[name], id, 4) }
+    _ = worlds.secretly_either(
+      owner: acme.staff["lab1"],
+      outsiders: [copy acme.chief, copy acme.tech_boss],
+      () => rate_each(acme, id, [("top", 1), ("lab1", 5)]),
+      () => rate_each(acme, id, [("top", 5), ("lab2", 1)]),
+    )
+    close_now(acme.admin, id)
+  })
+}
+
 test "a manager can't tell how another branch rated, or whether it replied" with scenarios {
   set_time_limit(5m)
   two_worlds.run(play, worlds => {

@@ -1,11 +1,12 @@
 import calls { Edit, Seen }
-import test_tabs { css, role }
-import server/scenarios { TestClient, kill, start, stored_rows, wait }
-import ./account { signed_in }
-import ./main { play, race }
+import test_tabs { BrowserTab, css, role }
+import server/scenarios { TestClient, anonymous, checkpoint, kill, start, stored_rows, wait }
+import ./account { mailed_code, signed_in }
+import ./main { play, play_from, race }
 import ./people { id_of, invited }
 import ./replies
 import ./report { Average }
+import ./reset
 import ./survey { Question }
 import ./surveys { close_now, opened, spring }
 import ./tally { Rating }
@@ -374,5 +375,229 @@ test "the spreadsheet says that it's UTF-8, so that Excel keeps its accents"
     tab.click("Download CSV")
     sheet = copy tab.downloads()[0].body
     expect sheet.starts_with("\u{feff}Team,") and sheet.contains("Zürich / Web,")
+  })
+}
+
+// ## Everyone else
+// The numbered tests are the ticket's cases.
+
+// Acme has Sales and Tech, which has Lab, Ops and Web. Ann manages Acme, Bo Tech and Cy Web.
+fn six_teams() -> Acme {
+  admin = signed_in("admin")
+  var team_ids = Map<Text, Text>(), staff = Map<Text, TestClient>()
+  for (name, parent) in [
+    ("Acme", ""), ("Sales", "Acme"), ("Tech", "Acme"), ("Lab", "Tech"), ("Ops", "Tech"),
+    ("Web", "Tech"),
+  ] {
+    team_ids[name] = add_team(admin, team_ids.get(parent), name)
+  }
+
+  managers = [("ann", "Acme"), ("bo", "Tech"), ("cy", "Web")]
+  for (name, team) in managers { staff[name] = hired(name, team_ids[team]) }
+  acme = Acme { admin, chief: staff["ann"], tech_boss: staff["bo"], team_ids, staff }
+  for (name, team) in managers { acme.set_manager(team, name, true) }
+  acme
+}
+
+// A team, and what each of its members gives one question.
+type Given = (Str, [Rating])
+
+// Hires enough people to give these ratings, and returns the survey's id once it has closed.
+// There's a list for each question, and anyone past the end of their team's ratings skips that one.
+fn Acme.rated(self, questions: [[Given]]) -> Text {
+  var sent = Map<(Text, Int), List<Rating?>>()
+  for question, teams in questions {
+    for (team, ratings) in teams {
+      for n, rating in ratings {
+        edit reply = sent.get_or_insert((Text(team), n), List.filled(questions.size, none))
+        reply[question] = rating
+      }
+    }
+  }
+
+  people = sent.keys().map(((team, n)) => {
+    if team == "Tech" and n == 0 { return copy @tech_boss }
+    hired("{team.lower_ascii()}{n}", @team_ids[team])
+  })
+
+  admin = signed_in("admin")  // Each hire signs in again, and only the last 20 sessions are kept.
+  id = opened(admin, Plan { ..spring, questions: spring.questions[..questions.size] })
+  for at, ratings in sent.values() { people[at].send(Server.replies.send(id, ratings)) }
+  close_now(admin, id)
+  id
+}
+
+fn compared(tab: BrowserTab) -> List<Text> { tab.texts(css("tbody tr:has(.heat)")) }
+
+fn downloaded(tab: BrowserTab) -> List<Text> {
+  tab.click("Download CSV")
+  (tab.downloads().last() else never).text()
+    .lines()[1..]
+    .map(it => it.replace("I like my work.,", ""))
+}
+
+const tech_in_case_1: [Given] = [("Tech", [2]), ("Lab", [1, 2]), ("Ops", [3]), ("Web", [4, 4, 5])]
+const case_1: List<Given> = tech_in_case_1 + [("Sales", [3, 3, 4])]
+
+const rows_of_case_1: List<Text> = [
+  "Acme 3.1 (10)", "Sales 3.3 (3)", "Tech 3.0 (7)", "Lab Too few", "Ops Too few", "Web 4.3 (3)",
+  "Everyone else 2.0 (4)", "Everyone else Nobody",
+]
+
+test "1. everyone else follows each branch, and isn't a team" with scenarios, test_tabs {
+  play(() => {
+    acme = six_teams()
+    tab = acme.chief.open_tab("/results/{acme.rated([case_1])}")
+    expect compared(tab) == rows_of_case_1
+    expect tab.texts(role(:treeitem)) == ["Acme", "Sales", "Tech", "Lab", "Ops", "Web"]
+
+    // Tech's is indented like Web, and Acme's like Sales.
+    expect tab.count(css(".everyone-else")) == 2
+    expect tab.texts(css(`td [style="padding-left: 2rem;"]`))
+      == ["Lab", "Ops", "Web", "Everyone else"]
+    expect tab.texts(css(`td [style="padding-left: 1rem;"]`)) == ["Sales", "Tech", "Everyone else"]
+    expect tab.texts(css(".legend"))[0].contains("Everyone else: the replies in a team's branch")
+
+    tab.visit("/")
+    expect tab.texts(css(".heat")) == ["3.1"]
+  })
+}
+
+test "2. each manager has their own branch's rows, in the spreadsheet too"
+    with scenarios, test_tabs {
+  play(() => {
+    acme = six_teams()
+    address = "/results/{acme.rated([case_1])}"
+    expect downloaded(acme.chief.open_tab(address)) == [
+      "Acme,3.1,10,",
+      "Acme / Sales,3.3,3,",
+      "Acme / Tech,3.0,7,",
+      "Acme / Tech / Lab,,,Too few replies",
+      "Acme / Tech / Ops,,,Too few replies",
+      "Acme / Tech / Web,4.3,3,",
+      "Acme / Tech (everyone else),2.0,4,",
+      "Acme (everyone else),,,Nobody",
+    ]
+
+    bo = acme.tech_boss.open_tab(address)
+    expect compared(bo) == rows_of_case_1[2..7]
+    expect downloaded(bo)[3..] == ["Tech / Web,4.3,3,", "Tech (everyone else),2.0,4,"]
+
+    cy = acme.staff["cy"].open_tab(address)
+    expect cy.texts(css(".average")) == ["4.3"] and not cy.screen().contains("Everyone else")
+    expect downloaded(cy) == ["Web,4.3,3,"]
+  })
+}
+
+test "3. each question is pooled by itself" with scenarios, test_tabs {
+  play(() => {
+    acme = six_teams()
+    both: List<Given> = [
+      ("Lab", [1, 2, 2]),
+      ("Ops", [3, 3, 4, 4]),
+      ("Web", [4, 4, 5, 5, 5]),
+      ("Sales", [3, 3, 4]),
+    ]
+    id = acme.rated([both + [("Tech", [2])], both])
+    expect compared(acme.tech_boss.open_tab("/results/{id}")) == [
+      "Tech 3.4 (13) 3.5 (12)",
+      "Lab Shield 1.7 (3)",
+      "Ops 3.5 (4) 3.5 (4)",
+      "Web 4.6 (5) 4.6 (5)",
+      "Everyone else 1.8 (4) Nobody",
+    ]
+  })
+}
+
+test "4. the row above doesn't pool a reply again" with scenarios, test_tabs {
+  play(() => {
+    acme = six_teams()
+    id = acme.rated([tech_in_case_1 + [("Sales", [1, 1]), ("Acme", [4, 5, 5])]])
+    rows = compared(acme.chief.open_tab("/results/{id}"))
+    expect rows[..2] == ["Acme 3.1 (12)", "Sales Too few"]
+    expect rows[6..] == ["Everyone else 2.0 (4)", "Everyone else 3.2 (5)"]
+  })
+}
+
+test "5. the average comes from the ratings, and not from rounded figures"
+    with scenarios, test_tabs {
+  play(() => {
+    acme = six_teams()
+    _ = hired("ops", acme.team_ids["Ops"])
+    web = List.filled(39, Rating(4)) + [5, 5]
+    id = acme.rated([[("Tech", [1]), ("Lab", [2, 2]), ("Sales", [3, 3, 4]), ("Web", web)]])
+    expect compared(acme.tech_boss.open_tab("/results/{id}"))
+      == ["Tech 3.9 (44)", "Lab Too few", "Ops Too few", "Web 4.0 (41)", "Everyone else 1.7 (3)"]
+  })
+}
+
+// The last build without the row saved this. It has two surveys with the ratings of case 1:
+// "Before" is closed, and "During" is open. Its accounts are made up.
+const earlier_data = embed "../test/support/earlier_data/"
+
+// A password that was saved outside the tests doesn't work in them.
+fn with_new_password(name: Str) -> TestClient {
+  since = checkpoint()
+  anonymous().send(Server.reset.send_link("{name}@example.com"))
+  anonymous().send(Server.reset.set_password(mailed_code(name, since), "a-password"))
+  signed_in(name)
+}
+
+test "6. a survey that closed earlier has no such row, and one that was open gets it"
+    with scenarios, test_tabs {
+  paths = earlier_data.map(file => Text("data/{file.0}"))
+  play_from(List.filled_by(paths.size, at => (paths[at][..], earlier_data[at].1)), () => {
+    (admin, ann) = (with_new_password("admin"), with_new_password("ann"))
+    close_now(admin, admin.send(Server.surveys.list())[0].id)
+
+    tab = ann.open_tab("/")
+    tab.click("Results of Before")
+    expect compared(tab) == rows_of_case_1[..6] and not tab.screen().contains("Everyone else")
+    expect downloaded(tab).size == 6
+
+    tab.visit("/")
+    tab.click("Results of During")
+    expect compared(tab) == rows_of_case_1
+    tab.click(role(:treeitem, "Tech"))
+    expect tab.texts(css(".facts span")) == ["7 replies", "Acme: 3.1", "No change since Before"]
+  })
+}
+
+test "a shield's row is withheld from every manager, and pooled in the row above"
+    with scenarios, test_tabs {
+  play(() => {
+    acme = six_teams()
+    address = "/results/{acme.rated([tech_in_case_1 + [("Acme", [1])]])}"
+    techs = ["Tech Shield", "Lab Too few", "Ops Too few", "Web 4.3 (3)", "Everyone else Shield"]
+    expect compared(acme.chief.open_tab(address)).join("; ")
+      == "Acme 2.8 (8); {techs.join("; ")}; Everyone else 1.8 (5)"
+
+    bo = acme.tech_boss.open_tab(address)
+    expect compared(bo).join("; ") == techs.join("; ")
+    expect downloaded(bo)[4..] == ["Tech (everyone else),,,Shields a small group"]
+  })
+}
+
+test "a branch's row comes before the next branch, and stays as it was when a team leaves"
+    with scenarios, test_tabs {
+  play(() => {
+    var acme = six_teams()
+    acme.team_ids["Zoo"] = add_team(acme.admin, acme.team_ids["Acme"], "Zoo")
+    _ = add_team(acme.admin, acme.team_ids["Zoo"], "Nobody asked")
+    id = acme.rated([tech_in_case_1 + [("Zoo", [5, 5, 5])]])
+    expect compared(acme.chief.open_tab("/results/{id}"))[4..]
+      == ["Web 4.3 (3)", "Everyone else 2.0 (4)", "Zoo 5.0 (3)", "Everyone else Nobody"]
+
+    // Pooling just the teams that are left would set Ops's one reply apart.
+    for team in ["Ops", "Web"] {
+      acme.admin.send(Server.teams.move(acme.team_ids[team], acme.team_ids["Zoo"]))
+    }
+
+    expect compared(acme.tech_boss.open_tab("/results/{id}"))
+      == ["Tech 3.0 (7)", "Lab Too few", "Everyone else 2.0 (4)"]
+
+    acme.admin.send(Server.teams.move(acme.team_ids["Lab"], acme.team_ids["Zoo"]))
+    expect downloaded(acme.tech_boss.open_tab("/results/{id}")) == ["Tech,3.0,7,"]
+    expect acme.tech_boss.send(Server.results.one(id)).teams[0].everyone_else is none
   })
 }
