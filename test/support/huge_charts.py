@@ -47,5 +47,20 @@ def largest_chart_closes(_log_path):
     assert len(call(admin, "surveys/forecast", id=survey)) == 10_000
 
 
+def chart_of_departments_closes(_log_path):
+    """Nearly every team has one under it, and so has a row for everyone else."""
+    admin = sign_in("admin")
+    trunk = [str(level).ljust(60, "𠮷") for level in range(20)]
+    paths = [trunk + [f"{n}.{level}".ljust(60, "𠮷") for level in range(10)] for n in range(998)]
+    rows = [f"P,p{n}@example.com,{' / '.join(path)}," for n, path in enumerate(paths)]
+    file = "\n".join(["Name,Email,Team,Manages", f"A,admin@example.com,,{trunk[0]}"] + rows)
+    call(admin, "loading/apply", file=file, fingerprint=call(admin, "loading/preview", file=file)["sound"][1])
+    survey = open_survey(admin)
+    call(admin, "surveys/close", id=survey)
+    teams = call(admin, "results/one", id=survey)["teams"]
+    assert len(teams) == 10_000 and sum(bool(team.get("everyone_else")) for team in teams) == 10_000 - 998
+
+
 with_new_server(deep_chart_is_refused_or_closes)
 with_new_server(largest_chart_closes)
+with_new_server(chart_of_departments_closes)

@@ -35,14 +35,28 @@ def open_survey(admin):
     return survey
 
 
-def check_question(figures, rated):
+def check_figure(figure, ratings):
+    average, replies = figure
+    assert replies == len(ratings)
+    assert round(float(average) * 10) == (20 * sum(ratings) + len(ratings)) // (2 * len(ratings))
+
+
+def check_question(figures, everyone_else, rated):
     """`rated` has a path and a rating for each person who didn't skip this question."""
     published = {team: figure["published"] for team, figure in figures.items() if isinstance(figure, dict)}
     assert len(published) > TEAMS // 4
-    for team, (average, replies) in published.items():
-        ratings = [rating for path, rating in rated if team in path]
-        assert replies == len(ratings)
-        assert round(float(average) * 10) == (20 * sum(ratings) + len(ratings)) // (2 * len(ratings))
+    for team, figure in published.items():
+        check_figure(figure, [rating for path, rating in rated if team in path])
+
+    for team, cell in everyone_else.items():
+        branch = [(path[path.index(team) + 1 :], rating) for path, rating in rated if team in path]
+        pool = [rating for below, rating in branch if not published.keys() & below]
+        if team not in published:
+            assert cell == {"figure": "too_few" if len(pool) < MINIMUM else "shielding"}
+        elif pool:
+            check_figure(cell["figure"]["published"], pool)
+        else:
+            assert cell == "nobody"
 
     # People who are in exactly the same published figures can't be told apart.
     crowds = Counter(tuple(team for team in path if team in published) for path, _ in rated)
@@ -65,9 +79,12 @@ def run_survey(log_path):
     call(admin, "surveys/close", id=survey)
     teams = call(admin, "results/one", id=survey)["teams"]
     print(f"closing and reading the results took {time.monotonic() - started:.2f} s")
+    parents = [team for team in teams if team.get("everyone_else")]
+    assert {team["id"] for team in parents} == {team for path in placed for team in path[:-1]}
     for question in range(QUESTIONS):
         rated = [(path, given[question]) for path, given in zip(placed, ratings) if given[question]]
-        check_question({team["id"]: team["figures"][question] for team in teams}, rated)
+        figures = {team["id"]: team["figures"][question] for team in teams}
+        check_question(figures, {team["id"]: team["everyone_else"][question] for team in parents}, rated)
 
 
 with_new_server(run_survey)
