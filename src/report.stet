@@ -1,6 +1,7 @@
 // Turns each team's totals into the figures that may be published.
 part report_pools
 part report_rulings
+part proofs/pools
 part proofs/rulings
 part proofs/subtraction
 
@@ -36,6 +37,11 @@ pub fn write(
 
   claim is_report_of(result, units, tallies, question_count, minimum)
 
+  // The teams' own figures are worked out without "Everyone else", which then changes none.
+  claim every question in 0..question_count {
+    column(result, question) == figures_for(units, tallies, question, minimum)
+  }
+
   var columns = List<List<Figure>>()
   for question in 0..question_count { columns.push(figures_for(units, tallies, question, minimum)) }
   pooled = List.filled_by(question_count, question => {
@@ -43,6 +49,7 @@ pub fn write(
   })
 
   parents = Set.of(units.map(unit => copy unit.above.last()))
+  prove every unit in units { parents.has(unit.id) == is_parent(units, unit.id) }
   rows = List.filled_by(units.size, at => TeamFigures {
     unit: units[at],
     figures: columns.map(it => it[at]),
@@ -51,6 +58,15 @@ pub fn write(
 
   // The claim is about columns, and turning them into rows has changed none.
   prove every question in 0..question_count { column(rows, question) == columns[question] }
+  prove every question in 0..question_count {
+    pooled_column(rows, question) == for_parents(pooled[question], units)
+  } by {
+    prove pooled[question].size == units.size
+    prove every at in 0..units.size {
+      pooled_column(rows, question)[at] == for_parents(pooled[question], units)[at]
+    }
+  }
+
   rows
 }
 
@@ -119,15 +135,26 @@ pub spec fn is_report_of(
 
   rows.map(row => row.unit) == units
     and (every row in rows { row.figures.size == question_count })
+    and (every row in rows {
+      row.everyone_else?.size
+        == if is_parent(units, row.unit.id) { some(question_count) } else { none }
+    })
     and every question in 0..question_count {
-      are_true(column(rows, question), units, tallies, question, minimum)
-        and resist_subtraction(column(rows, question), units, tallies, question, minimum)
+      figures = column(rows, question)
+      are_true(figures, units, tallies, question, minimum)
+        and resist_subtraction(figures, units, tallies, question, minimum)
+        and are_pooled(pooled_column(rows, question), figures, units, tallies, question, minimum)
+        and keep_crowds(pooled_column(rows, question), figures, units, tallies, question, minimum)
     }
 }
 
 // Each team's figure for one question.
 spec fn column(rows: [TeamFigures], question: Int) -> [Figure] {
   rows.map(row => if 0 <= question < row.figures.size { row.figures[question] } else { :too_few })
+}
+
+spec fn pooled_column(rows: [TeamFigures], question: Int) -> [Pooled?] {
+  rows.map(row => row.everyone_else?.get(question))
 }
 
 // Each figure is that of its team's whole branch, for this question.

@@ -31,27 +31,32 @@ export query mine(user: User, db: State) -> List<Results> {
   }
 
   today = access.todays_branch(db, user.id)
-  each_found = surveys.map(((id, _)) => find(db, user.id, today, id))
+  each_found = surveys.map(((id, _)) => only_tops(find(db, user.id, today, id)))
   prove every at, row in surveys {
     access.branch_of(db, user.id, row.0).is_empty() or each_found[at]?.id == row.0
   }
 
-  only_tops(each_found)
+  those_found(each_found)
 }
 
-fn only_tops(take found: List<Results?>) -> List<Results> {
+fn those_found(take found: List<Results?>) -> List<Results> {
   claim every item in old found {
     item is none or any kept in result { kept.id == item?.id }
   }
 
-  var all = List<Results>()
-  for item in take found {
-    var kept = item else continue
-    kept.teams.retain(team => team.above.is_empty())
-    all.push(kept)
+  claim every kept in result {
+    any item in old found { item == kept }
   }
 
+  var all = List<Results>()
+  for item in take found { all.push(item else continue) }
   all
+}
+
+// Each survey is cut down as it's found, since a few large ones would fill a request's memory.
+fn only_tops(found: Results?) -> Results? {
+  whole = try found
+  Results { ..whole, teams: whole.teams.filter(team => team.above.is_empty()) }
 }
 
 export query one(user: User, db: State, id: Text) -> Results {
@@ -126,6 +131,8 @@ fn shown_teams(rows: [TeamFigures]) -> List<ResultTeam> {
 }
 
 fn teams_above(rows: [TeamFigures]) -> Set<Text> {
+  claim every id: Text { result.has(id) == has_team_under(id, rows) }
+
   var ids = Set<Text>()
   for row in rows {
     for id in row.unit.above { ids.add(id) }
@@ -143,11 +150,19 @@ spec fn is_theirs(found: Results, db: State, user_id: Str) -> Bool {
 // The team is in the branch, has the report's figures for it, and names no team from outside.
 spec fn is_from(team: ResultTeam, branch: [TeamFigures]) -> Bool {
   (any row in branch {
-    row.unit.id == team.id and row.unit.name == team.name and row.figures == team.figures
+    row.unit.id == team.id
+      and row.unit.name == team.name
+      and row.figures == team.figures
+      and team.everyone_else
+        == if has_team_under(team.id, branch) { row.everyone_else } else { none }
   })
     and every id in team.above {
       any row in branch { row.unit.id == id }
     }
+}
+
+spec fn has_team_under(id: Text, branch: [TeamFigures]) -> Bool {
+  any row in branch { row.unit.above.has(id) }
 }
 
 // No team of theirs is left out, and the questions are that survey's.

@@ -15,9 +15,14 @@ HeatRow is fields.Fields
 pub view HeatMap(found: Results) {
   live order = result_rows.in_order(found.teams)
   live rows = List.filled_by(@order.size, at => HeatRow {
-    name: if @order[at].is_everyone_else { "Everyone else" } else { found.teams[@order[at].position].name },
+    name: if @order[at].is_everyone_else {
+      "Everyone else"
+    } else {
+      found.teams[@order[at].position].name
+    },
     position: at,
   })
+
   live columns = columns_for(found.plan.questions)
   live table = data_table.table(@rows, row => "{row.position}", @columns, is_paged: false)
 
@@ -33,7 +38,9 @@ pub view HeatMap(found: Results) {
         if field.to_int() is some(question) {
           <HeatCell cell={shown.cell(found.teams, question)}/>
         } else if shown.is_everyone_else {
-          <span class="everyone-else" style.padding-left="{team.above.size + 1}rem">{row.name}</span>
+          <span class="everyone-else" style.padding-left="{team.above.size + 1}rem">
+            {row.name}
+          </span>
         } else {
           <span style.padding-left="{team.above.size}rem">{team.name}</span>
         }

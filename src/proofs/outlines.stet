@@ -36,6 +36,36 @@ spec fn has_no_repeats(unit: Unit) -> Bool {
   every id: Text { (unit.above + [unit.id]).count_of(id) <= 1 }
 }
 
+// Two branches that share a team are one inside the other, and the inner one is listed later.
+pub proof fn branches_nest(units: [Unit]) {
+  require is_outline(units)
+  claim every at in 0..units.size { is_nested(units, at) }
+
+  prove every at in 0..units.size { is_nested(units, at) } by { nests_as_its_parent(units, at) }
+}
+
+pub spec fn is_nested(units: [Unit], at: Int) -> Bool {
+  require 0 <= at < units.size
+
+  every outer in 0..units.size {
+    if units[at].above.has(units[outer].id) {
+      outer < at
+        and (every id in units[outer].above { units[at].above.has(id) })
+        and every other in 0..outer {
+          if units[at].above.has(units[other].id) { units[outer].above.has(units[other].id) }
+        }
+    }
+  }
+}
+
+proof fn nests_as_its_parent(units: [Unit], at: Int) {
+  require is_outline(units) and 0 <= at < units.size
+  claim is_nested(units, at)
+  decreases at
+
+  prove every parent in 0..at { is_nested(units, parent) } by { nests_as_its_parent(units, parent) }
+}
+
 // ## Building an outline
 
 spec fn lists_children(by_parent: Map<Text?, List<Text>>, teams: Map<Text, Team>) -> Bool {

@@ -60,6 +60,11 @@ def chart_of_departments_closes(_log_path):
     teams = call(admin, "results/one", id=survey)["teams"]
     assert len(teams) == 10_000 and sum(bool(team.get("everyone_else")) for team in teams) == 10_000 - 998
 
+    # The home screen's list doesn't hold every survey's rows at once.
+    for _ in range(11):
+        call(admin, "surveys/close", id=open_survey(admin))
+    assert len(call(admin, "results/mine")) == 12
+
 
 with_new_server(deep_chart_is_refused_or_closes)
 with_new_server(largest_chart_closes)
