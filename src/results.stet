@@ -36,16 +36,16 @@ export query mine(user: User, db: State) -> List<Results> {
     access.branch_of(db, user.id, row.0).is_empty() or each_found[at]?.id == row.0
   }
 
+  prove every item in each_found {
+    if item is some(found) { is_theirs(found, db, user.id) }
+  }
+
   those_found(each_found)
 }
 
 fn those_found(take found: List<Results?>) -> List<Results> {
   claim every item in old found {
     item is none or any kept in result { kept.id == item?.id }
-  }
-
-  claim every kept in result {
-    any item in old found { item == kept }
   }
 
   var all = List<Results>()
