@@ -183,20 +183,12 @@ proof fn is_in_a_crowd(
   ) is some(lower) {
     is_in_a_crowd(unit, lower, cells, figures, units, minimum, own)
   } else {
-    prove is_pooled(unit, team, units, figures)
-    prove pool_total(units, figures, team, it => own(it)) >= own(unit.id)
     prove every other in units {
       if is_pooled(other, team, units, figures) { are_alike(unit, other, cells, figures, units) }
     } by {
       pool_decides_figures(unit, at, units, figures)
       pool_decides_figures(other, at, units, figures)
     }
-
-    sum_le(
-      units,
-      other => if is_pooled(other, team, units, figures) { own(other.id) } else { 0 },
-      other => if are_alike(unit, other, cells, figures, units) { own(other.id) } else { 0 },
-    )
   }
 }
 
