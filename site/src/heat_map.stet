@@ -14,15 +14,8 @@ HeatRow is fields.Fields
 
 pub view HeatMap(found: Results) {
   live order = result_rows.in_order(found.teams)
-  live rows = List.filled_by(@order.size, at => HeatRow {
-    name: if @order[at].is_everyone_else {
-      "Everyone else"
-    } else {
-      found.teams[@order[at].position].name
-    },
-    position: at,
-  })
-
+  live rows =
+    List.filled_by(@order.size, at => HeatRow { name: @order[at].name(found.teams), position: at })
   live columns = columns_for(found.plan.questions)
   live table = data_table.table(@rows, row => "{row.position}", @columns, is_paged: false)
 

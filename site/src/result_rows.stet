@@ -22,6 +22,10 @@ pub fn in_order(teams: [ResultTeam]) -> List<ResultRow> {
   rows
 }
 
+pub fn ResultRow.name(self, teams: [ResultTeam]) -> Text {
+  if @is_everyone_else { "Everyone else" } else { teams[@position].name }
+}
+
 pub fn ResultRow.cell(self, teams: [ResultTeam], question: Int) -> Pooled {
   team = teams[@position]
   if @is_everyone_else and team.everyone_else is some(cells) { return cells[question] }
