@@ -4,7 +4,7 @@ A staff survey that reports ratings down an organization chart. It withholds sma
 
 - **Administrators** arrange the teams and invite people into them, by hand or from HR's sheet, and write the questions. Before they open a survey, they see which teams would be withheld.
 - **Employees** get a link, and rate each statement once, from 1 to 5.
-- **Managers** see their own branch once it has closed: each team's averages, a heat map, the change since last time, and a spreadsheet.
+- **Managers** see their own branch once it has closed: each team's averages, a heat map, the change since last time, and a spreadsheet. Under each department, an "Everyone else" row pools the replies that no figure further down covers.
 
 [NOTES.md](NOTES.md) has the rules, and the owner's decisions on what the spec left open.
 
@@ -37,14 +37,21 @@ You see every change before you apply it. New addresses are invited, and anyone 
 ## What's proved, and what's tested
 
 **Proved about the figures,** however a survey closes, and for each question by itself
-- A published count and average are those of that team's whole branch, from that survey's tallies, rounded half up to a tenth.
+- A team's published count and average are those of its whole branch, from that survey's tallies, rounded half up to a tenth.
 - No published figure covers fewer people than the survey's minimum. Taking any selection of published teams out of a published team leaves nobody, or at least the minimum.
-- A figure says that it had too few replies just when it did. The top team is published whenever it has enough.
+- A team's figure says that it had too few replies just when it did. The top team is published whenever it has enough.
 - The report's teams are those of the survey's saved chart, in the same places, less the branches in which nobody was asked.
 - The choice of what to withhold names a shield only if publishing it would uncover a few. That proof stops at the choice, and the audit checks the same of the report.
 
+**Proved about "Everyone else",** in the same way
+- The report has the row for just the teams that have a team under them.
+- A published count and average are those of just the replies in that branch that no figure further down covers, and there are at least the minimum.
+- A published team's cell is a figure, or "Nobody" if it pools no replies. A withheld team's cell is never a figure, and one with too few replies doesn't show whether it had any.
+- Whoever is in a published figure, of a team or of this row, is in exactly the same ones as a crowd of at least the minimum. So no adding or subtracting of them sets a few apart.
+- The teams' own figures are just those that are worked out without the row.
+
 **Proved about who sees them**
-- A survey's results have the report's figures for just the teams that the caller manages today, and those that were under them when it opened and are still in the caller's branch. The list of results and the comparison with last time have no other teams, and the list leaves out no survey that has results for the caller.
+- A survey's results have the report's figures for just the teams that the caller manages today, and those that were under them when it opened and are still in the caller's branch. Each comes with its "Everyone else" just when a team under it is among them. The list of results and the comparison with last time have no other teams, and the list leaves out no survey that has results for the caller.
 - Those three queries, with their refusals, depend only on the surveys' wording, settings and stages, and on the caller's own branch of each report.
 - Only four functions can read a tally or a report: the rules, adding a reply, counting at closing, and fetching a branch. Only those three queries can fetch a branch. Other code could still see who replied, or test a guess at a tally, and that none gives those away is only tested.
 
@@ -67,18 +74,20 @@ You see every change before you apply it. New addresses are invited, and anyone 
 The proofs take Stet's word for its store, and for who is signed in. They end at what a query returns, and don't show that a call never panics.
 
 **Checked as the server runs,** and the change is refused if one fails
-- Each report is audited, by code that's separate from the code that wrote it. It has to pass the spec's subtraction, match the saved chart and the tallies, leave no tally out, and need each of its shields.
+- Each report is audited, by code that's separate from the code that wrote it. It has to pass the spec's subtraction, with and without "Everyone else", match the saved chart and the tallies, leave no tally out, and need each of its shields.
 - At closing, the saved chart lists each team once, after its parent, and each tally fits the questions. The proofs about the figures start from there.
 - The teams form one tree, and only an administrator names people.
 - Once a sheet is applied, loading it again would change nothing, and no administrator has been added, removed, enabled or disabled.
 
 **Only tested**
 - That a fair report passes the audit, so that a survey can close. That's tried on every chart of five teams with up to three replies in each, and on generated ones. test/large.sh checks every published figure of a survey of 1,000 people, and slow/huge_charts.sh that the largest chart, with no replies, can be counted in a request's memory.
+- That a shield's "Everyone else" is only withheld when it has to be, which the audit checks too. Generated charts are compared with a plain model that publishes each row unless it would set a few apart.
+- That data from before that row still opens, and its closed surveys go without it. test/support/earlier_data is such a store.
 - Which earlier survey is compared, which older team a newer one counts toward, whose branch a deleted team is still in, and the forecast's headcounts.
 - That no other route gives away a rating, who replied, or how another branch rated. Scenes are played twice with different secrets, and the replies compared. They include two closed surveys, a reorganization and former managers.
 - Reading a sheet, finding its faults, matching its people and teams, and that only an administrator can preview one. Generated sheets are compared with a plain model, and test/large_sheets.sh loads 10,000 people and teams.
 - Races, in every order of sending, and crashes during a reply, a closing or the applying of a sheet.
-- Accounts, mail, deadlines, and everything on the page.
+- Accounts, mail, deadlines, and everything on the page, such as the order of the rows and the spreadsheet.
 
 **What it doesn't hide.** Replies are anonymous to the app's users, and not to whoever runs its server. The app keeps only teams' totals, and drops those at closing, but the store's files and backups record who made each change, and the server's log says who replied and when. Keep them away from managers. A count of replies or a shield can show who took part.
 
@@ -89,7 +98,7 @@ The proofs are about one survey at a time, and an average can still give away a 
 
 ## Reading the code
 
-Start with src/withholding.stet, which decides what's published, and src/report.stet, which turns that into figures. src/state.stet has the saved data and its rules, and src/access.stet says who sees what. HR's sheet goes through src/sheet.stet, src/roster.stet, src/changes.stet and src/loading.stet, in that order. A file's claims are defined at its end, and src/proofs/ has only the steps between them. The screens are in site/src/.
+Start with src/withholding.stet, which decides what's published, and src/report.stet, which turns that into figures. src/report_pools.stet then adds "Everyone else". src/state.stet has the saved data and its rules, and src/access.stet says who sees what. HR's sheet goes through src/sheet.stet, src/roster.stet, src/changes.stet and src/loading.stet, in that order. A file's claims are defined at its end, and src/proofs/ has only the steps between them. The screens are in site/src/.
 
 The page uses Stet's data table, tree view, sortable list, dialogs, menus, tabs, toasts, MultiSelect, file button and drop zone. It leaves out tooltips, since the reason for withholding a figure should show without a pointer, and the upload queue, since a sheet is read on the page and isn't kept. Stet has no part for charts, so the bars are drawn by hand.
 
@@ -100,5 +109,6 @@ For a hosting service, run `stet release --verify --target x86_64-linux-gnu` and
 - HOST=0.0.0.0 serves other machines, and PORT is 8080 by default. HOSTS lists the names that people call it by, separated by commas, such as notes.example.com or a router's nas.lan or nas.fritz.box. The server refuses any other, apart from an address or a local name such as localhost.
 - STET_BEHIND_PROXY=https says that a proxy in front of it handles TLS. With no proxy, as on a local network, set it to `none`. Passwords and cookies then travel unencrypted.
 - DATA is the folder that it saves in, which has to be on a disk that lasts. After the first start, set DATA_THERE=1, so that it won't start empty if that disk is missing. Back it up with `out/backup --from FOLDER --to NEW_FOLDER`, and never with cp.
+- Take a backup before you upgrade from a release without "Everyone else". Once a survey has closed with that row, such a release refuses the data.
 - ADMIN_EMAIL and ADMIN_PASSWORD add an admin. Use an address that's yours, since its mail can reset the password. If no admin can sign in, a new address adds another. Admins can demote or disable each other.
 - SMTP is the mail relay's HOST:PORT, and SMTP_LOGIN is user:password@HOST if it needs a login. MAIL_FROM is the sender's address, and SITE_URL is where a mail's links lead.
