@@ -36,34 +36,37 @@ You see every change before you apply it. New addresses are invited, and anyone 
 
 ## What's proved, and what's tested
 
+A team's *branch* is that team and all those under it. A *tally* is one team's running total for a question, and a *report* is the figures that are saved when a survey closes. A *shield* is a team that has enough replies, but is withheld so that a smaller group can't be worked out.
+
 **Proved about the figures,** however a survey closes, and for each question by itself
 - A team's published count and average are those of its whole branch, from that survey's tallies, rounded half up to a tenth.
 - No published figure covers fewer people than the survey's minimum. Taking any selection of published teams out of a published team leaves nobody, or at least the minimum.
 - A team's figure says that it had too few replies just when it did. The top team is published whenever it has enough.
 - The report's teams are those of the survey's saved chart, in the same places, less the branches in which nobody was asked.
-- The choice of what to withhold names a shield only if publishing it would uncover a few. That proof stops at the choice, and the audit checks the same of the report.
+- A team is chosen as a shield only if publishing it would uncover fewer people than the minimum. That the saved report has no other shields isn't proved, but is checked at each closing.
 
 **Proved about "Everyone else",** in the same way
 - The report has the row for just the teams that have a team under them.
 - A published count and average are those of just the replies in that branch that no figure further down covers, and there are at least the minimum.
 - A published team's cell is a figure, or "Nobody" if it pools no replies. A withheld team's cell is never a figure, and one with too few replies doesn't show whether it had any.
-- Whoever is in a published figure, of a team or of this row, is in exactly the same ones as a crowd of at least the minimum. So no adding or subtracting of them sets a few apart.
-- The teams' own figures are just those that are worked out without the row.
+- No adding or subtracting of published figures, this row's included, singles out fewer people than the minimum.
+- Working out the row changes no team's own figure.
 
 **Proved about who sees them**
-- A survey's results have the report's figures for just the teams that the caller manages today, and those that were under them when it opened and are still in the caller's branch. Each comes with its "Everyone else" just when a team under it is among them. The list of results and the comparison with last time have no other teams, and the list leaves out no survey that has results for the caller.
-- Those three queries, with their refusals, depend only on the surveys' wording, settings and stages, and on the caller's own branch of each report.
-- Only four functions can read a tally or a report: the rules, adding a reply, counting at closing, and fetching a branch. Only those three queries can fetch a branch. Other code could still see who replied, or test a guess at a tally, and that none gives those away is only tested.
+- A manager gets a team's figures only if they manage it, or it was under a team of theirs when the survey opened. They get none for a team that has since moved out of their branch. That holds for a survey's results, the home screen's list and the comparison with last time. That they get every team that they should is only tested.
+- The figures that they get are the report's. A team comes with its "Everyone else" just when they also get a team under it.
+- What those three views return or refuse depends only on the surveys' wording, settings and stages, and on the manager's own part of each report.
+- Nothing else can read a tally or a report, apart from adding a reply, closing a survey and the checks on saved data. Other code could still see who replied, or test a guess at a tally. That none gives those away is only tested.
 
 **Proved about replies**
 - A reply is accepted just when its sender was asked and hasn't replied, the survey takes replies, and it has a place for each question and at least one rating. Exactly those ratings are added to their team's tallies.
 - No route or job marks someone as having replied without counting a rating, or adds to a tally without marking the sender. Only they can make the mark, and it stays until the survey is deleted.
-- Asking everyone leaves out nobody who is in a team. Each counts toward a team on the survey's chart, which is their own if it's there, and that never changes.
+- The step that asks people leaves out nobody who is in a team. Each counts toward a team on the survey's chart, which is their own if it's there, and that never changes. That opening a survey or adding newcomers takes this step is only tested.
 
 **Proved about loading a sheet**
 - Applying one changes no survey, saved chart, tally or report. It asks nobody, and whoever has replied stays marked. The most that it does is stop asking someone who hasn't replied to an open survey. That it does so only for a withdrawn invitation is tested.
-- It sets no role. It only plans to disable, or withdraw the invitation of, an employee whose account was matched with no row. The matching is only tested.
-- It only goes ahead with changes that have the preview's SHA-256 fingerprint. That it then makes just those is tested, and partly checked as below.
+- It sets no role. Anyone whom it plans to disable, or whose invitation it plans to withdraw, is an employee who was matched with no row. The matching is only tested.
+- It goes ahead only if its changes have the same fingerprint as the preview's. That different changes get different fingerprints is only tested. That it then makes just those changes is tested, and partly checked as below.
 - What a sheet is compared with depends only on the accounts, the names and the chart, and not on any survey or reply.
 
 **Proved about saved data,** for every route and job, and also checked on every change
