@@ -25,3 +25,44 @@ All of it ran against the built server, and the page in Chromium.
    - With 10,000 people in 10,000 teams, the People screen and a draft's screen each take 9 s to draw, and "Invite people" 15 s. With 1,500 teams, none takes over 3 s.
    - If those 10,000 people all manage the top team of 10,000, the home screen's list of results takes 3 s for one survey and 23 s for twelve.
    - With 9,995 teams on 30 levels, names of 60 Chinese characters and 20 questions, "Download CSV" says "Something went wrong." With ASCII names it gives 430 MB in 17 s.
+
+## 2027-01-08, a second review, at 33c56c5
+
+**Three bugs found.** None gives away a rating or changes a figure. Four more things are for the owner to decide.
+
+### Bugs, worst first
+
+1. **"Compare teams" cuts the teams' names so short that its rows can't be told apart.**
+   - **Input:** a survey of 8 questions, seen by Acme's manager in a window 1,280 or 1,920 pixels wide. `Acme / Operations / Europe / Germany` has Customer Support, Customer Success, and `Logistics / Warehouse` with Day shift and Night shift. Each of those four has three people. Support's rate 5, and Success's rate 1.
+   - **Right answer:** the manager can read which team has 1.0 and which has 5.0, since that's what the table is for.
+   - **What it did:** the rows read "Cust…" 1.0 (3), "Cust…" 5.0 (3), "Logis…", "W…", "D…" and "N…", and the first two "Everyone else" rows read "E…" and "Ev…". Pointing at a name shows no more, and the column can't be widened. It's about 120 pixels wide from 8 questions up, and on a phone even with 2. With 20 questions and just four levels, every name on the lowest level was cut to about six letters. The spreadsheet and "Your teams" are the only ways around it.
+2. **A sound sheet is refused because of the heading of a column that should be ignored.**
+   - **Input:** a file with semicolons or tabs, in which any other column's heading is on two lines, as a spreadsheet saves one with a line break in it:
+
+         Name;Email;Team;Manages;"Start
+         date"
+         Ann;ann@example.com;Acme;Acme;2020
+
+   - **Right answer:** a preview. README.md says that other columns are ignored, and NOTES.md allows semicolons and tabs. The same sheet loads with commas, or with that heading on one line.
+   - **What it did:** "The file can't be read as CSV: on line 1, an unquoted cell contains a quote." The file is valid, and that cell is quoted.
+   - Two more headings get "The sheet lacks the heading Name", though it's there: `Name;Email;Team;Manages;Contract (full, part, temp, intern, agency, other)`, and `Name,Email,Team,Manages,Contract (full|part|temp|intern|agency|other)`.
+3. **A space at the end of a question loses the comparison with last time.**
+   - **Input:** three surveys are written in the form, and closed in turn. Spring and Winter ask "I feel safe.", and Autumn, between them, asks it with a space at the end, as a pasted statement often has. Everyone rates 2 in Spring, and 4 in the other two.
+   - **Right answer:** Autumn says "Up 2.0 since Spring", and Winter "No change since Autumn". NOTES.md says that questions match by their exact words, and these have the same words and look the same. In one survey, the app refuses the pair with "Two of the questions are the same."
+   - **What it did:** Autumn has no comparison, and Winter says "Up 2.0 since Spring". Nothing says why, and an opened survey's questions can't be mended. If "exact words" was meant to include spaces, this is a decision and not a bug.
+
+### For the owner to decide
+
+1. **Someone whose address changes in HR's sheet can reply twice.** Web has just Di and Ed, the minimum is 3, and they rate 1 and 5. While the survey is open, a sheet gives Di a new address, so she's disabled and invited afresh. The survey says that one person has joined, and after "Ask them too" she rates 1 again. Web is published as 2.3 (3), from two people. Each step follows the rules, but the app has no way to change an address. Should it, or should the preview warn of one name that both leaves and joins?
+2. **A short survey in between hides most of the yearly comparison.** 2026 and 2027 ask A and B, and a pulse survey between them asks only A. In 2027, A is compared with the pulse, and B with nothing. NOTES.md chooses this. Should each question go back to the last survey that asked it?
+3. **Backspace in a team's empty Members box takes someone off the chart.** Three taps emptied Web, each saved at once with no question or undo, so the next survey wouldn't ask them. Holding the key down is safe.
+4. **An expired invitation looks like any other.** After a week its link is dead and "Get a new link" mails nothing, as intended. But the list of people still has them as just invited, so an administrator can't see who is unable to reply.
+
+### What was tried
+
+The first review looked at the figures, races, restarts and size, so this one looked mostly at the page and at what people type. It used the built server and Chromium, and one scene for the week's wait. Apart from the above, all of it held.
+- **Editing by hand:** dragging teams and questions, the pickers on a slow line, moving selected people, pasted lists, double clicks, odd minimums, half-typed dates, and deadlines on the days that the clocks change.
+- **Replying and signing out:** a reply sent while the server was down, nine tabs at once, Back after signing out, signing out offline, what the browser stores, and a manager removed or disabled with results open.
+- **Reading results:** 2 to 20 questions and up to seven levels, on a phone and a wide screen.
+- **Sheets:** 37 odd addresses, each applied if its preview was sound, and nine extra headings with each separator. Rows were numbered rightly after blank rows and cells of several lines.
+- **The server:** each of the store's files cut short or removed, a second server on the same data, a changed ADMIN_EMAIL, and a relay that keeps putting off a tenth of the addresses. With 3,000 people and 1,000 simulated tabs following changes, each of 150 replies took under 10 ms.
