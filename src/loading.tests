@@ -82,19 +82,22 @@ test "1 and 2. a first sheet sets up everything, and saving it another way chang
   })
 }
 
-// Loads sheet A, whose first `accepting` people accept their invitations. Returns the
-// administrator.
-pub fn with_sheet_a(accepting: Size = 7) -> TestClient {
+// Loads a sheet, and has these people accept their invitations. Returns the administrator.
+pub fn with_sheet(file: Str, accepting: [Str]) -> TestClient {
   (admin, since) = (signed_in("admin"), checkpoint())
-  _ = load(admin, sheet_a)
-  for name in everyone_in_a[..accepting] {
+  _ = load(admin, file)
+  for name in accepting {
     anonymous().send(Server.reset.set_password(mailed_code(name, since), "a-password"))
   }
 
   admin
 }
 
-const one_question = Plan { ..spring, questions: [Question { id: 1, text: "I like my work." }] }
+pub fn with_sheet_a(accepting: Size = 7) -> TestClient {
+  with_sheet(sheet_a, everyone_in_a[..accepting])
+}
+
+pub const one_question = Plan { ..spring, questions: [Question { id: 1, text: "I like my work." }] }
 
 // Only Web's three people reply, and they average 3.3.
 fn surveyed(admin: TestClient) -> Text {
@@ -106,7 +109,7 @@ fn surveyed(admin: TestClient) -> Text {
   id
 }
 
-fn seen_by(name: Str, id: Str) -> List<(Text, Figure)> {
+pub fn seen_by(name: Str, id: Str) -> List<(Text, Figure)> {
   signed_in(name).send(Server.results.one(id)).teams.map(it => (copy it.name, it.figures[0]))
 }
 

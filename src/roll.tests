@@ -1,4 +1,16 @@
+import test_tabs { BrowserTab, css }
+import server/scenarios { TestClient, anonymous, checkpoint, wait }
+import ./account { mailed_code, signed_in }
 import ./chart { teams_of }
+import ./loading { one_question, seen_by }
+import ./main { play }
+import ./people { Invitee, id_of }
+import ./replies
+import ./reset
+import ./sheet { headings }
+import ./surveys { close_now, opened }
+import ./tally { Rating }
+import ./teams { add_team }
 
 test "a team that's newer than the survey counts toward the nearest older one" {
   at_opening = chart.outline(teams_of([("Acme", ""), ("Tech", "Acme")]))
@@ -6,4 +18,96 @@ test "a team that's newer than the survey counts toward the nearest older one" {
     chart.outline(teams_of([("Acme", ""), ("Tech", "Acme"), ("Web", "Tech"), ("Apps", "Web")]))
   expect nearest_teams(today, at_opening).values() == ["Acme", "Tech", "Tech", "Tech"]
   expect nearest_teams(chart.outline(teams_of([("New top", "")])), at_opening).values() == ["Acme"]
+}
+
+// ## Holding back a namesake
+
+const di_and_ed = """
+  Name,Email,Team,Manages
+  Ann,ann@example.com,,Acme
+  Di,di@example.com,Acme / Web,
+  Ed,ed@example.com,Acme / Web,
+
+  """
+
+fn rate(name: Str, id: Str, rating: Rating) {
+  signed_in(name).send(Server.replies.send(id, [rating]))
+}
+
+// What an open survey's screen says about newcomers.
+fn notices(tab: BrowserTab) -> List<Text> {
+  tab.texts(css("article:has(.turnout) p:not(.turnout)"))
+}
+
+const one_is_held_back = "1 person is held back, because someone of the same name was asked and is now in no team. They may be one person with a new address, who could otherwise reply twice."
+
+test "someone whose address changes in a sheet isn't asked again, whether or not they replied"
+    with scenarios, test_tabs {
+  has_replied = each(true, false)
+  play(() => {
+    admin = loading.with_sheet(di_and_ed, ["ann", "di", "ed"])
+    id = opened(admin, one_question)
+    if has_replied { rate("di", id, 1) }
+    rate("ed", id, 5)
+    _ = loading.with_sheet(di_and_ed.replace("di@", "diana@"), ["diana"])
+
+    since = checkpoint()
+    admin.send(Server.surveys.ask_newcomers(id))
+    expect rate("diana", id, 1) fails e and e.kind is :not_found
+    wait(1m)
+    expect since.outgoing_calls("MAIL").is_empty()
+    tab = admin.open_tab("/surveys/{id}")
+    expect notices(tab) == [one_is_held_back] and not tab.is_visible("Ask them too")
+
+    close_now(admin, id)
+    expect seen_by("ann", id) == [("Acme", :too_few), ("Web", :too_few)]
+    next = opened(admin, one_question)
+    for name in ["diana", "ed"] { rate(name, next, 3) }
+    expect admin.send(Server.surveys.turnout(next)).asked == 2
+  })
+}
+
+test "a namesake who is invited by hand is held back too, and other newcomers are asked"
+    with scenarios, test_tabs {
+  play(() => {
+    admin = loading.with_sheet(di_and_ed, ["ann", "di", "ed"])
+    (id, since) = (opened(admin, one_question), checkpoint())
+    rate("di", id, 1)
+    rate("ed", id, 5)
+    admin.send(Server.people.set_disabled(id_of(admin, "di"), true))
+    [acme, web] = admin.send(Server.teams.list()).map(team => copy team.unit.id) else never
+    for (name, box, team) in [
+      ("DI", "diana", add_team(admin, acme, "Sales")),
+      ("Flo", "flo", web),
+    ] {
+      admin.send(Server.people.invite([Invitee { name, email: "{box}@example.com" }], team))
+      anonymous().send(Server.reset.set_password(mailed_code(box, since), "a-password"))
+    }
+
+    tab = admin.open_tab("/surveys/{id}")
+    expect notices(tab) == ["1 person joined the chart after this opened.", one_is_held_back]
+    tab.click("Ask them too")
+    expect notices(tab) == [one_is_held_back] and tab.is_visible("2 of 3 asked")
+    expect rate("diana", id, 1) fails e and e.kind is :not_found
+    rate("flo", id, 4)
+    close_now(admin, id)
+    expect seen_by("ann", id) == [("Acme", :published(3.3, 3)), ("Web", :published(3.3, 3))]
+  })
+}
+
+test "neither a withdrawn invitation nor a namesake who is still in a team holds anyone back"
+    with scenarios, test_tabs {
+  play(() => {
+    first = "{headings}Ed,ed@example.com,Acme / Web,\nGus,gsu@example.com,Acme / Web,\n"
+    admin = loading.with_sheet(first, ["ed"])
+    id = opened(admin, one_question)
+    second = first.replace("gsu@", "gus@") + "Ed,edward@example.com,Acme / Web,"
+    _ = loading.with_sheet(second, ["gus", "edward"])
+
+    tab = admin.open_tab("/surveys/{id}")
+    expect notices(tab) == ["2 people joined the chart after this opened."]
+    tab.click("Ask them too")
+    for name in ["gus", "edward"] { rate(name, id, 3) }
+    expect admin.send(Server.surveys.turnout(id)).asked == 3
+  })
 }
