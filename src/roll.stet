@@ -1,4 +1,5 @@
 // Who is asked a survey, and which team each of them counts toward.
+import unicode
 import server/saved_state { Tx }
 import ./chart { Unit }
 import ./state { State }
@@ -95,6 +96,16 @@ pub spec fn only_lets_off(before: State, after: State) -> Bool {
       or (after.seats.row(key) is none
         and before.seats.row(key)?.has_replied == false
         and before.surveys.row(key.0)?.stage is some(:open(_)))
+  }
+}
+
+// Someone of this person's name was asked the survey, and is in no team.
+pub spec fn has_namesake_in_no_team(db: State, survey_id: Str, person: Str) -> Bool {
+  db.names.row(person) is some(name) and any other: Text {
+    db.seats.row((survey_id, other)) is not none
+      and db.placements.row(other) is none
+      and db.names.row(other) is some(other_name)
+      and unicode.name_key(other_name) == unicode.name_key(name)
   }
 }
 

@@ -170,6 +170,10 @@ pub State is saved_state.Stored {
     )
     proved require kept_seats
 
+    if not tx.skips_proof {
+      proved require survey_rules.nobody_is_asked_again(before, after)
+    }
+
     reader = private_rows.read_as(ballot_box.owner)
     kept_tallies = tx.keeps_rule(
       "a reply adds at most one rating to each question, in its author's team",

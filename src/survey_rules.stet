@@ -3,6 +3,7 @@ import server/private_rows { Reader }
 import ./audit
 import ./ballot_box
 import ./chart
+import ./roll
 import ./state { State }
 import ./survey { Seat }
 import ./tally { Tally }
@@ -68,6 +69,16 @@ pub fn seats_stay_put(before: State, after: State) -> Bool {
     if old_seat is some(was) and new_seat is some(now) { return was.team == now.team }
     after.stage_of(id) is none | some(:open(_))
   })
+}
+
+// Someone who was asked and has left the chart may be back with a new account, and could then reply
+// twice. So nobody of their name is added.
+pub spec fn nobody_is_asked_again(before: State, after: State) -> Bool {
+  every key: (Text, Text) {
+    if before.seats.row(key) is none and after.seats.row(key) is not none {
+      not roll.has_namesake_in_no_team(after, key.0, key.1)
+    }
+  }
 }
 
 // Whoever is marked as having replied has added at least one rating to their team's tallies.
