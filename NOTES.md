@@ -27,6 +27,7 @@
 - A survey goes from draft to open to closed, and never back.
 - Once it's open, its questions, its minimum and its copy of the chart don't change.
 - Each person replies at most once, for themselves, while the survey is open. A reply can't be changed or taken back.
+- No newcomer is added to a survey that asked someone of their name who is now in no team. Holding someone back never shows who has replied.
 - A reply adds at most one rating to each question, in its author's own team. Every reply that's accepted is counted.
 - A closed survey has a report, and the totals behind it are gone.
 
@@ -90,6 +91,7 @@
 - A survey can't be opened while the chart has over 10,000 teams or 30 levels, since a much larger one couldn't be closed.
 - Opening a survey asks everyone who is in a team, even if they haven't accepted their invitation yet. Moving someone afterward doesn't change which team they count toward.
 - An administrator can add newcomers to an open survey. If their team is newer than the survey, they count toward the nearest older team above it.
+- A newcomer is held back while someone of the same name, in any letter case, was asked that survey and is in no team. It goes by today's names, and a withdrawn invitation doesn't count. The survey's screen counts them apart from the other newcomers, and names nobody.
 - Someone who is disabled still counts as asked, since dropping them would show whether they had replied. Someone whose invitation is withdrawn doesn't.
 - A team's figure covers everyone in it and under it, each with the same weight. It's an average, rounded half up to one decimal, and a count of replies. The spread of ratings is never shown.
 - A survey closes when an administrator closes it, or at its deadline if it has one. The deadline can be moved until then.

@@ -34,6 +34,8 @@ You see every change before you apply it. New addresses are invited, and anyone 
 
 **A team that's renamed in the sheet starts afresh.** It's deleted and another is added, so its managers lose its past results, and its next figures aren't compared with them. To keep those, rename it on the chart first. A team that moves keeps them, unless another of the same name is moved, added or deleted by the same sheet. In that case, drag it on the chart first.
 
+**Leave changes of address until a survey has closed.** A new address is a new account, so its owner could reply twice. To stop that, a newcomer is held back from an open survey if someone of the same name was asked it and is now in no team, whether by sheet or by hand. That goes by name alone. It holds back a real namesake too, and misses someone whose name also changes, or whose old account is still in a team.
+
 ## What's proved, and what's tested
 
 A team's *branch* is that team and all those under it. A *tally* is one team's running total for a question, and a *report* is the figures that are saved when a survey closes. A *shield* is a team that has enough replies, but is withheld so that a smaller group can't be worked out.
@@ -61,7 +63,8 @@ A team's *branch* is that team and all those under it. A *tally* is one team's r
 **Proved about replies**
 - A reply is accepted just when its sender was asked and hasn't replied, the survey takes replies, and it has a place for each question and at least one rating. Exactly those ratings are added to their team's tallies.
 - No route or job marks someone as having replied without counting a rating, or adds to a tally without marking the sender. Only they can make the mark, and it stays until the survey is deleted.
-- The step that asks people leaves out nobody who is in a team. Each counts toward a team on the survey's chart, which is their own if it's there, and that never changes. That opening a survey or adding newcomers takes this step is only tested.
+- No route or job adds someone to a survey that asked someone of their name who is now in no team. That letter case makes no difference to a name is only tested.
+- The step that asks people leaves out nobody else who is in a team. Each counts toward a team on the survey's chart, which is their own if it's there, and that never changes. That opening a survey or adding newcomers takes this step is only tested.
 
 **Proved about loading a sheet**
 - Applying one changes no survey, saved chart, tally or report. It asks nobody, and whoever has replied stays marked. The most that it does is stop asking someone who hasn't replied to an open survey. That it does so only for a withdrawn invitation is tested.

@@ -2,26 +2,73 @@
 import unicode
 import server/saved_state { Tx }
 import ./chart { Unit }
-import ./state { State }
+import ./state { State, UserName }
 import ./survey { Seat }
 import ./survey_mail
+import ./survey_rules
 
-// The people on the chart who have no seat in this survey.
-pub fn not_yet_asked(db: State, survey_id: Str) -> List<Text> {
-  db.placements.all().keys().filter(person => not db.seats.has((survey_id, person)))
+// The people on the chart who have no seat in a survey.
+pub data Newcomers { to_ask: Set<Text>, held_back: Set<Text> }
+
+// The app can't tell a namesake from someone who is back with a new address, so it holds back both.
+pub fn newcomers(db: State, survey_id: Str) -> Newcomers {
+  claim every person: Text {
+    if db.placements.row(person) is none or db.seats.row((survey_id, person)) is not none {
+      not result.to_ask.has(person) and not result.held_back.has(person)
+    } else {
+      result.held_back.has(person) == has_namesake_in_no_team(db, survey_id, person)
+        and result.to_ask.has(person) != result.held_back.has(person)
+    }
+  }
+
+  taken = names_in_no_team(db, survey_id)
+  unasked = db.placements.all().keys().filter(person => not db.seats.has((survey_id, person)))
+  held_back = Set.of(unasked.filter(person => {
+    key_of(db.names.get(person)) is some(name) and taken.has(name)
+  }))
+
+  Newcomers { to_ask: Set.of(unasked.filter(person => not held_back.has(person))), held_back }
 }
+
+// The keys of the names of those who were asked, and are now in no team.
+fn names_in_no_team(db: State, survey_id: Str) -> Set<Text> {
+  claim every name: Text { result.has(name) == is_in_no_team(db, survey_id, name) }
+
+  var names = Set<Text>()
+  keys = db.seats.keys_in(:under(survey_id))
+  for at, key in keys {
+    invariant every name: Text {
+      names.has(name) == any done in keys[..at] {
+        db.placements.row(done.1) is none and key_of(db.names.row(done.1)) == name
+      }
+    }
+
+    if not db.placements.has(key.1) and key_of(db.names.get(key.1)) is some(name) {
+      _ = names.add(name)
+    }
+  }
+
+  names
+}
+
+pub fn key_of(name: UserName?) -> Text? { unicode.name_key(try name) }
 
 pub fn ask_everyone(edit db: State, edit tx: Tx, survey_id: Str) {
   claim if succeeds {
     every person: Text { is_asked(old db, db, survey_id, person) }
   }
 
-  survey_mail.queue(edit tx, survey_id, not_yet_asked(db, survey_id))
+  claim survey_rules.nobody_is_asked_again(old db, db)
+
+  to_ask = newcomers(db, survey_id).to_ask
+  survey_mail.queue(edit tx, survey_id, to_ask.keys())
   counted_in = nearest_teams(db.outline(), db.chart_of(survey_id))
   placed = db.placements.all().to_map()
   for person, team in placed {
     invariant every key: (Text, Text) {
-      if (old db).seats.row(key) is some(seat) { db.seats.row(key) == seat }
+      if key.0 != survey_id or (old db).seats.row(key) is not none {
+        db.seats.row(key) == (old db).seats.row(key)
+      }
     }
 
     invariant every other: Text {
@@ -32,7 +79,7 @@ pub fn ask_everyone(edit db: State, edit tx: Tx, survey_id: Str) {
       }
     }
 
-    if db.seats.has((survey_id, person)) { continue }
+    if not to_ask.has(person) { continue }
     db.seats.insert((survey_id, person), Seat { team: counted_in[team] })
   }
 }
@@ -100,12 +147,13 @@ pub spec fn only_lets_off(before: State, after: State) -> Bool {
 }
 
 // Someone of this person's name was asked the survey, and is in no team.
-pub spec fn has_namesake_in_no_team(db: State, survey_id: Str, person: Str) -> Bool {
-  db.names.row(person) is some(name) and any other: Text {
-    db.seats.row((survey_id, other)) is not none
-      and db.placements.row(other) is none
-      and db.names.row(other) is some(other_name)
-      and unicode.name_key(other_name) == unicode.name_key(name)
+spec fn has_namesake_in_no_team(db: State, survey_id: Str, person: Str) -> Bool {
+  key_of(db.names.row(person)) is some(name) and is_in_no_team(db, survey_id, name)
+}
+
+spec fn is_in_no_team(db: State, survey_id: Str, name: Text) -> Bool {
+  any key, _ in db.seats.contents() {
+    key.0 == survey_id and db.placements.row(key.1) is none and key_of(db.names.row(key.1)) == name
   }
 }
 
@@ -113,11 +161,12 @@ spec fn has_seat(db: State, survey_id: Str, team: Str) -> Bool {
   any key, seat in db.seats.contents() { key.0 == survey_id and seat.team == team }
 }
 
-// Someone who had no seat now has one just if they're in a team.
+// Someone who had no seat now has one just if they're in a team, and aren't held back.
 spec fn is_asked(before: State, after: State, survey_id: Str, person: Str) -> Bool {
   if before.seats.row((survey_id, person)) is not none { return true }
   seat = after.seats.row((survey_id, person))
   team = before.placements.row(person) else return seat is none
+  if has_namesake_in_no_team(before, survey_id, person) { return seat is none }
   seat is some(given)
     and not given.has_replied
     and counts_toward(team, given.team, before.chart_of(survey_id))

@@ -39,7 +39,7 @@ fn notices(tab: BrowserTab) -> List<Text> {
   tab.texts(css("article:has(.turnout) p:not(.turnout)"))
 }
 
-const one_is_held_back = "1 person is held back, because someone of the same name was asked and is now in no team. They may be one person with a new address, who could otherwise reply twice."
+const one_is_held_back = "1 person is held back, because someone of the same name was asked and is now in no team. That may be the same person at a new address, who could then reply twice."
 
 test "someone whose address changes in a sheet isn't asked again, whether or not they replied"
     with scenarios, test_tabs {

@@ -74,9 +74,15 @@ pub fn seats_stay_put(before: State, after: State) -> Bool {
 // Someone who was asked and has left the chart may be back with a new account, and could then reply
 // twice. So nobody of their name is added.
 pub spec fn nobody_is_asked_again(before: State, after: State) -> Bool {
-  every key: (Text, Text) {
-    if before.seats.row(key) is none and after.seats.row(key) is not none {
-      not roll.has_namesake_in_no_team(after, key.0, key.1)
+  every added, _ in after.seats.contents() {
+    every asked, _ in before.seats.contents() {
+      if before.seats.row(added) is none
+          and asked.0 == added.0
+          and after.placements.row(asked.1) is none
+          and roll.key_of(after.names.row(asked.1)) returns some(name)
+          and roll.key_of(after.names.row(added.1)) returns some(new_name) {
+        new_name != name
+      }
     }
   }
 }

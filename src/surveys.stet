@@ -20,14 +20,17 @@ export query list(_: Staff, db: State) -> List<ListedSurvey> {
 
 export query one(_: Staff, db: State, id: Text) -> ListedSurvey { listed(db, id) }
 
-// These are totals for the whole organization. `newcomers` are on the chart, and weren't asked.
-pub data Turnout { asked: Int, replied: Int, newcomers: Int }
+// These are totals for the whole organization. `newcomers` and `held_back` are on the chart, and
+// weren't asked. Only the first can be.
+pub data Turnout { asked: Int, replied: Int, newcomers: Int, held_back: Int }
 
 export query turnout(_: Staff, db: State, id: Text) -> Turnout {
+  unasked = roll.newcomers(db, id)
   Turnout {
     asked: db.seats.count_under(id),
     replied: db.seats.count_by(it => it.replied_to, id),
-    newcomers: roll.not_yet_asked(db, id).size,
+    newcomers: unasked.to_ask.size,
+    held_back: unasked.held_back.size,
   }
 }
 

@@ -91,6 +91,11 @@ pub view OpenCard(id: Text, turnout: Turnout) {
         </button>
       </div>
     }
+    if turnout.held_back > 0 {
+      <p class="alert warning">
+        "{turnout.held_back.with_noun("person is", "people are")} held back, because someone of the same name was asked and is now in no team. That may be the same person at a new address, who could then reply twice."
+      </p>
+    }
     // allow(unchecked-edit): the field starts blank, and the latest deadline wins.
     <form
       class="inline-form"

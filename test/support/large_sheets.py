@@ -56,7 +56,7 @@ def load_sheets(_log_path):
     call(admin, "surveys/open", seen=call(admin, "surveys/one", id=surveys[0]))
     load(admin, "everyone is replaced", own_teams([top] * PEOPLE, first=PEOPLE),
          withdrawn=PEOPLE, invited=PEOPLE, removed_managers=PEOPLE, added_managers=PEOPLE)
-    assert call(admin, "surveys/turnout", id=surveys[0]) == {"asked": 0, "replied": 0, "newcomers": PEOPLE}
+    assert call(admin, "surveys/turnout", id=surveys[0]) == {"asked": 0, "replied": 0, "newcomers": PEOPLE, "held_back": 0}
 
 
 with_new_server(load_sheets)
