@@ -64,6 +64,7 @@ A team's *branch* is that team and all those under it. A *tally* is one team's r
 - A reply is accepted just when its sender was asked and hasn't replied, the survey takes replies, and it has a place for each question and at least one rating. Exactly those ratings are added to their team's tallies.
 - No route or job marks someone as having replied without counting a rating, or adds to a tally without marking the sender. Only they can make the mark, and it stays until the survey is deleted.
 - No route or job adds someone to a survey that asked someone of their name who is now in no team. That letter case makes no difference to a name is only tested.
+- Who is held back in that way doesn't depend on who has replied.
 - The step that asks people leaves out nobody else who is in a team. Each counts toward a team on the survey's chart, which is their own if it's there, and that never changes. That opening a survey or adding newcomers takes this step is only tested.
 
 **Proved about loading a sheet**

@@ -11,6 +11,7 @@ import ./replies
 import ./reset
 import ./results { Acme }
 import ./roles { Role }
+import ./sheet { sheet_a }
 import ./survey { Plan }
 import ./surveys { close_now, opened, spring }
 import ./tally { Rating }
@@ -164,6 +165,25 @@ test "loading a sheet doesn't show who replied" with scenarios {
       _ = loading.load(admin, file)
     }
 
+    admin.send(Server.people.withdraw(id_of(admin, "gus")))
+  })
+}
+
+test "holding someone back doesn't show who replied" with scenarios {
+  set_time_limit(5m)
+  two_worlds.run(play, worlds => {
+    admin = loading.with_sheet_a(accepting: 6)
+    (id, di, ed) = (opened(admin, spring), signed_in("di"), signed_in("ed"))
+    _ = worlds.secretly_either(
+      owner: ed,
+      outsiders: [copy admin],
+      () => rate(di, id, 1),
+      () => rate(ed, id, 5),
+    )
+
+    _ = loading.load(admin, sheet_a.replace("di@", "diana@"))
+    admin.send(Server.surveys.ask_newcomers(id))
+    expect admin.send(Server.surveys.turnout(id)).held_back == 1
     admin.send(Server.people.withdraw(id_of(admin, "gus")))
   })
 }

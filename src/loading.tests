@@ -300,7 +300,7 @@ test "a server that can't send mail applies only a sheet that invites nobody" wi
 
 // ## At the same time
 
-fn applying(admin: TestClient, file: Str) -> scenarios.Call {
+pub fn applying(admin: TestClient, file: Str) -> scenarios.Call {
   admin.new_call(Server.loading.apply(file, previewed_by(admin, file).1))
 }
 

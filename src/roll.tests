@@ -3,12 +3,12 @@ import server/scenarios { TestClient, anonymous, checkpoint, wait }
 import ./account { mailed_code, signed_in }
 import ./chart { teams_of }
 import ./loading { one_question, seen_by }
-import ./main { play }
+import ./main { play, race }
 import ./people { Invitee, id_of }
 import ./replies
 import ./reset
 import ./sheet { headings }
-import ./surveys { close_now, opened }
+import ./surveys { Turnout, close_now, opened }
 import ./tally { Rating }
 import ./teams { add_team }
 
@@ -110,4 +110,44 @@ test "neither a withdrawn invitation nor a namesake who is still in a team holds
     for name in ["gus", "edward"] { rate(name, id, 3) }
     expect admin.send(Server.surveys.turnout(id)).asked == 3
   })
+}
+
+test "asking newcomers just as a sheet changes an address doesn't ask its owner again"
+    with scenarios {
+  play(() => {
+    admin = loading.with_sheet(di_and_ed, ["di", "ed"])
+    id = opened(admin, one_question)
+    sent = race([
+      loading.applying(admin, di_and_ed.replace("di@", "diana@")),
+      admin.new_call(Server.surveys.ask_newcomers(id)),
+    ])
+    expect sent.all(reply => reply.status() == 200)
+    expect admin.send(Server.surveys.turnout(id))
+      == Turnout { asked: 2, replied: 0, newcomers: 0, held_back: 1 }
+  })
+}
+
+test "a namesake is held back only from a survey that asked the other, while they're in no team"
+    with scenarios {
+  play(() => {
+    zoe = "{di_and_ed}Zoë Ünal,zoe@example.com,Acme / Web,\n"
+    admin = loading.with_sheet(di_and_ed, ["di", "ed"])
+    without_her = opened(admin, one_question)
+    _ = loading.with_sheet(zoe, ["zoe"])
+    with_her = opened(admin, one_question)
+
+    namesakes = "ZOË ÜNAL,z1@example.com,Acme,\nzoe\u{308} ünal,z2@example.com,Acme,"
+    _ = loading.load(
+      admin,
+      zoe.replace("zoe@example.com,Acme / Web", "zoe@example.com,") + namesakes,
+    )
+    expect unasked(admin, with_her) == (0, 2) and unasked(admin, without_her) == (2, 0)
+    _ = loading.load(admin, zoe + namesakes)
+    expect unasked(admin, with_her) == (2, 0)
+  })
+}
+
+fn unasked(admin: TestClient, id: Str) -> (Int, Int) {
+  found = admin.send(Server.surveys.turnout(id))
+  (found.newcomers, found.held_back)
 }

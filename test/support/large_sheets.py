@@ -57,6 +57,22 @@ def load_sheets(_log_path):
     load(admin, "everyone is replaced", own_teams([top] * PEOPLE, first=PEOPLE),
          withdrawn=PEOPLE, invited=PEOPLE, removed_managers=PEOPLE, added_managers=PEOPLE)
     assert call(admin, "surveys/turnout", id=surveys[0]) == {"asked": 0, "replied": 0, "newcomers": PEOPLE, "held_back": 0}
+    hold_back_everyone(admin, surveys[0])
+
+
+def hold_back_everyone(admin, survey):
+    """Everyone is asked and then leaves the chart, and a namesake of each joins it."""
+    call(admin, "surveys/ask_newcomers", id=survey)
+    asked = [person for person in call(admin, "people/list") if person.get("team")]
+    call(admin, "teams/place", people=[person["id"] for person in asked])
+    for start in range(0, PEOPLE, 1000):
+        namesakes = [{"name": it["name"].lower(), "email": f"new.{it['email']}"} for it in asked[start : start + 1000]]
+        call(admin, "people/invite", invitees=namesakes, team=asked[0]["team"])
+    started = time.monotonic()
+    call(admin, "surveys/ask_newcomers", id=survey)
+    turnout = call(admin, "surveys/turnout", id=survey)
+    print(f"everyone is held back: asked and counted in {time.monotonic() - started:.1f} s")
+    assert turnout == {"asked": PEOPLE, "replied": 0, "newcomers": 0, "held_back": PEOPLE}
 
 
 with_new_server(load_sheets)
