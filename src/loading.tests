@@ -298,6 +298,43 @@ test "a server that can't send mail applies only a sheet that invites nobody" wi
   })
 }
 
+// ## Blank levels and hard spaces
+
+test "a path that ends in blank levels, or has hard spaces, makes no stray team" with scenarios {
+  play(() => {
+    raters: [(Str, Str, Rating)] = [
+      ("cy", "Acme / Tech / ", 1),
+      ("di", "Acme / Tech /", 1),
+      ("ed", "Acme / Tech /  / ", 1),
+      ("flo", "Acme / Tech / Web", 5),
+      ("gus", "Acme / Tech / Web", 5),
+      ("hal", "Acme\u{a0}/\u{a0}Tech\u{a0}/\u{a0}Web", 5),
+    ]
+    file = "{headings}Bo,bo@example.com,Acme / ,Acme / Tech / \n"
+      + raters.map(((name, path, _)) => "{name},{name}@example.com,{path},\n").join("")
+    admin = with_sheet(file, ["bo", "cy", "di", "ed", "flo", "gus", "hal"])
+    expect teams.lines(admin) == ["Acme 7", "-Tech 6", "--Web 3"]
+
+    id = opened(admin, one_question)
+    for (name, _, rating) in raters { signed_in(name).send(Server.replies.send(id, [rating])) }
+    close_now(admin, id)
+    expect seen_by("bo", id) == [("Tech", :published(3.0, 6)), ("Web", :published(5.0, 3))]
+    expect signed_in("bo").send(Server.results.one(id)).teams[0].everyone_else
+      == some([:figure(:published(1.0, 3))])
+    expect load(admin, file).is_empty()
+  })
+}
+
+test "a path of blank levels is blank, but one before a named level is a fault" with scenarios {
+  play(() => {
+    admin = signed_in("admin")
+    file = "{headings}Ann,ann@example.com, /  / ,\nBo,bo@example.com,Acme / UI/UX,\n"
+    expect previewed_by(admin, file).0
+      == ["invite Ann to no team", "invite Bo to Acme / UI/UX", "add Acme", "add Acme / UI/UX"]
+    expect faulty_rows(admin, "{file}Cy,cy@example.com,Acme /  / Web,") == [4]
+  })
+}
+
 // ## At the same time
 
 pub fn applying(admin: TestClient, file: Str) -> scenarios.Call {
