@@ -105,3 +105,51 @@ test "every address that passes is one that can have an account" {
     expect Email.read(address) is none or account.is_email(address)
   }
 }
+
+// ## Paths that a spreadsheet joins from its level columns
+
+table Level | cell: Str {
+  blank     | ""
+  one_word  | "Tech"
+  two_words | "Big\u{a0}Data"
+  slashed   | "UI/UX"
+}
+
+table Space | spelling: Str {
+  plain     | " "
+  double    | "  "
+  hard      | "\u{a0}"
+  narrow    | "\u{202f}"
+  figure    | "\u{2007}"
+}
+
+data Step { before_slash: Space, after_slash: Space, level: Level }
+
+type Steps = List<Step> where it.size <= 5
+
+test "a path is its levels down to the last that's named, however they were joined" (
+  top: Level,
+  steps: Steps,
+) {
+  path = top.cell
+    + steps
+      .map(it => "{it.before_slash.spelling}/{it.after_slash.spelling}{it.level.cell}")
+      .join("")
+  var levels = [Text(top.cell)] + steps.map(it => Text(it.level.cell))
+  while levels.last() == "" { _ = levels.pop() }
+
+  // Bo's row sets the top team if Ann's doesn't.
+  file = "{headings}Ann,ann@example.com,{path},{path};{path}\nBo,bo@example.com,{levels.first() else "Tech"},\n"
+  if levels.has("") {
+    expect faults_in(file)[0].starts_with("2. Team: ") and faults_in(file)[0].contains("blank")
+  } else if levels.is_empty() {
+    // The spreadsheet's formula may run on past the last person.
+    found = from_rows(sheet.rows("{file},,{path},{path};{path}"), nobody)
+    expect found.teams.map(it => Text(it.name)) == ["Tech"] and found.people.size == 2
+    expect found.people[0].team is none and found.people[0].manages.is_empty()
+  } else {
+    (found, lowest) = (from_rows(sheet.rows(file), nobody), levels.size - 1)
+    expect found.teams.map(it => Text(it.name)) == levels
+    expect found.people[0].team == lowest and found.people[0].manages.keys() == [lowest]
+  }
+}
