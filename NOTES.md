@@ -72,10 +72,11 @@
 - Applying is refused if the changes would now be different, and the new preview is shown. Other changes in the meantime don't matter.
 - A faulty sheet is refused whole, with each faulty row's number and reasons. A row is faulty for a name, team name or address that the app refuses, an address that's on an earlier row, a path over 30 levels or from another top team, a managed team that's on nobody's Team path, or a disabled administrator.
 - A file is also refused if it's unreadable, lacks or repeats a heading, places nobody, or has over 10,000 people or teams.
-- A row is blank if those four columns are, and a short row's missing cells are blank. An empty or repeated path in Manages is ignored.
+- In Team and Manages, blank levels at the end of a path are ignored, so a path of only blank levels is blank. A blank level before a named one is a fault, even at the top. A hard space beside a slash counts as a space.
+- A row is blank if it has no name, address or path, and a short row's missing cells are blank. A blank or repeated path in Manages is ignored.
 - A file may have semicolons or tabs between its cells, as some spreadsheets write.
 - The server takes a file of up to 200 MB. The largest sheet, with the longest path in each Team and Manages cell, is 150 MB.
-- A sheet can't name a team that has " / " in its name, nor in Manages one that has a semicolon.
+- A sheet can't name a team whose name has a slash standing alone, as in "R / D" or "Tech /", or a hard space beside a slash. Nor can Manages name one that has a semicolon.
 - A sheet that invites someone is refused if the site can't send email.
 - Surveys are affected just as by the same changes made by hand.
 

@@ -28,7 +28,7 @@ Choose **Load an HR sheet** on the Chart screen or in the first steps. The sheet
     "Fox, Flo",flo@example.com,Acme / Sales,Acme / Sales; Acme / Sales / UI/UX
     Gus,gus@example.com,Acme / Sales / UI/UX,
 
-Team is a path from the top, or blank for no team, and only a slash with a space on each side divides it. Manages is blank, or paths divided by semicolons. The headings can come in any order, and other columns are ignored.
+Team is a path from the top, or blank for no team, and only a slash with a space on each side divides it. Blank levels at its end are ignored, so `Acme / Tech / ` is Tech. Manages is blank, or paths divided by semicolons. The headings can come in any order, and other columns are ignored.
 
 You see every change before you apply it. New addresses are invited, and anyone who isn't listed loses their access, unless they're an administrator. The teams become just those on the Team paths.
 

@@ -312,8 +312,11 @@ test "a sheet makes the organization that it lists, by just the previewed change
       do_by_hand(admin, "p{rng.below(4)}", ByHand.all[rng.below(3)])
       do_by_hand(admin, "p{rng.below(4)}", :accept)
       (listed, before) = (random_sheet(edit rng), Lists(admin))
+      blanks = " / ".repeat(rng.below(3))  // Blank levels at the end of a path mean nothing.
       file = headings
-        + listed.map(it => "{it.name},{it.email},{it.team},{it.manages.join(";")}\n").join("")
+        + listed
+          .map(it => "{it.name},{it.email},{it.team}{blanks},{it.manages.join("{blanks};")}\n")
+          .join("")
       is_faulty = before.people.any(person => {
         person.role is :admin
           and person.is_disabled

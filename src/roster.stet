@@ -86,8 +86,11 @@ fn person_faults(row: Row, account: Person?, first_row: Int) -> List<Text> {
 
 fn top_name(rows: [Row], today: Organization) -> Text {
   if today.teams.values().first_where(team => team.parent is none) is some(top) { return top.name }
-  first = rows.first_where(row => row.team != "") else return ""
-  sheet.names_on(first.team)[0]
+  for row in rows {
+    if sheet.names_on(row.team).first() is some(name) and name != "" { return name }
+  }
+
+  ""
 }
 
 // What a path in a cell leads to.
@@ -106,7 +109,6 @@ type Tree { top: Text, teams: List<ListedTeam> = [], places: Map<(Size?, Text), 
 
 // The teams that come before a fault are still added, so that their managers' rows aren't blamed.
 fn Tree.add_path(edit self, path: Str) -> Destination {
-  if path == "" { return :no_team }
   var parent: Size? = none
   for level, spelling in sheet.names_on(path) {
     if level == max_levels { return :fault(path, "has over {max_levels} levels") }
@@ -122,7 +124,7 @@ fn Tree.add_path(edit self, path: Str) -> Destination {
     parent = at
   }
 
-  :found(parent else panic("a path has a name"))
+  :found(parent else return :no_team)
 }
 
 fn Tree.find_path(self, path: Str) -> Destination {
@@ -133,5 +135,5 @@ fn Tree.find_path(self, path: Str) -> Destination {
     if found is none { return :fault(path, "is on nobody's Team path") }
   }
 
-  :found(found else panic("a path has a name"))
+  :found(found else return :no_team)
 }

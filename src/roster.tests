@@ -64,12 +64,18 @@ test "a row isn't blamed for managing a team that's only on a faulty row's path"
 test "a path has up to 30 levels, and starts at the chart's top team" {
   deepest = "Acme" + " / Unit".repeat(29)
   expect faults_in("{headings}Ann,ann@example.com,{deepest},{deepest}").is_empty()
+  expect faults_in("{headings}Ann,ann@example.com,{deepest} /  / ,{deepest} / ").is_empty()
   expect faults_in("{headings}Ann,ann@example.com,{deepest} / X,")
     == ["2. Team: “{deepest} / X” has over 30 levels."]
 
   today = Organization { people: [], teams: teams_of([("Web", "Globex"), ("Globex", "")]) }
   expect faults_in("{headings}Ann,ann@example.com,Acme,\nBo,bo@example.com,GLOBEX,", today)
     == ["2. Team: “Acme” doesn't start at the top team, Globex."]
+}
+
+test "a blank top level is a fault of that row alone" {
+  expect faults_in("{headings}Ann,ann@example.com, / Web,\nBo,bo@example.com,Acme,")
+    == ["2. Team: “/ Web” has a team name that's blank or over 60 characters."]
 }
 
 test "a disabled administrator can't be listed, but one with an unusual address can" {

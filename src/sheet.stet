@@ -29,7 +29,7 @@ pub fn rows(file: Str) -> List<Row> {
       manages: cell(reader.row, manages),
     }
 
-    if row.name == "" and row.email == "" and row.team == "" and row.manages == "" { continue }
+    if row.is_blank() { continue }
     if found.size == max_people {
       fail BadFile { message: "The sheet lists over {max_people.with_commas()} people." }
     }
@@ -61,9 +61,25 @@ fn cell(cells: [Text], column_number: Size) -> Text {
   unicode.trim(cells.get(column_number) else "")
 }
 
-// The names on a path, from the top down. Only a slash with a space on each side divides them.
+// A formula that joins level columns may run on past the last person.
+fn Row.is_blank(self) -> Bool {
+  @name == ""
+    and @email == ""
+    and names_on(@team).is_empty()
+    and @managed_paths().all(path => names_on(path).is_empty())
+}
+
+const hard_spaces: [Str] = ["\u{a0}", "\u{2007}", "\u{202f}"]
+
+// The names on a path, from the top down to the last that isn't blank. Only a slash with a space on
+// each side divides them.
 pub fn names_on(path: Str) -> List<Text> {
-  var names = List<Text>(), rest: Str = path
+  var spaced = " {path} "  // Trimming took the outer space from a slash at either end.
+  for space in hard_spaces {
+    spaced = spaced.replace("{space}/", " /").replace("/{space}", "/ ")
+  }
+
+  var names = List<Text>(), rest: Str = spaced
   while rest.cut_text(" / ") is (name, some(after)) {
     names.push(unicode.trim(name))
     rest = after
@@ -76,6 +92,7 @@ pub fn names_on(path: Str) -> List<Text> {
   }
 
   names.push(unicode.trim(rest))
+  while names.last() == "" { _ = names.pop() }
   names
 }
 

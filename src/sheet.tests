@@ -53,5 +53,6 @@ test "a sheet may list 10,000 people, and no more" {
 test "only a slash with a space on each side divides a path" {
   expect names_on("Acme  /  UI/UX / R /D / A/ B") == ["Acme", "UI/UX", "R /D", "A/ B"]
   expect names_on(each("Acme / / Web", "Acme /  / Web")) == ["Acme", "", "Web"]
+  expect names_on("A/ / R\u{a0}/D / B//") == ["A/", "R /D", "B//"]
   expect rows("{headings}Ann,,,A / B ;; C;")[0].managed_paths() == ["A / B", "C"]
 }
