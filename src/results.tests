@@ -1,12 +1,14 @@
 import calls { Edit, Seen }
-import test_tabs { BrowserTab, css, role }
+import test_tabs { BoundingBox, BrowserTab, css, role }
 import server/scenarios { TestClient, anonymous, checkpoint, kill, start, stored_rows, wait }
 import ./account { mailed_code, signed_in }
+import ./loading
 import ./main { play, play_from, race }
 import ./people { id_of, invited }
 import ./replies
 import ./report { Average }
 import ./reset
+import ./sheet { headings }
 import ./survey { Question }
 import ./surveys { close_now, opened, spring }
 import ./tally { Rating }
@@ -599,5 +601,83 @@ test "a branch's row comes before the next branch, and stays as it was when a te
     acme.admin.send(Server.teams.move(acme.team_ids["Lab"], acme.team_ids["Zoo"]))
     expect downloaded(acme.tech_boss.open_tab("/results/{id}")) == ["Tech,3.0,7,"]
     expect acme.tech_boss.send(Server.results.one(id)).teams[0].everyone_else is none
+  })
+}
+
+// ## Whole names in "Compare teams"
+
+fn with_questions(count: Int, wording: Str = "I like my work.") -> Plan {
+  Plan { ..spring, questions: List.filled_by(count, id => Question { id, text: "{id} {wording}" }) }
+}
+
+const name_cells = "tbody tr:has(.heat) > :first-child"
+
+// Each name that's drawn is whole, and has one of its figures in full view beside it.
+fn expect_whole_rows(tab: BrowserTab) {
+  expect not tab.overflows_horizontally(css("html"))
+  expect not tab.overflows_horizontally(css("{name_cells}, {name_cells} *"))
+  window = tab.bounding_box(css(".heat-map"))
+  figures = tab.bounding_boxes(css(".heat-map .heat"))
+  names = tab.bounding_boxes(css("{name_cells} span"))
+  for at, cell in tab.bounding_boxes(css(name_cells)) {
+    expect is_inside(names[at], cell) and cell.x >= window.x
+    beside = BoundingBox {
+      ..cell,
+      x: cell.x + cell.width,
+      width: window.x + window.width - cell.x - cell.width,
+    }
+
+    expect figures.any(figure => is_inside(figure, beside))
+  }
+}
+
+// Boxes may be a part of a pixel out.
+fn is_inside(inner: BoundingBox, outer: BoundingBox) -> Bool {
+  inner.x > outer.x - 1.0
+    and inner.y > outer.y - 1.0
+    and inner.x + inner.width < outer.x + outer.width + 1.0
+    and inner.y + inner.height < outer.y + outer.height + 1.0
+}
+
+test "teams whose names begin alike can be told apart, on a phone too" with scenarios, test_tabs {
+  set_time_limit(2m)
+  questions = each(2, 8, 20)
+  play(() => {
+    var file = "{headings}Ann,ann@example.com,,Acme\n", people = List<Text>()
+    for team in [
+      "Customer Success",
+      "Customer Support",
+      "Logistics / Warehouse / Day shift",
+      "Logistics / Warehouse / Night shift",
+    ] {
+      for _ in 0..3 {
+        people.push("p{people.size}")
+        file.add(
+          "P,p{people.size - 1}@example.com,Acme / Operations / Europe / Germany / {team},\n"
+        )
+      }
+    }
+
+    admin = loading.with_sheet(file, ["ann"] + people[..6].map(it => it[..]))
+    id = opened(admin, with_questions(questions))
+    for at, name in people[..6] {
+      rating: Rating = if at < 3 { 1 } else { 5 }
+      signed_in(name).send(Server.replies.send(id, List.filled(questions, some(rating))))
+    }
+
+    close_now(admin, id)
+    tab = signed_in("ann").open_tab("/results/{id}")
+    for width in [390, 1280] {
+      tab.resize(width, 1600)
+      expect_whole_rows(tab)
+      expect compared(tab)[4..6] == [
+        "Customer Success{" 1.0 (3)".repeat(questions)}",
+        "Customer Support{" 5.0 (3)".repeat(questions)}",
+      ]
+      expect tab.texts(css(name_cells))[10..]
+        == ["Warehouse", "Logistics", "Germany", "Europe", "Operations", "Acme"].map(
+          it => "Everyone else in {it}"
+        )
+    }
   })
 }
