@@ -619,8 +619,9 @@ fn expect_whole_rows(tab: BrowserTab) {
   window = tab.bounding_box(css(".heat-map"))
   figures = tab.bounding_boxes(css(".heat-map .heat"))
   names = tab.bounding_boxes(css("{name_cells} span"))
+  below_headings = window.height - tab.bounding_box(css(".heat-map thead")).height
   for at, cell in tab.bounding_boxes(css(name_cells)) {
-    expect is_inside(names[at], cell) and cell.x >= window.x
+    expect is_inside(names[at], cell) and cell.x >= window.x and cell.height <= below_headings
     beside = BoundingBox {
       ..cell,
       x: cell.x + cell.width,
@@ -679,5 +680,64 @@ test "teams whose names begin alike can be told apart, on a phone too" with scen
           it => "Everyone else in {it}"
         )
     }
+  })
+}
+
+// The last is the longest that a name can be, once it has a number.
+fn numbered_name(number: Int) -> Text {
+  spellings = ["HR", "Customer Success and Support in the Middle East or Africa", "W".repeat(57)]
+  "{number.zero_pad(3)}{spellings[number % 3]}"
+}
+
+// Ann manages these teams, which each have someone in them. Returns her tab of a survey's results.
+fn results_of_teams(top: Str, paths: [Text], plan: Plan) -> BrowserTab {
+  rows = List.filled_by(paths.size, at => "P,p{at}@example.com,{paths[at]},\n")
+  admin = loading.with_sheet("{headings}Ann,ann@example.com,,{top}\n{rows.join("")}", ["ann"])
+  id = opened(admin, plan)
+  close_now(admin, id)
+  signed_in("ann").open_tab("/results/{id}")
+}
+
+test "every name is whole beside a figure, whatever the names, levels, questions and window"
+    with scenarios, test_tabs {
+  set_time_limit(5m)
+  levels = each(2, 30)
+  (questions, wording) = each((1, Text("Fine.")), (20, "W".repeat(190)))
+  play(() => {
+    names = List.filled_by(levels, at => numbered_name(at))
+    tab = results_of_teams(names[0], [names.join(" / ")], with_questions(questions, wording))
+    for width in [390, 1280] {
+      tab.resize(width, 800)
+      for sideways in [9000.0, -9000.0] {
+        tab.scroll_by(css(".heat-map"), sideways, 0.0)
+        expect_whole_rows(tab)
+      }
+
+      expect tab.texts(css(name_cells))
+        == names + names[..levels - 1].reversed().map(it => "Everyone else in {it}")
+    }
+  })
+}
+
+// A long table only draws the rows near its window, and here their heights differ.
+test "each row of a long table can be scrolled into view" with scenarios, test_tabs {
+  set_time_limit(5m)
+  play(() => {
+    names = List.filled_by(300, at => numbered_name(at))
+    tab = results_of_teams("Acme", names.map(it => "Acme / {it}"), with_questions(1))
+    tab.resize(390, 2000)
+    var seen = Set<Text>()
+    for _ in 0..20 {
+      expect_whole_rows(tab)
+      (window, drawn) = (tab.bounding_box(css(".heat-map")), tab.texts(css(name_cells)))
+      expect drawn.size < names.size
+      for at, cell in tab.bounding_boxes(css(name_cells)) {
+        if is_inside(cell, window) { _ = seen.add(drawn[at]) }
+      }
+
+      tab.scroll_by(css(".heat-map"), 0.0, 1400.0)
+    }
+
+    expect seen.keys() == ["Acme"] + names + ["Everyone else in Acme"]
   })
 }
