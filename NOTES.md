@@ -56,7 +56,7 @@
 **Everyone else**
 - A team has this row if the results that a manager sees have a team under it. So it has none if nobody was asked in those teams, or if they've all left that manager's branch.
 - Its figures are fixed at closing, and are the same for every manager. A team that leaves the branch later still counts as it did.
-- It comes after its team's whole branch, in "Compare teams" and in the spreadsheet, where it's the team's path and " (everyone else)".
+- It comes after its team's whole branch, in "Compare teams" and in the spreadsheet. The first names it as in "Everyone else in Tech", and the second by the team's path and " (everyone else)".
 - A published team's cell is a figure, or "Nobody" if the figures further down cover all of its replies.
 - A withheld team's cell is withheld too. It says "Too few" if it pools fewer than the minimum, and otherwise "Shield". Its replies go on to be pooled in the row above.
 - It isn't in "Your teams", the home screen or the forecast, and isn't compared with last time.
@@ -97,6 +97,7 @@
 - A team's figure covers everyone in it and under it, each with the same weight. It's an average, rounded half up to one decimal, and a count of replies. The spread of ratings is never shown.
 - A survey closes when an administrator closes it, or at its deadline if it has one. The deadline can be moved until then.
 - A draft or a closed survey can be deleted, with its results. An open one can't.
+- Each row of "Compare teams" shows its whole name, on several lines if need be, with at least one column of figures beside it, in a window from 390 wide. A deep chart has smaller indents, and a question that would fill over half the window's height scrolls within its heading.
 - A branch in which nobody was asked is left out of the results, and its manager doesn't see that survey.
 - A deadline is 23:59 on the chosen day, in the time zone of the administrator who set it.
 - A figure is compared with the same team's in the last survey that closed earlier and shares a question. Questions match by their exact words.

@@ -75,7 +75,12 @@ a.tile:hover { border-color: var(--ring) }
 .withheld svg { flex: none }
 
 .heat-map table { width: 100% }
-.heat-map thead th { min-width: 7.5rem; padding-block: 0.5rem; white-space: normal; vertical-align: bottom }
+.heat-map thead th { min-width: 7.5rem; padding-block: 0.5rem; white-space: normal; overflow-wrap: anywhere; vertical-align: bottom }
+/* The headings stay in view, so a long question mustn't cover the rows. */
+.heat-map thead th > * { display: block; max-height: 50vh; overflow-y: auto }
+/* Names wrap, to leave room for a figure, and a deep chart's indents shrink, to leave room for names. */
+.heat-map thead th:first-child { --names: min(14rem + var(--levels) * 1rem, 28rem, 54vw); width: var(--names); min-width: var(--names) }
+.team-name { display: block; margin-left: calc(var(--depth) * min(1rem, 45% / var(--levels))); overflow-wrap: anywhere }
 .heat-map td:has(.heat) { padding: 3px }
 .heat-map tr:has(.everyone-else) { font-style: italic }
 .everyone-else, .nobody { color: var(--muted-foreground) }

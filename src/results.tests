@@ -272,8 +272,8 @@ test "the chief reads each team's figures, bars and reasons" with scenarios, tes
       "Tech 3.8 (4) 4.3 (3)",
       "Lab Too few Too few",
       "Web Shield 4.3 (3)",
-      "Everyone else 3.8 (4) Nobody",
-      "Everyone else Nobody Nobody",
+      "Everyone else in Tech 3.8 (4) Nobody",
+      "Everyone else in Acme Nobody Nobody",
     ]
     expect tab.texts(css(".heat.lowest b")) == ["1.7", "2.3"]
 
@@ -443,7 +443,7 @@ const case_1: List<Given> = tech_in_case_1 + [("Sales", [3, 3, 4])]
 
 const rows_of_case_1: List<Text> = [
   "Acme 3.1 (10)", "Sales 3.3 (3)", "Tech 3.0 (7)", "Lab Too few", "Ops Too few", "Web 4.3 (3)",
-  "Everyone else 2.0 (4)", "Everyone else Nobody",
+  "Everyone else in Tech 2.0 (4)", "Everyone else in Acme Nobody",
 ]
 
 test "1. everyone else follows each branch, and isn't a team" with scenarios, test_tabs {
@@ -455,9 +455,9 @@ test "1. everyone else follows each branch, and isn't a team" with scenarios, te
 
     // Tech's is indented like Web, and Acme's like Sales.
     expect tab.count(css(".everyone-else")) == 2
-    expect tab.texts(css(`td [style="padding-left: 2rem;"]`))
-      == ["Lab", "Ops", "Web", "Everyone else"]
-    expect tab.texts(css(`td [style="padding-left: 1rem;"]`)) == ["Sales", "Tech", "Everyone else"]
+    expect tab.texts(css(`td [style="--depth: 2;"]`))
+      == ["Lab", "Ops", "Web", "Everyone else in Tech"]
+    expect tab.texts(css(`td [style="--depth: 1;"]`)) == ["Sales", "Tech", "Everyone else in Acme"]
     expect tab.texts(css(".legend"))[0].contains("Everyone else: the replies in a team's branch")
 
     tab.visit("/")
@@ -506,7 +506,7 @@ test "3. each question is pooled by itself" with scenarios, test_tabs {
       "Lab Shield 1.7 (3)",
       "Ops 3.5 (4) 3.5 (4)",
       "Web 4.6 (5) 4.6 (5)",
-      "Everyone else 1.8 (4) Nobody",
+      "Everyone else in Tech 1.8 (4) Nobody",
     ]
   })
 }
@@ -517,7 +517,7 @@ test "4. the row above doesn't pool a reply again" with scenarios, test_tabs {
     id = acme.rated([tech_in_case_1 + [("Sales", [1, 1]), ("Acme", [4, 5, 5])]])
     rows = compared(acme.chief.open_tab("/results/{id}"))
     expect rows[..2] == ["Acme 3.1 (12)", "Sales Too few"]
-    expect rows[6..] == ["Everyone else 2.0 (4)", "Everyone else 3.2 (5)"]
+    expect rows[6..] == ["Everyone else in Tech 2.0 (4)", "Everyone else in Acme 3.2 (5)"]
   })
 }
 
@@ -528,8 +528,13 @@ test "5. the average comes from the ratings, and not from rounded figures"
     _ = hired("ops", acme.team_ids["Ops"])
     web = List.filled(39, Rating(4)) + [5, 5]
     id = acme.rated([[("Tech", [1]), ("Lab", [2, 2]), ("Sales", [3, 3, 4]), ("Web", web)]])
-    expect compared(acme.tech_boss.open_tab("/results/{id}"))
-      == ["Tech 3.9 (44)", "Lab Too few", "Ops Too few", "Web 4.0 (41)", "Everyone else 1.7 (3)"]
+    expect compared(acme.tech_boss.open_tab("/results/{id}")) == [
+      "Tech 3.9 (44)",
+      "Lab Too few",
+      "Ops Too few",
+      "Web 4.0 (41)",
+      "Everyone else in Tech 1.7 (3)",
+    ]
   })
 }
 
@@ -570,9 +575,15 @@ test "a shield's row is withheld from every manager, and pooled in the row above
   play(() => {
     acme = six_teams()
     address = "/results/{acme.rated([tech_in_case_1 + [("Acme", [1])]])}"
-    techs = ["Tech Shield", "Lab Too few", "Ops Too few", "Web 4.3 (3)", "Everyone else Shield"]
+    techs = [
+      "Tech Shield",
+      "Lab Too few",
+      "Ops Too few",
+      "Web 4.3 (3)",
+      "Everyone else in Tech Shield",
+    ]
     expect compared(acme.chief.open_tab(address)).join("; ")
-      == "Acme 2.8 (8); {techs.join("; ")}; Everyone else 1.8 (5)"
+      == "Acme 2.8 (8); {techs.join("; ")}; Everyone else in Acme 1.8 (5)"
 
     bo = acme.tech_boss.open_tab(address)
     expect compared(bo).join("; ") == techs.join("; ")
@@ -587,8 +598,12 @@ test "a branch's row comes before the next branch, and stays as it was when a te
     acme.team_ids["Zoo"] = add_team(acme.admin, acme.team_ids["Acme"], "Zoo")
     _ = add_team(acme.admin, acme.team_ids["Zoo"], "Nobody asked")
     id = acme.rated([tech_in_case_1 + [("Zoo", [5, 5, 5])]])
-    expect compared(acme.chief.open_tab("/results/{id}"))[4..]
-      == ["Web 4.3 (3)", "Everyone else 2.0 (4)", "Zoo 5.0 (3)", "Everyone else Nobody"]
+    expect compared(acme.chief.open_tab("/results/{id}"))[4..] == [
+      "Web 4.3 (3)",
+      "Everyone else in Tech 2.0 (4)",
+      "Zoo 5.0 (3)",
+      "Everyone else in Acme Nobody",
+    ]
 
     // Pooling just the teams that are left would set Ops's one reply apart.
     for team in ["Ops", "Web"] {
@@ -596,7 +611,7 @@ test "a branch's row comes before the next branch, and stays as it was when a te
     }
 
     expect compared(acme.tech_boss.open_tab("/results/{id}"))
-      == ["Tech 3.0 (7)", "Lab Too few", "Everyone else 2.0 (4)"]
+      == ["Tech 3.0 (7)", "Lab Too few", "Everyone else in Tech 2.0 (4)"]
 
     acme.admin.send(Server.teams.move(acme.team_ids["Lab"], acme.team_ids["Zoo"]))
     expect downloaded(acme.tech_boss.open_tab("/results/{id}")) == ["Tech,3.0,7,"]
@@ -671,6 +686,9 @@ test "teams whose names begin alike can be told apart, on a phone too" with scen
     for width in [390, 1280] {
       tab.resize(width, 1600)
       expect_whole_rows(tab)
+      lefts = tab.bounding_boxes(css(".team-name")).map(name => name.x)
+      expect lefts.map(left => ((left - lefts[0]) / (lefts[1] - lefts[0])).round())
+        == [0, 1, 2, 3, 4, 4, 4, 5, 6, 6, 6, 5, 4, 3, 2, 1].map(depth => F64(depth))
       expect compared(tab)[4..6] == [
         "Customer Success{" 1.0 (3)".repeat(questions)}",
         "Customer Support{" 5.0 (3)".repeat(questions)}",

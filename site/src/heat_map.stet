@@ -16,6 +16,7 @@ pub view HeatMap(found: Results) {
   live order = result_rows.in_order(found.teams)
   live rows =
     List.filled_by(@order.size, at => HeatRow { name: @order[at].name(found.teams), position: at })
+  live levels = 1 + (found.teams.map(team => team.above.size).max() else 0)
   live columns = columns_for(found.plan.questions)
   live table = data_table.table(@rows, row => "{row.position}", @columns, is_paged: false)
 
@@ -25,17 +26,20 @@ pub view HeatMap(found: Results) {
     class="heat-map pin-first"
     cards={false}
     style.max-height="85vh"
+    style.--levels="{@levels}"
   >
     view cell(row, field) {
       if @order.get(row.position) is some(shown) and found.teams.get(shown.position) is some(team) {
         if field.to_int() is some(question) {
           <HeatCell cell={shown.cell(found.teams, question)}/>
-        } else if shown.is_everyone_else {
-          <span class="everyone-else" style.padding-left="{team.above.size + 1}rem">
+        } else {
+          <span
+            class="team-name"
+            class.everyone-else={shown.is_everyone_else}
+            style.--depth="{team.above.size + if shown.is_everyone_else { 1 } else { 0 }}"
+          >
             {row.name}
           </span>
-        } else {
-          <span style.padding-left="{team.above.size}rem">{team.name}</span>
         }
       }
     }
@@ -56,7 +60,9 @@ pub view HeatMap(found: Results) {
 
 // The rows stay in the chart's order, since their indents would mean nothing in another.
 fn columns_for(questions: [Question]) -> List<Column> {
-  var columns: List<Column> = [data_table.column("name", "Team", sortable: false)]
+  var columns: List<Column> = [
+    data_table.column("name", "Team", sortable: false, cell_class: "wrap"),
+  ]
   for at, question in questions {
     columns.push(data_table.column("{at}", "{at + 1}. {question.text}", has_data: false))
   }

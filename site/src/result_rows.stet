@@ -23,7 +23,8 @@ pub fn in_order(teams: [ResultTeam]) -> List<ResultRow> {
 }
 
 pub fn ResultRow.name(self, teams: [ResultTeam]) -> Text {
-  if @is_everyone_else { "Everyone else" } else { teams[@position].name }
+  team = teams[@position]
+  if @is_everyone_else { "Everyone else in {team.name}" } else { team.name }
 }
 
 pub fn ResultRow.cell(self, teams: [ResultTeam], question: Int) -> Pooled {
