@@ -619,6 +619,43 @@ test "a branch's row comes before the next branch, and stays as it was when a te
   })
 }
 
+// ## Which questions are compared
+
+fn asking(title: Str, statements: [Str]) -> Plan {
+  questions = List.filled_by(statements.size, id => Question { id, text: statements[id] })
+  Plan { ..spring, title, questions }
+}
+
+// Returns the administrator and Acme's three people, of whom the first manages it.
+fn one_team() -> (TestClient, List<TestClient>) {
+  file = "{headings}Ann,ann@example.com,Acme,Acme\nBo,bo@example.com,Acme,\nCy,cy@example.com,Acme,"
+  (loading.with_sheet(file, ["ann", "bo", "cy"]), ["ann", "bo", "cy"].map(signed_in))
+}
+
+// Everyone gives this rating to a survey of one question. Returns its results' address.
+fn all_rate(admin: TestClient, staff: [TestClient], plan: Plan, rating: Rating) -> Text {
+  id = opened(admin, plan)
+  for person in staff { person.send(Server.replies.send(id, [rating])) }
+  close_now(admin, id)
+  wait(1s)
+  "/results/{id}"
+}
+
+test "neither a space after a question nor its letter case loses the comparison with last time"
+    with scenarios, test_tabs {
+  play(() => {
+    (admin, staff) = one_team()
+    _ = all_rate(admin, staff, asking("Spring", ["I feel safe."]), 2)
+    later = [
+      ("Autumn", "I feel safe. "),
+      ("Winter", "i feel SAFE."),
+      ("Summer", "I feel safe at work."),
+    ].map(((title, statement)) => all_rate(admin, staff, asking(title, [statement]), 4))
+    expect later.map(address => staff[0].open_tab(address).texts(css(".facts span")).join("; "))
+      == ["3 replies; ▲ Up 2.0 since Spring", "3 replies; No change since Autumn", "3 replies"]
+  })
+}
+
 // ## Whole names in "Compare teams"
 
 fn with_questions(count: Int, wording: Str = "I like my work.") -> Plan {
