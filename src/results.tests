@@ -656,6 +656,32 @@ test "neither a space after a question nor its letter case loses the comparison 
   })
 }
 
+// Spellings that have the same number are one question.
+const spellings: [(Str, Int)] = [
+  ("Our café is safe.", 1), (" Our café is safe.\t", 1), ("Our café is safe.\u{a0}", 1),
+  ("OUR CAFÉ IS SAFE.", 1), ("Our cafe\u{301} is safe.", 1), ("Our cafe is safe.", 2),
+  ("Our café  is safe.", 3), ("Our café is safe", 4),
+]
+
+test "two surveys' questions are compared just when one survey would refuse them as the same"
+    with scenarios, test_tabs {
+  set_time_limit(2m)
+  (first, second) = (spellings[each(0..spellings.size)], spellings[each(0..spellings.size)])
+  is_same = first.1 == second.1
+  play(() => {
+    (admin, staff) = one_team()
+    both = admin.post_call(Server.surveys.add(asking("Both", [first.0, second.0])))
+    expect both.contains("Two of the questions are the same.") == is_same
+
+    // Passing over Spring, or finding it and not its question, would each show.
+    _ = all_rate(admin, staff, asking("Older", [second.0]), 1)
+    _ = all_rate(admin, staff, asking("Spring", [first.0]), 2)
+    tab = staff[0].open_tab(all_rate(admin, staff, asking("Autumn", [second.0]), 4))
+    expect tab.texts(css(".facts span"))
+      == ["3 replies", if is_same { "▲ Up 2.0 since Spring" } else { "▲ Up 3.0 since Older" }]
+  })
+}
+
 // ## Whole names in "Compare teams"
 
 fn with_questions(count: Int, wording: Str = "I like my work.") -> Plan {
@@ -740,8 +766,8 @@ test "teams whose names begin alike can be told apart, on a phone too" with scen
 
 // The last is the longest that a name can be, once it has a number.
 fn numbered_name(number: Int) -> Text {
-  spellings = ["HR", "Customer Success and Support in the Middle East or Africa", "W".repeat(57)]
-  "{number.zero_pad(3)}{spellings[number % 3]}"
+  endings = ["HR", "Customer Success and Support in the Middle East or Africa", "W".repeat(57)]
+  "{number.zero_pad(3)}{endings[number % 3]}"
 }
 
 // Ann manages these teams, which each have someone in them. Returns her tab of a survey's results.

@@ -119,6 +119,19 @@ test "an administrator writes a draft, edits it and deletes it" with scenarios, 
   })
 }
 
+test "a question isn't suggested if the draft would refuse it as a repeat"
+    with scenarios, test_tabs {
+  typed = each("My workload is manageable.", " my WORKLOAD is manageable. ")
+  play(() => {
+    tab = signed_in("admin").open_tab("/surveys")
+    tab.click("New survey")
+    tab.type("Question 1", typed)
+    tab.click("Suggestions")
+    expect tab.is_visible("I can raise a concern without fear.")
+    expect not tab.texts(test_tabs.role(:menuitem)).has("My workload is manageable.")
+  })
+}
+
 test "an administrator sees what will be withheld, opens a survey, follows it and closes it"
     with scenarios, test_tabs {
   play(() => {
