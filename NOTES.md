@@ -100,6 +100,6 @@
 - Each row of "Compare teams" shows its whole name, on several lines if need be, with at least one column of figures beside it, in a window from 390 wide. A deep chart has smaller indents, and a question that would fill over half the window's height scrolls within its heading.
 - A branch in which nobody was asked is left out of the results, and its manager doesn't see that survey.
 - A deadline is 23:59 on the chosen day, in the time zone of the administrator who set it.
-- A figure is compared with the same team's in the last survey that closed earlier and shares a question. Questions match by their exact words.
+- A figure is compared with the same team's in the last survey that closed earlier and shares a question. Questions match just when one survey would refuse them as the same, which ignores letter case and spaces at either end. That goes for surveys that have already closed too.
 - Each person is emailed a link when they're asked. There are no reminders, since those would show who hadn't replied.
 - A withheld figure says whether it had too few replies or shields another group, even one outside the manager's branch. It never says which group, or gives a count.

@@ -1,6 +1,7 @@
 // A manager's view of the closed surveys.
 import calls
 import server/backend { User }
+import ../share/statements
 import ./access
 import ./report { Figure, Pooled, TeamFigures }
 import ./state { State }
@@ -84,10 +85,10 @@ export query previous(user: User, db: State, id: Text) -> Results? {
 
 fn last_before(current: Results, surveys: [(Text, Survey)]) -> Text? {
   :closed(closed_at) = current.stage else return none
+  ours = Set.of(current.plan.questions.map(it => statements.key(it.text)))
   var earlier = List<(Moment, Text)>()
   for (other_id, other) in surveys {
-    shares_question =
-      other.plan.questions.any(it => current.plan.questions.any(ours => ours.text == it.text))
+    shares_question = other.plan.questions.any(it => ours.has(statements.key(it.text)))
     if shares_question and other.stage is :closed(at) and at < closed_at {
       earlier.push((at, other_id))
     }

@@ -621,8 +621,8 @@ test "a branch's row comes before the next branch, and stays as it was when a te
 
 // ## Which questions are compared
 
-fn asking(title: Str, statements: [Str]) -> Plan {
-  questions = List.filled_by(statements.size, id => Question { id, text: statements[id] })
+fn asking(title: Str, wordings: [Str]) -> Plan {
+  questions = List.filled_by(wordings.size, id => Question { id, text: wordings[id] })
   Plan { ..spring, title, questions }
 }
 

@@ -1,8 +1,8 @@
 // The administrator's view of the surveys, and their changes to them.
 import calls { Edit, Seen }
-import unicode
 import server/backend { Staff, Tx }
 import server/saved_state
+import ../share/statements
 import ./ballot_box
 import ./chart { Unit }
 import ./report
@@ -163,7 +163,7 @@ fn check_deadline(deadline: Moment?, now: Moment) {
 
 fn check_questions(plan: Plan) {
   ids = Set.of(plan.questions.map(it => it.id))
-  texts = Set.of(plan.questions.map(it => unicode.name_key(it.text)))
+  texts = Set.of(plan.questions.map(it => statements.key(it.text)))
   if min(ids.size, texts.size) < plan.questions.size {
     fail calls.invalid("Two of the questions are the same.")
   }

@@ -5,6 +5,7 @@ import router
 import extra/sortable { Sortable }
 import widgets/menus
 import ../../share/limits { lowest_minimum, max_questions }
+import ../../share/statements
 import ../../src/survey { Plan, Statement }
 import ../../src/surveys
 import ./layout { Field, Shell }
@@ -81,7 +82,10 @@ view PlanFields(edit plan: Draft<Plan>, on.cancel) {
 
 view QuestionFields(edit plan: Draft<Plan>) {
   live ids = @plan.questions.map(it => it.id.value() else 0)
-  live unused = suggestions.filter(text => not @plan.questions.any(it => it.text.text() == text))
+  live unused = suggestions.filter(text => {
+    not @plan.questions.any(it => statements.key(it.text.text()) == statements.key(text))
+  })
+
   live is_full = @ids.size >= max_questions
 
   fn add_blank() { @plan.questions.add().id.set(Random.below(1 << 50)) }

@@ -1,5 +1,6 @@
 // One team's figure for each question.
 import icons { Icon }
+import ../../share/statements
 import ../../src/report { Average, Figure }
 import ../../src/results { ResultTeam, Results }
 import ./scale { percent_along, tone }
@@ -50,7 +51,9 @@ pub view ScoreCard(found: Results, previous: Results?, team: ResultTeam) {
 
 fn average_in(found: Results, team_id: Str, statement: Str) -> Average? {
   team = try found.teams.first_where(it => it.id == team_id)
-  at = try found.plan.questions.find_where(it => it.text == statement)
+  at = try found.plan.questions.find_where(
+    it => statements.key(it.text) == statements.key(statement)
+  )
   if team.figures[at] is :published(average, _) { average } else { none }
 }
 
