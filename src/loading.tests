@@ -335,6 +335,37 @@ test "a path of blank levels is blank, but one before a named level is a fault" 
   })
 }
 
+// ## Other columns
+
+test "another column's heading makes no difference to the preview" with scenarios {
+  others: [Str] = [
+    "Start\ndate",
+    "Contract (full, part, temp, intern, agency, other)",
+    "Contract (full|part|temp|intern|agency|other)",
+    "Site (a;b;c;d;e;f;g)",
+  ]
+  separator = each(",", ";", "\t")
+  play(() => {
+    admin = signed_in("admin")
+    (top, ann) =
+      (headings.trim().replace(",", separator), "Ann,ann@example.com,Acme,".replace(",", separator))
+    plain = admin.send(Server.loading.preview("{top}\n{ann}\n"))
+    expect plain is :sound(_, _)
+    for other in others {
+      cell = if other.contains(separator) or other.has('\n') { "\"{other}\"" } else { other }
+      for file in [
+        "{top}{separator}{cell}\n{ann}{separator}x\n",
+        "{cell}{separator}{top}\nx{separator}{ann}\n",
+      ] {
+        expect admin.send(Server.loading.preview(file)) == plain
+      }
+    }
+
+    expect admin.send(Server.loading.preview("Name;Team;Manages;\"Start\ndate\"\nAnn;Acme;;2020\n"))
+      == :bad_file("The sheet lacks the heading Email.")
+  })
+}
+
 // ## At the same time
 
 pub fn applying(admin: TestClient, file: Str) -> scenarios.Call {
