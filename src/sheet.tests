@@ -56,3 +56,56 @@ test "only a slash with a space on each side divides a path" {
   expect names_on("A/ / R\u{a0}/D / B//") == ["A/", "R /D", "B//"]
   expect rows("{headings}Ann,,,A / B ;; C;")[0].managed_paths() == ["A / B", "C"]
 }
+
+// ## Other columns
+
+table Piece  | text: Str {
+  word       | "Site"
+  space      | " "
+  commas     | "a,b,c,d,e,f"
+  semicolons | "a;b;c;d;e;f"
+  tabs       | "a\tb\tc\td\te\tf"
+  bars       | "a|b|c|d|e|f"
+  quote      | "\""
+  new_line   | "\n"
+  crlf       | "\r\n"
+  by_commas  | ",Name,Email,Team,Manages,"
+  by_semis   | ";Manages;Team;Email;Name;"
+  by_tabs    | "\tName\tEmail\tTeam\tManages\t"
+}
+
+type Pieces = List<Piece> where it.size <= 3
+
+data OtherColumn { place: u8, heading: Pieces, cell: Pieces }
+
+type OtherColumns = List<OtherColumn> where it.size <= 3
+
+// As a spreadsheet saves it, with quotes only where they're needed.
+fn saved_row(cells: [Text], separator: Str) -> Text {
+  cells
+    .map(cell => {
+      needs_quotes = [separator, "\"", "\n"].any(it => cell.contains(it))
+      if needs_quotes { "\"{cell.replace("\"", "\"\"")}\"" } else { copy cell }
+    })
+    .join(separator)
+}
+
+test "no other column changes what's read, or which heading is missed" (others: OtherColumns) {
+  (separator, line_end) = (each(",", ";", "\t"), each("\n", "\r\n", "\r"))
+  var top: List<Text> = ["Name", "Email", "Team", "Manages"]
+  var flo: List<Text> = ["Fox, Flo", "flo@example.com", "A", "A; B"]
+  for other in others {
+    at = Int(other.place) % (top.size + 1)
+    top.insert(at, other.heading.map(it => Text(it.text)).join(""))
+    flo.insert(at, other.cell.map(it => Text(it.text)).join(""))
+  }
+
+  file = [saved_row(top, separator), saved_row(flo, separator)].join(line_end)
+  expect rows(file)
+    == [Row { number: 2, name: "Fox, Flo", email: "flo@example.com", team: "A", manages: "A; B" }]
+
+  without_team = top.map(heading => if heading == "Team" { "Tame" } else { copy heading })
+  expect rows(
+    [saved_row(without_team, separator), saved_row(flo, separator)].join(line_end)
+  ) fails e and e.message == "The sheet lacks the heading Team."
+}
