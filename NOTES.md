@@ -74,7 +74,7 @@
 - A file is also refused if it's unreadable, lacks or repeats a heading, places nobody, or has over 10,000 people or teams.
 - In Team and Manages, blank levels at the end of a path are ignored, so a path of only blank levels is blank. A blank level before a named one is a fault, even at the top. A hard space beside a slash counts as a space.
 - A row is blank if it has no name, address or path, and a short row's missing cells are blank. A blank or repeated path in Manages is ignored.
-- A file may have semicolons or tabs between its cells, as some spreadsheets write.
+- A file may have semicolons or tabs between its cells, as some spreadsheets write. What another column's heading holds makes no difference.
 - The server takes a file of up to 200 MB. The largest sheet, with the longest path in each Team and Manages cell, is 150 MB.
 - A sheet can't name a team whose name has a slash standing alone, as in "R / D" or "Tech /", or a hard space beside a slash. Nor can Manages name one that has a semicolon.
 - A sheet that invites someone is refused if the site can't send email.

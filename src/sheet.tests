@@ -20,6 +20,7 @@ test "a row is read the same however a spreadsheet saves it" {
     "Name,Email,Team,Manages\r\"Fox, Flo\",flo@example.com,A,A; B\r",
     "Name;Email;Team;Manages\nFox, Flo;flo@example.com;A;\"A; B\"\n",
     "Name\tEmail\tTeam\tManages\nFox, Flo\tflo@example.com\tA\tA; B\n",
+    "Name|Email|Team|Manages\nFox, Flo|flo@example.com|A|A; B\n",
     "Name,Email,Team,Manages,Note,Note,,\n \"Fox, Flo\" ,\u{a0}flo@example.com, A ,A; B ,x,y,,,z\n",
   )
   expect rows(file)
@@ -34,10 +35,15 @@ test "rows are numbered as in a spreadsheet, and blank ones are skipped" {
 test "a file that's unreadable, or lacks or repeats a heading, is refused" {
   (file, reason) = each(
     ("", "The sheet lacks the heading Name."),
+    ("\"Vorname\";\"Abteilung\"\n", "The sheet lacks the heading Name."),
     ("Name,Email,Team\n", "The sheet lacks the heading Manages."),
     ("Name,Email,Team,Manages,TEAM \n", "The sheet repeats the heading Team."),
     (
       "Name,Email,Team,Manages\n\"Ann,a,,\n",
+      "The file can't be read as CSV: on line 2, a quote isn't closed.",
+    ),
+    (
+      "Name;Email;Team;Manages;a,b,c,d,e,f\n\"Ann;a;;\n",
       "The file can't be read as CSV: on line 2, a quote isn't closed.",
     ),
   )
