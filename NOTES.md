@@ -2,8 +2,7 @@
 
 ## Open questions about the spec
 
-- **A shield's "Everyone else" is withheld, though the ticket reads as if it would be shown.** Say Acme has one member of its own, and Tech has four and Web's five, so Tech is a shield. Showing Tech's four would rebuild Tech, and taking that from Acme would give the one person's rating. SPEC.md forbids that, so the cell says "Shield", and those four are pooled with the one in Acme's row. Is that what you want?
-- **Should a branch in which nobody rated a question say "Nobody"?** It says "Too few", like the team itself. "Nobody" would give away a withheld count, and its absence would show that someone in a tiny team had replied.
+None.
 
 ## Rules that must always hold
 
@@ -52,6 +51,15 @@
 6. **Each survey is judged by itself.** One survey's figures aren't guarded against another's.
 7. **Counts of replies are exact,** though the turnout or a shield can then show that someone took part.
 8. **Teams that share a name start afresh if one sheet moves them both.** If Tech and Sales each have an Ops, and a sheet moves both departments, each Ops is deleted and added again. The preview shows it, and dragging the departments first avoids it.
+9. **A shield's "Everyone else" is withheld,** since it would rebuild the shield. Its replies are pooled in the row above.
+10. **A branch in which nobody rated a question says "Too few",** like the team itself. "Nobody" would give away a withheld count.
+11. **Decisions 2 and 3 cover "Everyone else" too,** though it can average just a department's head and its smallest teams.
+12. **Two teams of one name look alike to someone who manages just those.** Their parents are outside that manager's branch, and aren't named.
+13. **"Everyone else" can still say "Nobody" after a team has left the branch,** and the page doesn't say that one is missing.
+14. **Some screens may be slow near the limits.** With 10,000 teams, some take many seconds, and the largest spreadsheet of results can fail to download.
+15. **Results are compared with one earlier survey.** A short one in between leaves the other questions with no comparison.
+16. **Backspace in a team's empty Members box takes someone out of the team,** with no question or undo.
+17. **An expired invitation is listed like any other.**
 
 **Everyone else**
 - A team has this row if the results that a manager sees have a team under it. So it has none if nobody was asked in those teams, or if they've all left that manager's branch.

@@ -61,7 +61,7 @@ A team's *branch* is that team and all those under it. A *tally* is one team's r
 - Nothing else can read a tally or a report, apart from adding a reply, closing a survey and the checks on saved data. Other code could still see who replied, or test a guess at a tally. That none gives those away is only tested.
 
 **Proved about replies**
-- A reply is accepted just when its sender was asked and hasn't replied, the survey takes replies, and it has a place for each question and at least one rating. Exactly those ratings are added to their team's tallies.
+- A reply is accepted just when its sender's account was asked and hasn't replied, the survey takes replies, and it has a place for each question and at least one rating. Exactly those ratings are added to their team's tallies.
 - No route or job marks someone as having replied without counting a rating, or adds to a tally without marking the sender. Only they can make the mark, and it stays until the survey is deleted.
 - No route or job adds someone to a survey that asked someone of their name who is now in no team. That letter case makes no difference to a name is only tested.
 - Who is held back in that way doesn't depend on who has replied.
@@ -90,11 +90,11 @@ The proofs take Stet's word for its store, and for who is signed in. They end at
 - That a fair report passes the audit, so that a survey can close. That's tried on every chart of five teams with up to three replies in each, and on generated ones. test/large.sh checks every published figure of a survey of 1,000 people, and slow/huge_charts.sh that the largest chart, with no replies, can be counted in a request's memory.
 - That a shield's "Everyone else" is only withheld when it has to be, which the audit checks too. Generated charts are compared with a plain model that publishes each row unless it would set a few apart.
 - That data from before that row still opens, and its closed surveys go without it. test/support/earlier_data is such a store.
-- Which earlier survey is compared, which older team a newer one counts toward, whose branch a deleted team is still in, and the forecast's headcounts.
+- Which earlier survey and question are compared, which older team a newer one counts toward, whose branch a deleted team is still in, and the forecast's headcounts.
 - That no other route gives away a rating, who replied, or how another branch rated. Scenes are played twice with different secrets, and the replies compared. They include two closed surveys, a reorganization and former managers.
-- Reading a sheet, finding its faults, matching its people and teams, and that only an administrator can preview one. Generated sheets are compared with a plain model, and test/large_sheets.sh loads 10,000 people and teams.
+- Reading a sheet, finding its faults, matching its people and teams, and that only an administrator can preview one. Paths and other columns are generated in many spellings, generated sheets are compared with a plain model, and test/large_sheets.sh loads 10,000 people and teams.
 - Races, in every order of sending, and crashes during a reply, a closing or the applying of a sheet.
-- Accounts, mail, deadlines, and everything on the page, such as the order of the rows and the spreadsheet.
+- Accounts, mail, deadlines, and everything on the page, such as the order of the rows, the spreadsheet and the count of those held back. "Compare teams" is measured in Chromium, 390 and 1,280 wide, with the longest names and questions on up to 30 levels.
 
 **What it doesn't hide.** Replies are anonymous to the app's users, and not to whoever runs its server. The app keeps only teams' totals, and drops those at closing, but the store's files and backups record who made each change, and the server's log says who replied and when. Keep them away from managers. A count of replies or a shield can show who took part.
 

@@ -1,5 +1,7 @@
 # Reviews
 
+Nothing below is still open. The three bugs, the stray team and the second reply have been fixed. The owner has decided that the rest stay as built, and NOTES.md lists those decisions.
+
 ## 2027-01-08, at 3969d9b
 
 **No bug found.** Six things are for the owner to decide.
