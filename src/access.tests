@@ -3,19 +3,20 @@ import server/access_test { Customer }
 import server/request_search
 import server/scenarios { Reply, TestClient, anonymous, checkpoint, wait }
 import server/two_worlds
-import ./account { joined, mailed_code, signed_in }
-import ./loading
+import ./helpers {
+  Acme, close_now, headings, hired, id_of, invitation, invited, joined, load, mailed_code, opened,
+  sheet_a, signed_in, spring, with_di_in_sales, with_sheet_a, without_ed_and_gus,
+}
 import ./main { play }
-import ./people { id_of, invitation, invited }
+import ./people
 import ./replies
 import ./reset
-import ./results { Acme }
+import ./results
 import ./roles { Role }
-import ./sheet { sheet_a }
 import ./survey { Plan }
-import ./surveys { close_now, opened, spring }
+import ./surveys
 import ./tally { Rating }
-import ./teams { hired }
+import ./teams
 
 // This fails if an employee can see or change what's another's, or use what's only for
 // administrators. It finds each export by itself.
@@ -90,7 +91,7 @@ fn set_up_search(name: Str) -> Customer {
   }
 
   admin.send(Server.people.withdraw(id_of(admin, "gone-{name}")))
-  loading.load_as_it_is(admin)
+  load_as_it_is(admin)
 
   // The search reads no mail, so this shows it a code without using the code up.
   expect anonymous()
@@ -107,6 +108,26 @@ fn ask_alone(admin: TestClient, name: Str, team: Str) -> Text {
   id = opened(admin, Plan { ..spring, title: "For {name}" }, Clock.now() + 100h)
   admin.send(Server.teams.place([id_of(admin, name)], none))
   id
+}
+
+// Loads a sheet of the organization as it is, with a newcomer in each team that would otherwise go.
+fn load_as_it_is(admin: TestClient) {
+  var file = Text(headings), paths = Map<Text?, Text>()
+  listed = admin.send(Server.teams.list())
+  for team in listed {
+    above = paths.get(team.unit.above.last()).map(path => "{path} / ") else ""
+    paths[team.unit.id] = "{above}{team.unit.name}"
+    if team.headcount == 0 {
+      file.add("New,{team.unit.id}@example.com,{paths[team.unit.id]},\n")
+    }
+  }
+
+  for person in admin.send(Server.people.list()).filter(it => not it.is_disabled) {
+    managed = listed.filter(it => it.managers.has(person.id)).map(it => copy paths[it.unit.id])
+    file.add("{person.name},{person.email},{paths.get(person.team) else ""},{managed.join(";")}\n")
+  }
+
+  _ = load(admin, file)
 }
 
 // ## Secrets
@@ -144,14 +165,14 @@ test "an administrator who manages everyone can't tell who replied, or what they
     }
 
     admin.send(Server.people.set_disabled(id_of(admin, "bo"), true))
-    loading.load_as_it_is(admin)
+    load_as_it_is(admin)
   })
 }
 
 test "loading a sheet doesn't show who replied" with scenarios {
   set_time_limit(5m)
   two_worlds.run(play, worlds => {
-    admin = loading.with_sheet_a(accepting: 6)
+    admin = with_sheet_a(accepting: 6)
     (id, di, ed) = (opened(admin, spring), signed_in("di"), signed_in("ed"))
     _ = worlds.secretly_either(
       owner: di,
@@ -161,9 +182,7 @@ test "loading a sheet doesn't show who replied" with scenarios {
     )
 
     // Ed leaves, and then comes back as the teams are rearranged.
-    for file in [loading.without_ed_and_gus(), loading.with_di_in_sales()] {
-      _ = loading.load(admin, file)
-    }
+    for file in [without_ed_and_gus(), with_di_in_sales()] { _ = load(admin, file) }
 
     admin.send(Server.people.withdraw(id_of(admin, "gus")))
   })
@@ -172,7 +191,7 @@ test "loading a sheet doesn't show who replied" with scenarios {
 test "holding someone back doesn't show who replied" with scenarios {
   set_time_limit(5m)
   two_worlds.run(play, worlds => {
-    admin = loading.with_sheet_a(accepting: 6)
+    admin = with_sheet_a(accepting: 6)
     (id, di, ed) = (opened(admin, spring), signed_in("di"), signed_in("ed"))
     _ = worlds.secretly_either(
       owner: ed,
@@ -181,7 +200,7 @@ test "holding someone back doesn't show who replied" with scenarios {
       () => rate(ed, id, 5),
     )
 
-    _ = loading.load(admin, sheet_a.replace("di@", "diana@"))
+    _ = load(admin, sheet_a.replace("di@", "diana@"))
     admin.send(Server.surveys.ask_newcomers(id))
     expect admin.send(Server.surveys.turnout(id)).held_back == 1
     admin.send(Server.people.withdraw(id_of(admin, "gus")))
@@ -202,7 +221,7 @@ test "nobody can tell how an open survey is going, even once it has enough repli
     )
 
     // The test can't find arguments for these routes by itself.
-    loading.load_as_it_is(acme.admin)
+    load_as_it_is(acme.admin)
     acme.admin.send(invitation("cy", "cy@example.com"))
     acme.admin.send(Server.people.withdraw(id_of(acme.admin, "cy")))
   })
@@ -347,7 +366,7 @@ test "only an administrator can tell what someone's email address is" with scena
   two_worlds.run(play, worlds => {
     (admin, (bo, _)) = (signed_in("admin"), invited("bo"))
     _ = admin.send(Server.teams.add(none, "Acme"))
-    loading.load_as_it_is(admin)
+    load_as_it_is(admin)
     _ = worlds.secretly_either(
       owner: admin,
       outsiders: [bo, anonymous()],

@@ -1,6 +1,6 @@
 import ./chart { Unit }
+import ./helpers { spring }
 import ./survey { Seat }
-import ./surveys { spring }
 
 test "counting one survey removes its tallies, and leaves another's" {
   var db = State {}

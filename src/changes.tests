@@ -1,49 +1,29 @@
 import random
 import server/scenarios { TestClient, anonymous, checkpoint, wait }
-import ./account { code_mailed_to, signed_in }
-import ./chart { teams_of }
+import ./helpers {
+  change_lines, code_mailed_to, employee, empty_organization, headings, invitation, load, sheet_a,
+  signed_in, teams_of,
+}
 import ./loading
 import ./main { play }
-import ./people { invitation }
 import ./reset
+import ./roles { Role }
+import ./sheet
 import ./teams { ChartTeam }
-import ./roster { employee, nobody }
-import ./sheet { headings, sheet_a }
-import ./roles
-
-// One line for each change.
-pub fn lines(found: Changes) -> List<Text> {
-  found.disabled.map(it => "disable {it.who.name}")
-    + found.withdrawn.map(it => "withdraw {it.who.name}")
-    + found.removed_managers.map(it => "{it.who.name} stops managing {it.team.path}")
-    + found.moved_teams.map(it => "drag {it.old_path} to {it.place.path}")
-    + found.deleted_teams.map(it => "delete {it.path}")
-    + found.moved.map(it => "move {it.who.name} to {it.to?.path else "no team"}")
-    + found.renamed.map(it => "rename {it.old_name} to {it.who.name}")
-    + found.enabled.map(it => "enable {it.name}")
-    + found.invited.map(it => "invite {it.who.name} to {it.team?.path else "no team"}")
-    + found.added_teams.map(it => "add {it.place.path}")
-    + found.added_managers.map(it => "{it.who.name} manages {it.team.path}")
-}
 
 fn changes_by(file: Str, today: Organization) -> Changes {
   between(today, roster.from_rows(sheet.rows(file), today))
 }
 
 test "a first sheet invites everyone, adds each team and appoints its managers" {
-  found = changes_by(sheet_a, nobody)
+  found = changes_by(sheet_a, empty_organization)
   expect (found.invited.size, found.added_teams.size, found.added_managers.size) == (7, 5, 5)
-  expect lines(found).size == 17 and lines(found).has("invite Ed to Acme / Tech / Web")
+  expect change_lines(found).size == 17
+    and change_lines(found).has("invite Ed to Acme / Tech / Web")
 }
 
 test "what becomes of someone depends on their role, their status and whether they're listed" {
-  (role, is_invited, is_disabled, if_unlisted, if_listed) = each<(
-    roles.Role,
-    Bool,
-    Bool,
-    Str,
-    Str,
-  )>(
+  (role, is_invited, is_disabled, if_unlisted, if_listed) = each<(Role, Bool, Bool, Str, Str)>(
     (:employee, false, false, "disable Bo", ""),
     (:employee, false, true, "", "enable Bo"),
     (:employee, true, false, "withdraw Bo", ""),
@@ -54,15 +34,15 @@ test "what becomes of someone depends on their role, their status and whether th
   bo = Person { ..employee("Bo"), role, is_invited, is_disabled }
   today = Organization { people: [employee("Ann", "Acme"), bo], teams: teams_of([("Acme", "")]) }
   file = "{headings}Ann,ann@example.com,Acme,\n"
-  expect lines(changes_by(file, today)).join("; ") == if_unlisted
-  expect lines(changes_by("{file}Bo,BO@example.com,,", today)).join("; ") == if_listed
+  expect change_lines(changes_by(file, today)).join("; ") == if_unlisted
+  expect change_lines(changes_by("{file}Bo,BO@example.com,,", today)).join("; ") == if_listed
 }
 
 test "a listed person gets just their row's name, team and managed teams" {
   var teams = teams_of([("Acme", ""), ("Web", "Acme")])
   teams["Web"].managers = ["Ann"]
   today = Organization { people: [employee("Ann", "Acme")], teams }
-  expect lines(changes_by("{headings}ANN,ann@example.com,acme / web,acme; ACME", today)) == [
+  expect change_lines(changes_by("{headings}ANN,ann@example.com,acme / web,acme; ACME", today)) == [
     "ANN stops managing Acme / Web",
     "move ANN to Acme / Web",
     "rename Ann to ANN",
@@ -72,7 +52,7 @@ test "a listed person gets just their row's name, team and managed teams" {
 
 // The changes to the teams, from a chart of the first paths to a sheet of the second. A saved
 // team's id is its path.
-fn reorganized(before: [Str], after: [Str]) -> List<Text> {
+fn team_changes(before: [Str], after: [Str]) -> List<Text> {
   var teams = Map<Text, Team>(), file = Text(headings)
   for path in before {
     (above, last) = path.cut_last('/')
@@ -85,29 +65,30 @@ fn reorganized(before: [Str], after: [Str]) -> List<Text> {
   }
 
   found = changes_by(file, Organization { people: [], teams })
-  lines(Changes { ..found, invited: [] }).map(line => line.replace(" / ", "/"))
+  change_lines(Changes { ..found, invited: [] }).map(line => line.replace(" / ", "/"))
 }
 
 test "a team that's the only one of its name to go and to come has moved, with its spelling" {
-  expect reorganized(["A", "A/B", "A/C", "A/B/Web"], ["a/b", "a/c/WEB"])
+  expect team_changes(["A", "A/B", "A/C", "A/B/Web"], ["a/b", "a/c/WEB"])
     == ["drag A/B/Web to A/C/Web"]
 
   // A namesake that stays doesn't count, and a team that's carried along isn't listed.
-  expect reorganized(["A", "A/X", "A/B", "A/B/X", "A/B/Y"], ["A/X", "A/N/B/X", "A/N/B/Y"])
+  expect team_changes(["A", "A/X", "A/B", "A/B/X", "A/B/Y"], ["A/X", "A/N/B/X", "A/N/B/Y"])
     == ["drag A/B to A/N/B", "add A/N"]
-  expect reorganized(["A", "A/B", "A/B/C"], ["A/C/B"]) == ["drag A/B/C to A/C", "drag A/B to A/C/B"]
+  expect team_changes(["A", "A/B", "A/B/C"], ["A/C/B"])
+    == ["drag A/B/C to A/C", "drag A/B to A/C/B"]
 }
 
 test "a renamed team starts afresh, and so does one whose name is in doubt" {
-  expect reorganized(["A", "A/B", "A/B/X"], ["A/N/X"])
+  expect team_changes(["A", "A/B", "A/B/X"], ["A/N/X"])
     == ["drag A/B/X to A/N/X", "delete A/B", "add A/N"]
-  expect reorganized(["A", "A/B", "A/X", "A/B/X"], ["A/B", "A/N/X"])
+  expect team_changes(["A", "A/B", "A/X", "A/B/X"], ["A/B", "A/N/X"])
     == ["delete A/B/X", "delete A/X", "add A/N", "add A/N/X"]
-  expect reorganized(["A", "A/B", "A/C", "A/X"], ["A/B/X", "A/C/X"])
+  expect team_changes(["A", "A/B", "A/C", "A/X"], ["A/B/X", "A/C/X"])
     == ["delete A/X", "add A/B/X", "add A/C/X"]
 
   // The top team's name doesn't make a lower one the top.
-  expect reorganized(["A"], ["A/N/A"]) == ["add A/N", "add A/N/A"]
+  expect team_changes(["A"], ["A/N/A"]) == ["add A/N", "add A/N/A"]
 }
 
 // ## A plain model
@@ -234,7 +215,7 @@ fn check_people(listed: [Cells], before: Lists, after: Lists) {
   }
 }
 
-// All that differs, in the words of `lines`.
+// All that differs, in the words of `change_lines`.
 fn differences(before: Lists, after: Lists) -> List<Text> {
   var found = List<Text>()
   for team in before.chart {
@@ -327,7 +308,7 @@ test "a sheet makes the organization that it lists, by just the previewed change
       expect Lists(admin) == before
       if is_faulty { continue }
 
-      previewed = loading.load(admin, file)
+      previewed = load(admin, file)
       after = Lists(admin)
       check_teams(listed, before, after)
       check_people(listed, before, after)

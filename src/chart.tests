@@ -1,9 +1,4 @@
-// Each pair is a team and its parent, which is "" for the top.
-pub fn teams_of(pairs: [(TeamName, Text)]) -> Map<Text, Team> {
-  Map.of(pairs, ((name, parent)) => {
-    (Text(name), Team { name, parent: if parent == "" { none } else { parent } })
-  })
-}
+import ./helpers { teams_of }
 
 test "an outline has each team after its parent, and neighbors in order of name" {
   teams =

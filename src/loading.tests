@@ -1,53 +1,19 @@
 // The numbered tests are the ticket's cases.
 import test_tabs { BrowserTab, css, role }
 import server/scenarios { TestClient, anonymous, checkpoint, kill, start, wait }
-import ./account { mailed_code, signed_in }
+import ./account
+import ./helpers {
+  applying, chart_lines, close_now, everyone_in_a, figures_seen_by, headings, id_of, invitation,
+  invited, load, mailed_code, one_question, opened, previewed_by, sheet_a, signed_in,
+  with_di_in_sales, with_sheet, with_sheet_a, without_ed_and_gus,
+}
 import ./main { play, race }
-import ./people { id_of, invitation, invited }
 import ./replies
 import ./report { Figure }
 import ./reset
-import ./sheet { headings, sheet_a }
-import ./survey { Plan, Question }
-import ./surveys { close_now, opened, spring }
-import ./tally { Rating }
 import ./results
-
-// Returns a line for each change, and their fingerprint.
-pub fn previewed_by(admin: TestClient, file: Str) -> (List<Text>, Text) {
-  :sound(found, fingerprint) = admin.send(Server.loading.preview(file)) else panic("it's faulty")
-  (changes.lines(found), fingerprint)
-}
-
-// Applies a sheet, checks that it would then change nothing, and returns what it did change.
-pub fn load(admin: TestClient, file: Str) -> List<Text> {
-  (lines, fingerprint) = previewed_by(admin, file)
-  admin.send(Server.loading.apply(file, fingerprint))
-  expect previewed_by(admin, file).0.is_empty()
-  lines
-}
-
-// Loads a sheet of the organization as it is, with a newcomer in each team that would otherwise go.
-pub fn load_as_it_is(admin: TestClient) {
-  var file = Text(headings), paths = Map<Text?, Text>()
-  listed = admin.send(Server.teams.list())
-  for team in listed {
-    above = paths.get(team.unit.above.last()).map(path => "{path} / ") else ""
-    paths[team.unit.id] = "{above}{team.unit.name}"
-    if team.headcount == 0 {
-      file.add("New,{team.unit.id}@example.com,{paths[team.unit.id]},\n")
-    }
-  }
-
-  for person in admin.send(Server.people.list()).filter(it => not it.is_disabled) {
-    managed = listed.filter(it => it.managers.has(person.id)).map(it => copy paths[it.unit.id])
-    file.add("{person.name},{person.email},{paths.get(person.team) else ""},{managed.join(";")}\n")
-  }
-
-  _ = load(admin, file)
-}
-
-const everyone_in_a: [Str] = ["ann", "bo", "cy", "di", "ed", "flo", "gus"]
+import ./surveys
+import ./tally { Rating }
 
 test "1 and 2. a first sheet sets up everything, and saving it another way changes nothing"
     with scenarios {
@@ -55,7 +21,7 @@ test "1 and 2. a first sheet sets up everything, and saving it another way chang
     (admin, since) = (signed_in("admin"), checkpoint())
     (lines, _) = previewed_by(admin, sheet_a)
     wait(1m)
-    expect teams.lines(admin).is_empty() and since.outgoing_calls("MAIL").is_empty()
+    expect chart_lines(admin).is_empty() and since.outgoing_calls("MAIL").is_empty()
 
     expect load(admin, sheet_a) == lines
     wait(1m)
@@ -63,7 +29,7 @@ test "1 and 2. a first sheet sets up everything, and saving it another way chang
       expect since.outgoing_calls("MAIL {name}@example.com").size == 1
     }
 
-    expect teams.lines(admin) == ["Acme 7", "-Sales 2", "--UI/UX 1", "-Tech 4", "--Web 3"]
+    expect chart_lines(admin) == ["Acme 7", "-Sales 2", "--UI/UX 1", "-Tech 4", "--Web 3"]
 
     resaved = [
       "\u{feff}EMAIL,manages,Team,Name,Start date",
@@ -82,23 +48,6 @@ test "1 and 2. a first sheet sets up everything, and saving it another way chang
   })
 }
 
-// Loads a sheet, and has these people accept their invitations. Returns the administrator.
-pub fn with_sheet(file: Str, accepting: [Str]) -> TestClient {
-  (admin, since) = (signed_in("admin"), checkpoint())
-  _ = load(admin, file)
-  for name in accepting {
-    anonymous().send(Server.reset.set_password(mailed_code(name, since), "a-password"))
-  }
-
-  admin
-}
-
-pub fn with_sheet_a(accepting: Size = 7) -> TestClient {
-  with_sheet(sheet_a, everyone_in_a[..accepting])
-}
-
-pub const one_question = Plan { ..spring, questions: [Question { id: 1, text: "I like my work." }] }
-
 // Only Web's three people reply, and they average 3.3.
 fn surveyed(admin: TestClient) -> Text {
   id = opened(admin, one_question)
@@ -109,10 +58,6 @@ fn surveyed(admin: TestClient) -> Text {
   id
 }
 
-pub fn seen_by(name: Str, id: Str) -> List<(Text, Figure)> {
-  signed_in(name).send(Server.results.one(id)).teams.map(it => (copy it.name, it.figures[0]))
-}
-
 const webs_figure = Figure.published(3.3, 3)
 
 test "3. a team that moves keeps its past results, and leaves its old managers'" with scenarios {
@@ -121,9 +66,9 @@ test "3. a team that moves keeps its past results, and leaves its old managers'"
     id = surveyed(admin)
     moved = sheet_a.replace("Tech / Web", "Sales / Web").replace("tech / web", "Sales / Web")
     expect load(admin, moved) == ["drag Acme / Tech / Web to Acme / Sales / Web"]
-    expect seen_by("cy", id) == [("Web", webs_figure)]
-    expect seen_by("bo", id) == [("Tech", webs_figure)]
-    expect seen_by("flo", id) == [("Sales", :too_few), ("UI/UX", :too_few)]
+    expect figures_seen_by("cy", id) == [("Web", webs_figure)]
+    expect figures_seen_by("bo", id) == [("Tech", webs_figure)]
+    expect figures_seen_by("flo", id) == [("Sales", :too_few), ("UI/UX", :too_few)]
 
     // The page compares teams by their ids.
     (cy, next) = (signed_in("cy"), surveyed(admin))
@@ -143,14 +88,9 @@ test "4. a renamed team starts afresh" with scenarios {
       "move Ed to Acme / Tech / Online", "add Acme / Tech / Online",
       "Cy manages Acme / Tech / Online",
     ]
-    expect seen_by("cy", id) fails e and e.kind is :not_found
-    expect seen_by("bo", id) == [("Tech", webs_figure), ("Web", webs_figure)]
+    expect figures_seen_by("cy", id) fails e and e.kind is :not_found
+    expect figures_seen_by("bo", id) == [("Tech", webs_figure), ("Web", webs_figure)]
   })
-}
-
-pub fn without_ed_and_gus() -> Text {
-  kept = sheet_a.lines().filter(line => not line.starts_with("Ed") and not line.starts_with("Gus"))
-  kept.join("\n").replace("; Acme / Sales / UI/UX", "") + "\nHal,hal@example.com,Acme / Tech / Web,"
 }
 
 fn turnout(admin: TestClient, id: Str) -> (Int, Int) {
@@ -222,7 +162,7 @@ test "6. an unlisted administrator only leaves the chart, and a manager can't lo
   })
 }
 
-pub fn faulty_sheet() -> Text {
+fn faulty_sheet() -> Text {
   more = [
     "Nan,ANN@example.com,Acme,", "", "Hal,hal@example.com,Globex / Ops,",
     "Ivy,ivy@example.com,Acme,Acme / Tehc", "{"J".repeat(101)},jo@example.com,Acme,",
@@ -247,10 +187,6 @@ test "7. a faulty sheet is refused whole" with scenarios {
     expect admin.send(Server.people.list()) == before and since.outgoing_calls("MAIL").is_empty()
     expect previewed_by(admin, sheet_a).0.is_empty()
   })
-}
-
-pub fn with_di_in_sales() -> Text {
-  sheet_a.replace("di@example.com,Acme / Tech / Web", "di@example.com,Acme / Sales")
 }
 
 test "8. a preview that's out of date can't be applied" with scenarios {
@@ -293,7 +229,7 @@ test "a server that can't send mail applies only a sheet that invites nobody" wi
   scenarios.run(main.main, settings: settings, () => {
     admin = signed_in("admin")
     expect load(admin, sheet_a) fails e and e.message == "This site can't send email yet."
-    expect teams.lines(admin).is_empty()
+    expect chart_lines(admin).is_empty()
     expect load(admin, "{headings}Ada,admin@example.com,Acme,").has("rename Admin to Ada")
   })
 }
@@ -313,12 +249,12 @@ test "a path that ends in blank levels, or has hard spaces, makes no stray team"
     file = "{headings}Bo,bo@example.com,Acme / ,Acme / Tech / \n"
       + raters.map(((name, path, _)) => "{name},{name}@example.com,{path},\n").join("")
     admin = with_sheet(file, ["bo", "cy", "di", "ed", "flo", "gus", "hal"])
-    expect teams.lines(admin) == ["Acme 7", "-Tech 6", "--Web 3"]
+    expect chart_lines(admin) == ["Acme 7", "-Tech 6", "--Web 3"]
 
     id = opened(admin, one_question)
     for (name, _, rating) in raters { signed_in(name).send(Server.replies.send(id, [rating])) }
     close_now(admin, id)
-    expect seen_by("bo", id) == [("Tech", :published(3.0, 6)), ("Web", :published(5.0, 3))]
+    expect figures_seen_by("bo", id) == [("Tech", :published(3.0, 6)), ("Web", :published(5.0, 3))]
     expect signed_in("bo").send(Server.results.one(id)).teams[0].everyone_else
       == some([:figure(:published(1.0, 3))])
     expect load(admin, file).is_empty()
@@ -368,10 +304,6 @@ test "another column's heading makes no difference to the preview" with scenario
 
 // ## At the same time
 
-pub fn applying(admin: TestClient, file: Str) -> scenarios.Call {
-  admin.new_call(Server.loading.apply(file, previewed_by(admin, file).1))
-}
-
 test "of two administrators who apply a sheet at once, one does" with scenarios {
   play(() => {
     admins = [signed_in("admin"), invited("ivy", :admin).0]
@@ -379,7 +311,7 @@ test "of two administrators who apply a sheet at once, one does" with scenarios 
     statuses = race(admins.map(admin => applying(admin, sheet_a))).map(reply => reply.status())
     expect statuses.sorted() == [200, 400]
     wait(1m)
-    expect since.outgoing_calls("MAIL").size == 7 and teams.lines(admins[0]).size == 5
+    expect since.outgoing_calls("MAIL").size == 7 and chart_lines(admins[0]).size == 5
   })
 }
 
@@ -409,18 +341,19 @@ test "a leaver's reply is counted just if it was accepted before the sheet" with
 test "a crash leaves all of a sheet's changes or none" with scenarios {
   play(() => {
     admin = with_sheet_a(accepting: 6)
-    (lines, call) = (previewed_by(admin, reorganized).0, applying(admin, reorganized))
+    (lines, call) =
+      (previewed_by(admin, every_kind_of_change).0, applying(admin, every_kind_of_change))
     reply = simulate(() => call.send())
     kill()
     start([])
-    left = previewed_by(admin, reorganized).0
+    left = previewed_by(admin, every_kind_of_change).0
     expect left.is_empty() or (left == lines and reply.end is not :status(200))
   })
 }
 
 // ## Through the page
 
-pub fn choose(tab: BrowserTab, file: [u8]) {
+fn choose(tab: BrowserTab, file: [u8]) {
   tab.add_file("hr.csv", "text/csv", file)
   tab.drop_files(css(".drop-zone"), ["hr.csv"])
 }
@@ -444,7 +377,7 @@ test "the first steps lead to a sheet, which is previewed and applied" with scen
 }
 
 // With `with_sheet_a(accepting: 6)` and Di disabled, this makes every kind of change.
-pub const reorganized = """
+const every_kind_of_change = """
   Name,Email,Team,Manages
   Ann Lee,ann@example.com,Acme,Acme
   Bo,bo@example.com,,
@@ -460,7 +393,7 @@ test "a preview counts and names each kind of change, with losses of access firs
     admin = with_sheet_a(accepting: 6)
     admin.send(Server.people.set_disabled(id_of(admin, "di"), true))
     tab = admin.open_tab("/chart/sheet")
-    choose(tab, reorganized)
+    choose(tab, every_kind_of_change)
     expect tab.texts(css(".stats div")) == [
       "People disabled 1", "Invitations withdrawn 1", "Managers removed 2", "Teams deleted 1",
       "Teams moved 1", "People left in no team 1", "People moved 1", "People renamed 1",

@@ -1,28 +1,8 @@
-import calls { ExportCall }
 import test_tabs { css, role }
-import server/scenarios { TestClient, anonymous, checkpoint }
-import ./account { mailed_code, signed_in }
+import server/scenarios { anonymous, checkpoint }
+import ./helpers { id_of, invitation, invited, mailed_code, signed_in }
 import ./main { play, race }
-import ./people
 import ./reset
-import ./roles { Role }
-
-pub fn invitation(name: Str, email: Str, is_admin: Bool = false) -> ExportCall<()> {
-  Server.people.invite([Invitee { name, email, is_admin }], none)
-}
-
-// Returns someone whom the admin has invited, and their account's id.
-pub fn invited(name: Str, new_role: Role = :employee) -> (TestClient, Text) {
-  (admin, since) = (signed_in("admin"), checkpoint())
-  admin.send(invitation(name, "{name}@example.com", is_admin: new_role is :admin))
-  anonymous().send(Server.reset.set_password(mailed_code(name, since), "a-password"))
-  (signed_in(name), id_of(admin, name))
-}
-
-pub fn id_of(staff: TestClient, name: Str) -> Text {
-  everyone = staff.send(Server.people.list())
-  copy (everyone.first_where(it => it.email == "{name}@example.com") else panic("not listed")).id
-}
 
 test "an admin invites another, demotes them, and disables them" with scenarios, test_tabs {
   play(() => {

@@ -1,11 +1,11 @@
 import calls { Edit, Seen }
 import test_tabs { in_row }
 import server/scenarios { TestClient, anonymous, kill, start, wait }
-import ./account { joined, signed_in }
+import ./helpers { add_team, hired, id_of, invitation, joined, opened, signed_in, spring }
 import ./main { play, race }
-import ./people { id_of, invitation, invited }
-import ./surveys { opened, spring }
-import ./teams { add_team, hired }
+import ./people
+import ./surveys
+import ./teams
 
 // Returns the administrator, Ann, who is the only person in Acme, and an open survey's id.
 fn ann_is_asked(deadline: Moment? = none) -> (TestClient, TestClient, Text) {

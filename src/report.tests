@@ -1,5 +1,6 @@
 import ./audit
-import ./chart { TeamName, teams_of }
+import ./chart { TeamName }
+import ./helpers { teams_of }
 
 // The outline is Acme, Legal, Sales, Tech, Apps, Web.
 pub fn acme() -> List<Unit> {

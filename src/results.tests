@@ -1,73 +1,20 @@
 import calls { Edit, Seen }
 import test_tabs { BoundingBox, BrowserTab, css, role }
 import server/scenarios { TestClient, anonymous, checkpoint, kill, start, stored_rows, wait }
-import ./account { mailed_code, signed_in }
-import ./loading
+import ./helpers {
+  Acme, add_team, close_now, headings, hired, id_of, mailed_code, opened, signed_in, spring,
+  with_sheet,
+}
 import ./main { play, play_from, race }
-import ./people { id_of, invited }
 import ./replies
 import ./report { Average }
 import ./reset
-import ./sheet { headings }
 import ./survey { Question }
-import ./surveys { close_now, opened, spring }
+import ./surveys
 import ./tally { Rating }
-import ./teams { add_team, hired }
+import ./teams
 
-// Acme has Sales (3 people) and Tech, which has Lab (1) and Web (3). The managers are in no team.
-pub data Acme {
-  admin: TestClient,
-  chief: TestClient,
-  tech_boss: TestClient,
-  team_ids: Map<Text, Text>,
-  staff: Map<Text, TestClient>,
-}
-
-pub fn Acme.new() -> Acme {
-  admin = signed_in("admin")
-  var team_ids = Map<Text, Text>(), staff = Map<Text, TestClient>()
-  for (name, parent, size) in [
-    ("Acme", "", 0), ("Sales", "Acme", 3), ("Tech", "Acme", 0), ("Lab", "Tech", 1),
-    ("Web", "Tech", 3),
-  ] {
-    team_ids[name] = add_team(admin, team_ids.get(parent), name)
-    for n in 1..=size {
-      person = "{name.lower_ascii()}{n}"
-      staff[person] = hired(person, team_ids[name])
-    }
-  }
-
-  acme = Acme { admin, chief: invited("chief").0, tech_boss: invited("boss").0, team_ids, staff }
-  acme.set_manager("Acme", "chief", true)
-  acme.set_manager("Tech", "boss", true)
-  acme
-}
-
-pub fn Acme.set_manager(self, team: Str, name: Str, is_manager: Bool) {
-  @admin.send(Server.teams.set_manager(@team_ids[team], id_of(@admin, name), is_manager))
-}
-
-// Lab's one person skips the second question, so Web is a shield only for the first.
-pub fn Acme.reply_to(self, id: Str) {
-  for (person, first, second) in [
-    ("sales1", 1, 2), ("sales2", 2, 2), ("sales3", 2, 3), ("web1", 5, 4), ("web2", 5, 4),
-    ("web3", 4, 5),
-  ] {
-    @staff[person].send(Server.replies.send(id, [first, second]))
-  }
-
-  @staff["lab1"].send(Server.replies.send(id, [1, none]))
-}
-
-// Returns the id of a survey that everyone has replied to, and that has closed.
-pub fn Acme.surveyed(self) -> Text {
-  id = opened(@admin, spring)
-  @reply_to(id)
-  close_now(@admin, id)
-  id
-}
-
-fn seen_by(manager: TestClient, id: Str) -> List<Text> {
+fn teams_seen_by(manager: TestClient, id: Str) -> List<Text> {
   manager.send(Server.results.one(id)).teams.map(team => "{"-".repeat(team.above.size)}{team.name}")
 }
 
@@ -79,8 +26,8 @@ test "results come only after closing, and only to the managers of each branch" 
     expect acme.chief.send(Server.results.one(id)) fails e and e.kind is :not_found
 
     close_now(acme.admin, id)
-    expect seen_by(acme.chief, id) == ["Acme", "-Sales", "-Tech", "--Lab", "--Web"]
-    expect seen_by(acme.tech_boss, id) == ["Tech", "-Lab", "-Web"]
+    expect teams_seen_by(acme.chief, id) == ["Acme", "-Sales", "-Tech", "--Lab", "--Web"]
+    expect teams_seen_by(acme.tech_boss, id) == ["Tech", "-Lab", "-Web"]
     for other in [copy acme.admin, copy acme.staff["web1"]] {
       expect other.send(Server.results.one(id)) fails e and e.kind is :not_found
       expect other.send(Server.results.mine()).is_empty()
@@ -109,12 +56,12 @@ test "a reorganization changes no figure, and a former manager loses the branch"
     close_now(acme.admin, id)
     expect acme.chief.send(Server.results.one(before.id)) == before
     expect acme.chief.send(Server.results.one(id)).teams == before.teams
-    expect seen_by(acme.tech_boss, id) == ["Tech", "-Lab", "-Web"]
+    expect teams_seen_by(acme.tech_boss, id) == ["Tech", "-Lab", "-Web"]
 
     acme.set_manager("Tech", "boss", false)
     expect acme.tech_boss.send(Server.results.one(id)) fails e and e.kind is :not_found
     for team in ["Sales", "Web"] { acme.set_manager(team, "boss", true) }
-    expect seen_by(acme.tech_boss, id) == ["Sales", "Web"]
+    expect teams_seen_by(acme.tech_boss, id) == ["Sales", "Web"]
   })
 }
 
@@ -130,12 +77,12 @@ test "a team that moves out of a branch is no longer shown to that branch's mana
     // Web has never been under this manager.
     acme.set_manager("Tech", "lab1", true)
     for manager in [copy acme.tech_boss, copy acme.staff["lab1"]] {
-      expect seen_by(manager, id) == ["Tech", "-Lab"]
-      expect seen_by(manager, earlier) == ["Tech", "-Lab"]
+      expect teams_seen_by(manager, id) == ["Tech", "-Lab"]
+      expect teams_seen_by(manager, earlier) == ["Tech", "-Lab"]
       expect manager.send(Server.results.previous(id))?.teams.size == 2
     }
 
-    expect seen_by(acme.chief, id) == ["Acme", "-Sales", "-Tech", "--Lab", "--Web"]
+    expect teams_seen_by(acme.chief, id) == ["Acme", "-Sales", "-Tech", "--Lab", "--Web"]
   })
 }
 
@@ -147,15 +94,15 @@ test "a deleted team follows the one that it was under, and a team that returns 
     acme.admin.send(Server.teams.move(lab, web))
     id = acme.surveyed()
     acme.admin.send(Server.teams.move(web, acme.team_ids["Sales"]))
-    expect seen_by(acme.tech_boss, id) == ["Tech"]
+    expect teams_seen_by(acme.tech_boss, id) == ["Tech"]
     acme.admin.send(Server.teams.move(lab, acme.team_ids["Tech"]))
-    expect seen_by(acme.tech_boss, id) == ["Tech", "-Lab"]
+    expect teams_seen_by(acme.tech_boss, id) == ["Tech", "-Lab"]
 
     acme.admin.send(Server.teams.place([id_of(acme.admin, "lab1")], web))
     acme.admin.send(Server.teams.remove(lab))
-    expect seen_by(acme.tech_boss, id) == ["Tech"]
+    expect teams_seen_by(acme.tech_boss, id) == ["Tech"]
     acme.admin.send(Server.teams.move(web, acme.team_ids["Tech"]))
-    expect seen_by(acme.tech_boss, id) == ["Tech", "-Web", "--Lab"]
+    expect teams_seen_by(acme.tech_boss, id) == ["Tech", "-Web", "--Lab"]
   })
 }
 
@@ -629,7 +576,7 @@ fn asking(title: Str, wordings: [Str]) -> Plan {
 // Returns the administrator and Acme's three people, of whom the first manages it.
 fn one_team() -> (TestClient, List<TestClient>) {
   file = "{headings}Ann,ann@example.com,Acme,Acme\nBo,bo@example.com,Acme,\nCy,cy@example.com,Acme,"
-  (loading.with_sheet(file, ["ann", "bo", "cy"]), ["ann", "bo", "cy"].map(signed_in))
+  (with_sheet(file, ["ann", "bo", "cy"]), ["ann", "bo", "cy"].map(signed_in))
 }
 
 // Everyone gives this rating to a survey of one question. Returns its results' address.
@@ -737,7 +684,7 @@ test "teams whose names begin alike can be told apart, on a phone too" with scen
       }
     }
 
-    admin = loading.with_sheet(file, ["ann"] + people[..6].map(it => it[..]))
+    admin = with_sheet(file, ["ann"] + people[..6].map(it => it[..]))
     id = opened(admin, with_questions(questions))
     for at, name in people[..6] {
       rating: Rating = if at < 3 { 1 } else { 5 }
@@ -773,7 +720,7 @@ fn numbered_name(number: Int) -> Text {
 // Ann manages these teams, which each have someone in them. Returns her tab of a survey's results.
 fn results_of_teams(top: Str, paths: [Text], plan: Plan) -> BrowserTab {
   rows = List.filled_by(paths.size, at => "P,p{at}@example.com,{paths[at]},\n")
-  admin = loading.with_sheet("{headings}Ann,ann@example.com,,{top}\n{rows.join("")}", ["ann"])
+  admin = with_sheet("{headings}Ann,ann@example.com,,{top}\n{rows.join("")}", ["ann"])
   id = opened(admin, plan)
   close_now(admin, id)
   signed_in("ann").open_tab("/results/{id}")

@@ -1,16 +1,16 @@
 import test_tabs { BrowserTab, css }
 import server/scenarios { TestClient, anonymous, checkpoint, wait }
-import ./account { mailed_code, signed_in }
-import ./chart { teams_of }
-import ./loading { one_question, seen_by }
+import ./helpers {
+  add_team, applying, close_now, figures_seen_by, headings, id_of, load, mailed_code, one_question,
+  opened, signed_in, teams_of, with_sheet,
+}
 import ./main { play, race }
-import ./people { Invitee, id_of }
+import ./people { Invitee }
 import ./replies
 import ./reset
-import ./sheet { headings }
-import ./surveys { Turnout, close_now, opened }
+import ./surveys { Turnout }
 import ./tally { Rating }
-import ./teams { add_team }
+import ./teams
 
 test "a team that's newer than the survey counts toward the nearest older one" {
   at_opening = chart.outline(teams_of([("Acme", ""), ("Tech", "Acme")]))
@@ -45,11 +45,11 @@ test "someone whose address changes in a sheet isn't asked again, whether or not
     with scenarios, test_tabs {
   has_replied = each(true, false)
   play(() => {
-    admin = loading.with_sheet(di_and_ed, ["ann", "di", "ed"])
+    admin = with_sheet(di_and_ed, ["ann", "di", "ed"])
     id = opened(admin, one_question)
     if has_replied { rate("di", id, 1) }
     rate("ed", id, 5)
-    _ = loading.with_sheet(di_and_ed.replace("di@", "diana@"), ["diana"])
+    _ = with_sheet(di_and_ed.replace("di@", "diana@"), ["diana"])
 
     since = checkpoint()
     admin.send(Server.surveys.ask_newcomers(id))
@@ -60,7 +60,7 @@ test "someone whose address changes in a sheet isn't asked again, whether or not
     expect notices(tab) == [one_is_held_back] and not tab.is_visible("Ask them too")
 
     close_now(admin, id)
-    expect seen_by("ann", id) == [("Acme", :too_few), ("Web", :too_few)]
+    expect figures_seen_by("ann", id) == [("Acme", :too_few), ("Web", :too_few)]
     next = opened(admin, one_question)
     for name in ["diana", "ed"] { rate(name, next, 3) }
     expect admin.send(Server.surveys.turnout(next)).asked == 2
@@ -70,7 +70,7 @@ test "someone whose address changes in a sheet isn't asked again, whether or not
 test "a namesake who is invited by hand is held back too, and other newcomers are asked"
     with scenarios, test_tabs {
   play(() => {
-    admin = loading.with_sheet(di_and_ed, ["ann", "di", "ed"])
+    admin = with_sheet(di_and_ed, ["ann", "di", "ed"])
     (id, since) = (opened(admin, one_question), checkpoint())
     rate("di", id, 1)
     rate("ed", id, 5)
@@ -91,7 +91,7 @@ test "a namesake who is invited by hand is held back too, and other newcomers ar
     expect rate("diana", id, 1) fails e and e.kind is :not_found
     rate("flo", id, 4)
     close_now(admin, id)
-    expect seen_by("ann", id) == [("Acme", :published(3.3, 3)), ("Web", :published(3.3, 3))]
+    expect figures_seen_by("ann", id) == [("Acme", :published(3.3, 3)), ("Web", :published(3.3, 3))]
   })
 }
 
@@ -99,10 +99,10 @@ test "neither a withdrawn invitation nor a namesake who is still in a team holds
     with scenarios, test_tabs {
   play(() => {
     first = "{headings}Ed,ed@example.com,Acme / Web,\nGus,gsu@example.com,Acme / Web,\n"
-    admin = loading.with_sheet(first, ["ed"])
+    admin = with_sheet(first, ["ed"])
     id = opened(admin, one_question)
     second = first.replace("gsu@", "gus@") + "Ed,edward@example.com,Acme / Web,"
-    _ = loading.with_sheet(second, ["gus", "edward"])
+    _ = with_sheet(second, ["gus", "edward"])
 
     tab = admin.open_tab("/surveys/{id}")
     expect notices(tab) == ["2 people joined the chart after this opened."]
@@ -115,10 +115,10 @@ test "neither a withdrawn invitation nor a namesake who is still in a team holds
 test "asking newcomers just as a sheet changes an address doesn't ask its owner again"
     with scenarios {
   play(() => {
-    admin = loading.with_sheet(di_and_ed, ["di", "ed"])
+    admin = with_sheet(di_and_ed, ["di", "ed"])
     id = opened(admin, one_question)
     sent = race([
-      loading.applying(admin, di_and_ed.replace("di@", "diana@")),
+      applying(admin, di_and_ed.replace("di@", "diana@")),
       admin.new_call(Server.surveys.ask_newcomers(id)),
     ])
     expect sent.all(reply => reply.status() == 200)
@@ -131,18 +131,15 @@ test "a namesake is held back only from a survey that asked the other, while the
     with scenarios {
   play(() => {
     zoe = "{di_and_ed}Zoë Ünal,zoe@example.com,Acme / Web,\n"
-    admin = loading.with_sheet(di_and_ed, ["di", "ed"])
+    admin = with_sheet(di_and_ed, ["di", "ed"])
     without_her = opened(admin, one_question)
-    _ = loading.with_sheet(zoe, ["zoe"])
+    _ = with_sheet(zoe, ["zoe"])
     with_her = opened(admin, one_question)
 
     namesakes = "ZOË ÜNAL,z1@example.com,Acme,\nzoe\u{308} ünal,z2@example.com,Acme,"
-    _ = loading.load(
-      admin,
-      zoe.replace("zoe@example.com,Acme / Web", "zoe@example.com,") + namesakes,
-    )
+    _ = load(admin, zoe.replace("zoe@example.com,Acme / Web", "zoe@example.com,") + namesakes)
     expect unasked(admin, with_her) == (0, 2) and unasked(admin, without_her) == (2, 0)
-    _ = loading.load(admin, zoe + namesakes)
+    _ = load(admin, zoe + namesakes)
     expect unasked(admin, with_her) == (2, 0)
   })
 }

@@ -1,24 +1,7 @@
 import server/account
-import ./chart { teams_of }
-import ./sheet { headings, sheet_a }
+import ./helpers { employee, empty_organization, headings, sheet_a, teams_of }
 
-pub const nobody = Organization { people: [], teams: Map() }
-
-// Someone who has accepted their invitation, and whose id is their name.
-pub fn employee(name: UserName, team: Text? = none) -> Person {
-  Person {
-    id: name,
-    name,
-    email: "{name.lower_ascii()}@example.com",
-    role: :employee,
-    team,
-    is_invited: false,
-    is_disabled: false,
-    may_change: true,
-  }
-}
-
-fn faults_in(file: Str, today: Organization = nobody) -> List<Text> {
+fn faults_in(file: Str, today: Organization = empty_organization) -> List<Text> {
   _ = from_rows(sheet.rows(file), today) catch FaultyRows(refusal) {
     return refusal.faults.map(fault => "{fault.row}. {fault.reasons.join(" ")}")
   }
@@ -27,7 +10,7 @@ fn faults_in(file: Str, today: Organization = nobody) -> List<Text> {
 }
 
 test "the teams are those on the paths, each with its first spelling" {
-  found = from_rows(sheet.rows(sheet_a), nobody)
+  found = from_rows(sheet.rows(sheet_a), empty_organization)
   expect found.teams.map(team => "{team.name} {team.parent else -1}")
     == ["Acme -1", "Tech 0", "Web 1", "Sales 0", "UI/UX 3"]
   expect found.people.map(person => person.team else -1) == [0, 1, 2, 2, 2, 3, 4]
@@ -150,11 +133,11 @@ test "a path is its levels down to the last that's named, however they were join
     expect faults_in(file)[0].starts_with("2. Team: ") and faults_in(file)[0].contains("blank")
   } else if levels.is_empty() {
     // The spreadsheet's formula may run on past the last person.
-    found = from_rows(sheet.rows("{file},,{path},{path};{path}"), nobody)
+    found = from_rows(sheet.rows("{file},,{path},{path};{path}"), empty_organization)
     expect found.teams.map(it => Text(it.name)) == ["Tech"] and found.people.size == 2
     expect found.people[0].team is none and found.people[0].manages.is_empty()
   } else {
-    (found, lowest) = (from_rows(sheet.rows(file), nobody), levels.size - 1)
+    (found, lowest) = (from_rows(sheet.rows(file), empty_organization), levels.size - 1)
     expect found.teams.map(it => Text(it.name)) == levels
     expect found.people[0].team == lowest and found.people[0].manages.keys() == [lowest]
   }

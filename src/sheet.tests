@@ -1,17 +1,4 @@
-pub const headings = "Name,Email,Team,Manages\n"
-
-// The ticket's sheet A.
-pub const sheet_a = """
-  Name,Email,Team,Manages
-  Ann,ann@example.com,Acme,Acme
-  Bo,bo@example.com,Acme / Tech,Acme / Tech
-  Cy,cy@example.com,Acme / Tech / Web,Acme / Tech / Web
-  Di,di@example.com,Acme / Tech / Web,
-  Ed,ed@example.com,acme / tech / web,
-  "Fox, Flo",flo@example.com,Acme / Sales,Acme / Sales; Acme / Sales / UI/UX
-  Gus,gus@example.com,Acme / Sales / UI/UX,
-
-  """
+import ./helpers { headings }
 
 test "a row is read the same however a spreadsheet saves it" {
   file = each(

@@ -1,7 +1,7 @@
 // These tests break each rule in `State.rules` on purpose. The mutations never do, so nothing else
 // would notice if a rule were weakened or removed.
 
-import ./surveys { spring }
+import ./helpers { spring }
 import ./tally { Rating }
 
 // Returns the rule that `user_id` would break by this edit, or "" if it's allowed. Only the user

@@ -1,8 +1,7 @@
 import server/scenarios { checkpoint, last_as_reply, wait }
-import ./account { joined, signed_in }
+import ./helpers { add_team, hired, joined, opened, signed_in, spring }
 import ./main { play }
-import ./surveys { opened, spring }
-import ./teams { add_team, hired }
+import ./surveys
 
 test "each person who is asked gets one link, and nobody else does" with scenarios {
   play(() => {

@@ -1,29 +1,10 @@
 import test_tabs { css }
-import server/scenarios { TestClient }
-import ./account { signed_in }
+import server/scenarios
+import ./helpers { Acme, add_team, close_now, hired, opened, signed_in, spring }
 import ./main { play }
-import ./results { Acme }
-import ./survey { Question }
-import ./teams { add_team, hired }
 import ./replies
-
-pub const spring = Plan {
-  title: "Spring",
-  minimum: 3,
-  questions: [
-    Question { id: 1, text: "I like my work." },
-    Question { id: 2, text: "I feel heard." },
-  ],
-}
-
-// Returns the id of a survey that has just been opened.
-pub fn opened(admin: TestClient, plan: Plan, deadline: Moment? = none) -> Text {
-  id = admin.send(Server.surveys.add(plan))
-  admin.send(Server.surveys.open(Seen.of(ListedSurvey { id, plan, stage: :draft }), deadline))
-  id
-}
-
-pub fn close_now(admin: TestClient, id: Str) { admin.send(Server.surveys.close(id)) }
+import ./survey { Question }
+import ./teams
 
 test "a survey isn't opened with nobody to ask, too late, or unread" with scenarios {
   play(() => {

@@ -1,26 +1,8 @@
 import test_tabs { css, role }
-import server/scenarios { TestClient }
-import ./account { joined, signed_in }
+import server/scenarios
+import ./helpers { add_team, chart_lines, invited, joined, signed_in }
 import ./main { play, race }
-import ./people { invited }
-
-pub fn add_team(admin: TestClient, parent: Text?, name: Str) -> Text {
-  admin.send(Server.teams.add(parent, name))
-}
-
-// Returns someone who has been invited and placed in a team.
-pub fn hired(name: Str, team: Str) -> TestClient {
-  (person, id) = invited(name)
-  signed_in("admin").send(Server.teams.place([id], team))
-  person
-}
-
-// Each line has a team's name, indented by its depth, and its headcount.
-pub fn lines(admin: TestClient) -> List<Text> {
-  admin.send(Server.teams.list()).map(team => {
-    "{"-".repeat(team.unit.above.size)}{team.unit.name} {team.headcount}"
-  })
-}
+import ./people
 
 test "a new chart is empty, and only an administrator sees it" with scenarios, test_tabs {
   play(() => {
@@ -37,13 +19,13 @@ test "a team takes its people with it when it moves" with scenarios {
     tech = admin.send(Server.teams.add(acme, "Tech"))
     admin.send(Server.teams.place([ann, bo], web))
     admin.send(Server.teams.place([bo], tech))
-    expect lines(admin) == ["Acme 2", "-Tech 1", "-Web 1"]
+    expect chart_lines(admin) == ["Acme 2", "-Tech 1", "-Web 1"]
 
     admin.send(Server.teams.move(web, tech))
-    expect lines(admin) == ["Acme 2", "-Tech 2", "--Web 1"]
+    expect chart_lines(admin) == ["Acme 2", "-Tech 2", "--Web 1"]
     admin.send(Server.teams.place([ann], none))
     admin.send(Server.teams.remove(web))
-    expect lines(admin) == ["Acme 1", "-Tech 1"]
+    expect chart_lines(admin) == ["Acme 1", "-Tech 1"]
   })
 }
 
@@ -85,7 +67,8 @@ test "someone who is disabled leaves the chart, and can't be put back" with scen
     admin.send(placing)
     admin.send(appointing)
     admin.send(Server.people.set_disabled(ann, true))
-    expect lines(admin) == ["Acme 0"] and admin.send(Server.teams.list())[0].managers.is_empty()
+    expect chart_lines(admin) == ["Acme 0"]
+      and admin.send(Server.teams.list())[0].managers.is_empty()
     for call in [placing, appointing] {
       expect admin.send(call) fails e and e.message.contains("disabled")
     }
@@ -112,7 +95,8 @@ test "an administrator adds, renames, moves and deletes teams" with scenarios, t
     tab.click("Move")
     tab.type("Move under", "Tech")
     tab.click("Move team")
-    expect tab.is_visible("In Acme › Tech") and lines(admin) == ["Acme 0", "-Tech 0", "--Web 0"]
+    expect tab.is_visible("In Acme › Tech")
+      and chart_lines(admin) == ["Acme 0", "-Tech 0", "--Web 0"]
 
     tab.click("Delete")
     tab.click("Delete team")
@@ -128,7 +112,7 @@ test "a team is moved in the tree by the keys" with scenarios, test_tabs {
     tab = admin.open_tab("/chart")
     tab.click(css("[role=treeitem]", showing: "Web"))
     tab.press("alt+shift+arrowright")
-    expect lines(admin) == ["Acme 0", "-Tech 0", "--Web 0"]
+    expect chart_lines(admin) == ["Acme 0", "-Tech 0", "--Web 0"]
   })
 }
 
@@ -145,7 +129,7 @@ test "an administrator picks a team's members and managers" with scenarios, test
     expect tab.texts(role(:treeitem)) == ["Acme 1 person", "Web 1 person"]
     expect admin.send(Server.teams.list())[1].managers == [ann]
     for field in ["Managers", "Members"] { tab.press_in(role(:field, field), "backspace") }
-    expect lines(admin) == ["Acme 0", "-Web 0"]
+    expect chart_lines(admin) == ["Acme 0", "-Web 0"]
     expect admin.send(Server.teams.list())[1].managers.is_empty()
   })
 }

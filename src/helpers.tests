@@ -1,0 +1,270 @@
+// The helpers that several test files share. One that a single file uses stays in that file, and
+// `play` and `race`, which run the server, are in main.tests.
+//
+// `Server.FILE.NAME(…)` makes the call that the page would. A client's `send` sends it and returns
+// the result, or fails as it would on the page. `post_call` returns the whole reply.
+import calls { ExportCall, Seen }
+import test_tabs { BrowserTab }
+import server/scenarios {
+  Call, Checkpoint, TestClient, anonymous, as_user, becomes_true, checkpoint, last_as_reply,
+}
+import ./account
+import ./changes { Changes }
+import ./chart { Team, TeamName }
+import ./loading
+import ./people { Invitee, Person }
+import ./replies
+import ./report { Figure }
+import ./reset
+import ./results
+import ./roles { Role }
+import ./roster { Organization }
+import ./state { UserName }
+import ./survey { Plan, Question }
+import ./surveys { ListedSurvey }
+import ./teams
+
+// ## Accounts
+
+// The settings in `play` add an admin, who is `signed_in("admin")`.
+pub fn signed_in(name: Str) -> TestClient {
+  signing_in = Server.account.sign_in("{name}@example.com", "a-password")
+  as_user(name).with_login(anonymous().post_call(signing_in))
+}
+
+pub fn sign_in_by_form(tab: BrowserTab, name: Str, password: Str) {
+  tab.type("Email", "{name}@example.com")
+  tab.type("Password", password)
+  tab.click("Sign in")
+}
+
+pub fn invitation(name: Str, email: Str, is_admin: Bool = false) -> ExportCall<()> {
+  Server.people.invite([Invitee { name, email, is_admin }], none)
+}
+
+// Returns someone whom the admin has invited, and their account's id.
+pub fn invited(name: Str, new_role: Role = :employee) -> (TestClient, Text) {
+  (admin, since) = (signed_in("admin"), checkpoint())
+  admin.send(invitation(name, "{name}@example.com", is_admin: new_role is :admin))
+  anonymous().send(Server.reset.set_password(mailed_code(name, since), "a-password"))
+  (signed_in(name), id_of(admin, name))
+}
+
+pub fn joined(name: Str) -> TestClient { invited(name).0 }
+
+pub fn id_of(staff: TestClient, name: Str) -> Text {
+  everyone = staff.send(Server.people.list())
+  copy (everyone.first_where(it => it.email == "{name}@example.com") else panic("not listed")).id
+}
+
+// Returns the code in the newest mail to them, which starts with a link that ends in it.
+pub fn mailed_code(name: Str, since: Checkpoint) -> Text {
+  code_mailed_to("{name.lower_ascii()}@example.com", since)
+}
+
+pub fn code_mailed_to(address: Str, since: Checkpoint) -> Text {
+  to_them: Text = "MAIL {address}"
+  expect becomes_true(20s, () => not since.outgoing_calls(to_them).is_empty())
+  line = copy last_as_reply(since.outgoing_calls(to_them)).body.lines()[0]
+  Text(line.cut('#').1 else line)
+}
+
+// ## The chart
+
+pub fn add_team(admin: TestClient, parent: Text?, name: Str) -> Text {
+  admin.send(Server.teams.add(parent, name))
+}
+
+// Returns someone who has been invited and placed in a team.
+pub fn hired(name: Str, team: Str) -> TestClient {
+  (person, id) = invited(name)
+  signed_in("admin").send(Server.teams.place([id], team))
+  person
+}
+
+// Each line has a team's name, indented by its depth, and its headcount.
+pub fn chart_lines(admin: TestClient) -> List<Text> {
+  admin.send(Server.teams.list()).map(team => {
+    "{"-".repeat(team.unit.above.size)}{team.unit.name} {team.headcount}"
+  })
+}
+
+// Each pair is a team and its parent, which is "" for the top.
+pub fn teams_of(pairs: [(TeamName, Text)]) -> Map<Text, Team> {
+  Map.of(pairs, ((name, parent)) => {
+    (Text(name), Team { name, parent: if parent == "" { none } else { parent } })
+  })
+}
+
+// ## Surveys
+
+pub const spring = Plan {
+  title: "Spring",
+  minimum: 3,
+  questions: [
+    Question { id: 1, text: "I like my work." },
+    Question { id: 2, text: "I feel heard." },
+  ],
+}
+
+pub const one_question = Plan { ..spring, questions: [Question { id: 1, text: "I like my work." }] }
+
+// Returns the id of a survey that has just been opened.
+pub fn opened(admin: TestClient, plan: Plan, deadline: Moment? = none) -> Text {
+  id = admin.send(Server.surveys.add(plan))
+  admin.send(Server.surveys.open(Seen.of(ListedSurvey { id, plan, stage: :draft }), deadline))
+  id
+}
+
+pub fn close_now(admin: TestClient, id: Str) { admin.send(Server.surveys.close(id)) }
+
+pub fn figures_seen_by(name: Str, id: Str) -> List<(Text, Figure)> {
+  signed_in(name).send(Server.results.one(id)).teams.map(it => (copy it.name, it.figures[0]))
+}
+
+// ## A small company, built by hand
+
+// Acme has Sales (3 people) and Tech, which has Lab (1) and Web (3). The managers are in no team.
+pub data Acme {
+  admin: TestClient,
+  chief: TestClient,
+  tech_boss: TestClient,
+  team_ids: Map<Text, Text>,
+  staff: Map<Text, TestClient>,
+}
+
+pub fn Acme.new() -> Acme {
+  admin = signed_in("admin")
+  var team_ids = Map<Text, Text>(), staff = Map<Text, TestClient>()
+  for (name, parent, size) in [
+    ("Acme", "", 0), ("Sales", "Acme", 3), ("Tech", "Acme", 0), ("Lab", "Tech", 1),
+    ("Web", "Tech", 3),
+  ] {
+    team_ids[name] = add_team(admin, team_ids.get(parent), name)
+    for n in 1..=size {
+      person = "{name.lower_ascii()}{n}"
+      staff[person] = hired(person, team_ids[name])
+    }
+  }
+
+  acme = Acme { admin, chief: invited("chief").0, tech_boss: invited("boss").0, team_ids, staff }
+  acme.set_manager("Acme", "chief", true)
+  acme.set_manager("Tech", "boss", true)
+  acme
+}
+
+pub fn Acme.set_manager(self, team: Str, name: Str, is_manager: Bool) {
+  @admin.send(Server.teams.set_manager(@team_ids[team], id_of(@admin, name), is_manager))
+}
+
+// Lab's one person skips the second question, so Web is a shield only for the first.
+pub fn Acme.reply_to(self, id: Str) {
+  for (person, first, second) in [
+    ("sales1", 1, 2), ("sales2", 2, 2), ("sales3", 2, 3), ("web1", 5, 4), ("web2", 5, 4),
+    ("web3", 4, 5),
+  ] {
+    @staff[person].send(Server.replies.send(id, [first, second]))
+  }
+
+  @staff["lab1"].send(Server.replies.send(id, [1, none]))
+}
+
+// Returns the id of a survey that everyone has replied to, and that has closed.
+pub fn Acme.surveyed(self) -> Text {
+  id = opened(@admin, spring)
+  @reply_to(id)
+  close_now(@admin, id)
+  id
+}
+
+// ## HR's sheet
+
+pub const headings = "Name,Email,Team,Manages\n"
+
+// The ticket's sheet A.
+pub const sheet_a = """
+  Name,Email,Team,Manages
+  Ann,ann@example.com,Acme,Acme
+  Bo,bo@example.com,Acme / Tech,Acme / Tech
+  Cy,cy@example.com,Acme / Tech / Web,Acme / Tech / Web
+  Di,di@example.com,Acme / Tech / Web,
+  Ed,ed@example.com,acme / tech / web,
+  "Fox, Flo",flo@example.com,Acme / Sales,Acme / Sales; Acme / Sales / UI/UX
+  Gus,gus@example.com,Acme / Sales / UI/UX,
+
+  """
+
+pub const everyone_in_a: [Str] = ["ann", "bo", "cy", "di", "ed", "flo", "gus"]
+
+pub fn without_ed_and_gus() -> Text {
+  kept = sheet_a.lines().filter(line => not line.starts_with("Ed") and not line.starts_with("Gus"))
+  kept.join("\n").replace("; Acme / Sales / UI/UX", "") + "\nHal,hal@example.com,Acme / Tech / Web,"
+}
+
+pub fn with_di_in_sales() -> Text {
+  sheet_a.replace("di@example.com,Acme / Tech / Web", "di@example.com,Acme / Sales")
+}
+
+pub const empty_organization = Organization { people: [], teams: Map() }
+
+// Someone who has accepted their invitation, and whose id is their name.
+pub fn employee(name: UserName, team: Text? = none) -> Person {
+  Person {
+    id: name,
+    name,
+    email: "{name.lower_ascii()}@example.com",
+    role: :employee,
+    team,
+    is_invited: false,
+    is_disabled: false,
+    may_change: true,
+  }
+}
+
+// One line for each change.
+pub fn change_lines(found: Changes) -> List<Text> {
+  found.disabled.map(it => "disable {it.who.name}")
+    + found.withdrawn.map(it => "withdraw {it.who.name}")
+    + found.removed_managers.map(it => "{it.who.name} stops managing {it.team.path}")
+    + found.moved_teams.map(it => "drag {it.old_path} to {it.place.path}")
+    + found.deleted_teams.map(it => "delete {it.path}")
+    + found.moved.map(it => "move {it.who.name} to {it.to?.path else "no team"}")
+    + found.renamed.map(it => "rename {it.old_name} to {it.who.name}")
+    + found.enabled.map(it => "enable {it.name}")
+    + found.invited.map(it => "invite {it.who.name} to {it.team?.path else "no team"}")
+    + found.added_teams.map(it => "add {it.place.path}")
+    + found.added_managers.map(it => "{it.who.name} manages {it.team.path}")
+}
+
+// Returns a line for each change, and their fingerprint.
+pub fn previewed_by(admin: TestClient, file: Str) -> (List<Text>, Text) {
+  :sound(found, fingerprint) = admin.send(Server.loading.preview(file)) else panic("it's faulty")
+  (change_lines(found), fingerprint)
+}
+
+// Applies a sheet, checks that it would then change nothing, and returns what it did change.
+pub fn load(admin: TestClient, file: Str) -> List<Text> {
+  (lines, fingerprint) = previewed_by(admin, file)
+  admin.send(Server.loading.apply(file, fingerprint))
+  expect previewed_by(admin, file).0.is_empty()
+  lines
+}
+
+pub fn applying(admin: TestClient, file: Str) -> Call {
+  admin.new_call(Server.loading.apply(file, previewed_by(admin, file).1))
+}
+
+// Loads a sheet, and has these people accept their invitations. Returns the administrator.
+pub fn with_sheet(file: Str, accepting: [Str]) -> TestClient {
+  (admin, since) = (signed_in("admin"), checkpoint())
+  _ = load(admin, file)
+  for name in accepting {
+    anonymous().send(Server.reset.set_password(mailed_code(name, since), "a-password"))
+  }
+
+  admin
+}
+
+pub fn with_sheet_a(accepting: Size = 7) -> TestClient {
+  with_sheet(sheet_a, everyone_in_a[..accepting])
+}
