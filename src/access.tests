@@ -4,8 +4,9 @@ import server/request_search
 import server/scenarios { Reply, TestClient, anonymous, checkpoint, wait }
 import server/two_worlds
 import ./helpers {
-  Acme, close_now, headings, hired, id_of, invitation, invited, joined, load, mailed_code, opened,
-  sheet_a, signed_in, spring, with_di_in_sales, with_sheet_a, without_ed_and_gus,
+  Acme, acme_ballots, close_now, headings, hired, id_of, invitation, invited, joined, load,
+  mailed_code, opened, sheet_a, signed_in, spring, surveyed, turnout, with_di_in_sales,
+  with_sheet_a, without_ed_and_gus,
 }
 import ./main { play }
 import ./people
@@ -147,12 +148,12 @@ test "an administrator who manages everyone can't tell who replied, or what they
       owner: ann,
       outsiders: [copy admin],
       () => {
-        _ = rate(ann, staying_open, 1)
-        rate(ann, closing, 1)
+        _ = post_rating(ann, staying_open, 1)
+        post_rating(ann, closing, 1)
       },
       () => {
-        _ = rate(bo, staying_open, 5)
-        rate(bo, closing, 5)
+        _ = post_rating(bo, staying_open, 5)
+        post_rating(bo, closing, 5)
       },
     )
     close_now(admin, closing)
@@ -177,8 +178,8 @@ test "loading a sheet doesn't show who replied" with scenarios {
     _ = worlds.secretly_either(
       owner: di,
       outsiders: [copy admin],
-      () => rate(di, id, 1),
-      () => rate(ed, id, 5),
+      () => post_rating(di, id, 1),
+      () => post_rating(ed, id, 5),
     )
 
     // Ed leaves, and then comes back as the teams are rearranged.
@@ -196,13 +197,13 @@ test "holding someone back doesn't show who replied" with scenarios {
     _ = worlds.secretly_either(
       owner: ed,
       outsiders: [copy admin],
-      () => rate(di, id, 1),
-      () => rate(ed, id, 5),
+      () => post_rating(di, id, 1),
+      () => post_rating(ed, id, 5),
     )
 
     _ = load(admin, sheet_a.replace("di@", "diana@"))
     admin.send(Server.surveys.ask_newcomers(id))
-    expect admin.send(Server.surveys.turnout(id)).held_back == 1
+    expect turnout(admin, id).held_back == 1
     admin.send(Server.people.withdraw(id_of(admin, "gus")))
   })
 }
@@ -216,8 +217,8 @@ test "nobody can tell how an open survey is going, even once it has enough repli
     _ = worlds.secretly_either(
       owner: acme.staff["web3"],
       outsiders: [copy acme.admin, copy acme.chief, copy acme.tech_boss, copy acme.staff["sales1"]],
-      () => rate_each(acme, id, [("web1", 1), ("web2", 1), ("web3", 1)]),
-      () => rate_each(acme, id, [("web1", 5), ("web2", 5), ("lab1", 5)]),
+      () => post_ratings(acme, id, [("web1", 1), ("web2", 1), ("web3", 1)]),
+      () => post_ratings(acme, id, [("web1", 5), ("web2", 5), ("lab1", 5)]),
     )
 
     // The test can't find arguments for these routes by itself.
@@ -236,17 +237,20 @@ test "no manager can tell whether a low rating came from a small team or from it
     (web1, lab1, lab2) =
       (acme.staff["web1"], acme.staff["lab1"], hired("lab2", acme.team_ids["Lab"]))
     id = opened(acme.admin, spring)
-    for name in ["web2", "web3", "sales1", "sales2", "sales3"] { _ = rate(acme.staff[name], id, 4) }
+    for name in ["web2", "web3", "sales1", "sales2", "sales3"] {
+      _ = post_rating(acme.staff[name], id, 4)
+    }
+
     _ = worlds.secretly_either(
       owner: lab1,
       outsiders: [copy acme.chief, copy acme.tech_boss, copy acme.staff["web3"]],
       () => {
-        _ = rate(web1, id, 5)
-        rate(lab1, id, 1)
+        _ = post_rating(web1, id, 5)
+        post_rating(lab1, id, 1)
       },
       () => {
-        _ = rate(web1, id, 1)
-        rate(lab2, id, 5)
+        _ = post_rating(web1, id, 1)
+        post_rating(lab2, id, 5)
       },
     )
     close_now(acme.admin, id)
@@ -264,12 +268,15 @@ test "no manager can tell whether a low rating came from above a shield or from 
 
     acme.admin = signed_in("admin")
     id = opened(acme.admin, spring)
-    for name in ["web1", "web2", "web3", "tech1", "tech2"] { _ = rate(acme.staff[name], id, 4) }
+    for name in ["web1", "web2", "web3", "tech1", "tech2"] {
+      _ = post_rating(acme.staff[name], id, 4)
+    }
+
     _ = worlds.secretly_either(
       owner: acme.staff["lab1"],
       outsiders: [copy acme.chief, copy acme.tech_boss],
-      () => rate_each(acme, id, [("top", 1), ("lab1", 5)]),
-      () => rate_each(acme, id, [("top", 5), ("lab2", 1)]),
+      () => post_ratings(acme, id, [("top", 1), ("lab1", 5)]),
+      () => post_ratings(acme, id, [("top", 5), ("lab2", 1)]),
     )
     close_now(acme.admin, id)
   })
@@ -280,10 +287,10 @@ test "a manager can't tell how another branch rated, or whether it replied" with
   two_worlds.run(play, worlds => {
     acme = Acme()
     id = opened(acme.admin, spring)
-    for name in ["web1", "web2", "web3"] { _ = rate(acme.staff[name], id, 4) }
+    for name in ["web1", "web2", "web3"] { _ = post_rating(acme.staff[name], id, 4) }
     _ = worlds.secretly(owner: acme.staff["sales1"], outsiders: [copy acme.tech_boss], () => {
-      for name in ["sales2", "sales3"] { _ = rate(acme.staff[name], id, 1) }
-      rate(acme.staff["sales1"], id, 2)
+      for name in ["sales2", "sales3"] { _ = post_rating(acme.staff[name], id, 1) }
+      post_rating(acme.staff["sales1"], id, 2)
     })
 
     close_now(acme.admin, id)
@@ -296,15 +303,19 @@ test "the comparison with last time shows no other branch, and no figure that wa
   two_worlds.run(play, worlds => {
     acme = Acme()
     earlier = opened(acme.admin, spring)
-    for name in ["web2", "web3", "sales2", "sales3"] { _ = rate(acme.staff[name], earlier, 4) }
+    for name in ["web2", "web3", "sales2", "sales3"] {
+      _ = post_rating(acme.staff[name], earlier, 4)
+    }
+
     _ = worlds.secretly_either(
       owner: acme.chief,
       outsiders: [copy acme.tech_boss],
-      () => rate_each(acme, earlier, [("sales1", 1), ("web1", 5), ("lab1", 1)]),
-      () => rate_each(acme, earlier, [("sales1", 5), ("web1", 1), ("lab1", 5)]),
+      () => post_ratings(acme, earlier, [("sales1", 1), ("web1", 5), ("lab1", 1)]),
+      () => post_ratings(acme, earlier, [("sales1", 5), ("web1", 1), ("lab1", 5)]),
     )
     close_now(acme.admin, earlier)
-    expect compared_for(acme.tech_boss, acme.surveyed()) == ["Tech", "Lab", "Web"]
+    expect compared_for(acme.tech_boss, surveyed(acme.admin, spring, acme_ballots))
+      == ["Tech", "Lab", "Web"]
   })
 }
 
@@ -320,13 +331,13 @@ test "a manager who takes over a team can't tell how it rated in a survey that o
     _ = worlds.secretly_either(
       owner: acme.chief,
       outsiders: [copy acme.tech_boss],
-      () => rate_each(acme, earlier, [("sales1", 1), ("sales2", 1), ("sales3", 2)]),
-      () => rate_each(acme, earlier, [("sales1", 5), ("sales2", 5), ("sales3", 4)]),
+      () => post_ratings(acme, earlier, [("sales1", 1), ("sales2", 1), ("sales3", 2)]),
+      () => post_ratings(acme, earlier, [("sales1", 5), ("sales2", 5), ("sales3", 4)]),
     )
     close_now(acme.admin, earlier)
     if not moves_while_open { acme.admin.send(moving) }
 
-    later = acme.surveyed()
+    later = surveyed(acme.admin, spring, acme_ballots)
     expect acme.tech_boss.send(Server.results.one(later)).teams.any(team => team.name == "Sales")
     expect compared_for(acme.tech_boss, later) == ["Tech", "Lab", "Web"]
   })
@@ -347,8 +358,8 @@ test "a former manager can't tell how their old branch rated, even after being e
     _ = worlds.secretly_either(
       owner: acme.chief,
       outsiders: [copy acme.tech_boss, signed_in("returner")],
-      () => rate_web(acme, [earlier, later], 1),
-      () => rate_web(acme, [earlier, later], 5),
+      () => post_webs_ratings(acme, [earlier, later], 1),
+      () => post_webs_ratings(acme, [earlier, later], 5),
     )
     for id in [earlier, later] {
       close_now(acme.admin, id)
@@ -376,20 +387,21 @@ test "only an administrator can tell what someone's email address is" with scena
   })
 }
 
-fn rate(person: TestClient, id: Str, rating: Rating) -> Reply {
+// Gives both questions this rating, and returns the whole reply, as `secretly` needs.
+fn post_rating(person: TestClient, id: Str, rating: Rating) -> Reply {
   reply = person.post_call(Server.replies.send(id, [rating, rating]))
   expect reply.status() == 200
   reply
 }
 
 // Returns the last reply.
-fn rate_each(acme: Acme, id: Str, ratings: [(Str, Rating)]) -> Reply {
-  copy ratings.map(((name, rating)) => rate(acme.staff[name], id, rating))[ratings.size - 1]
+fn post_ratings(acme: Acme, id: Str, ratings: [(Str, Rating)]) -> Reply {
+  copy ratings.map(((name, rating)) => post_rating(acme.staff[name], id, rating))[ratings.size - 1]
 }
 
-fn rate_web(acme: Acme, ids: [Text], rating: Rating) -> Reply {
+fn post_webs_ratings(acme: Acme, ids: [Text], rating: Rating) -> Reply {
   ratings: [(Str, Rating)] = [("web1", rating), ("web2", rating), ("web3", rating)]
-  copy ids.map(id => rate_each(acme, id, ratings))[0]
+  copy ids.map(id => post_ratings(acme, id, ratings))[0]
 }
 
 // The teams whose earlier figures are sent with this survey's.

@@ -1,12 +1,11 @@
 import random
-import server/scenarios { TestClient, anonymous, checkpoint, wait }
+import server/scenarios { TestClient, checkpoint, wait }
 import ./helpers {
-  change_lines, code_mailed_to, employee, empty_organization, headings, invitation, load, sheet_a,
-  signed_in, teams_of,
+  change_lines, choose_password, code_mailed_to, employee, empty_organization, headings, invitation,
+  load, sheet_a, signed_in, teams_of,
 }
 import ./loading
 import ./main { play }
-import ./reset
 import ./roles { Role }
 import ./sheet
 import ./teams { ChartTeam }
@@ -275,7 +274,7 @@ fn do_by_hand(admin: TestClient, name: Str, step: ByHand) {
       wait(1m)  // for the mail that's on its way
       since = checkpoint()
       admin.send(invitation(person.name, person.email))
-      anonymous().send(Server.reset.set_password(code_mailed_to(person.email, since), "a-password"))
+      choose_password(code_mailed_to(person.email, since))
     }
     :disable => admin.send(Server.people.set_disabled(person.id, true))
     :promote => admin.send(Server.people.set_role(person.id, :admin))

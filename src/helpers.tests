@@ -6,7 +6,7 @@
 import calls { ExportCall, Seen }
 import test_tabs { BrowserTab }
 import server/scenarios {
-  Call, Checkpoint, TestClient, anonymous, as_user, becomes_true, checkpoint, last_as_reply,
+  Call, Checkpoint, TestClient, anonymous, as_user, becomes_true, checkpoint, last_as_reply, wait,
 }
 import ./account
 import ./changes { Changes }
@@ -21,7 +21,8 @@ import ./roles { Role }
 import ./roster { Organization }
 import ./state { UserName }
 import ./survey { Plan, Question }
-import ./surveys { ListedSurvey }
+import ./surveys { ListedSurvey, Turnout }
+import ./tally { Rating }
 import ./teams
 
 // ## Accounts
@@ -46,7 +47,7 @@ pub fn invitation(name: Str, email: Str, is_admin: Bool = false) -> ExportCall<(
 pub fn invited(name: Str, new_role: Role = :employee) -> (TestClient, Text) {
   (admin, since) = (signed_in("admin"), checkpoint())
   admin.send(invitation(name, "{name}@example.com", is_admin: new_role is :admin))
-  anonymous().send(Server.reset.set_password(mailed_code(name, since), "a-password"))
+  accept_invitation(name, since)
   (signed_in(name), id_of(admin, name))
 }
 
@@ -55,6 +56,13 @@ pub fn joined(name: Str) -> TestClient { invited(name).0 }
 pub fn id_of(staff: TestClient, name: Str) -> Text {
   everyone = staff.send(Server.people.list())
   copy (everyone.first_where(it => it.email == "{name}@example.com") else panic("not listed")).id
+}
+
+pub fn accept_invitation(name: Str, since: Checkpoint) { choose_password(mailed_code(name, since)) }
+
+// This sets the one that `signed_in` uses.
+pub fn choose_password(code: Str) {
+  anonymous().send(Server.reset.set_password(code, "a-password"))
 }
 
 // Returns the code in the newest mail to them, which starts with a link that ends in it.
@@ -116,15 +124,38 @@ pub fn opened(admin: TestClient, plan: Plan, deadline: Moment? = none) -> Text {
   id
 }
 
+// Someone's name, and their rating of each question.
+pub type Ballot = (Text, List<Rating?>)
+
+pub fn rate(name: Str, id: Str, ratings: [Rating?]) {
+  signed_in(name).send(Server.replies.send(id, ratings))
+}
+
+pub fn send_ballots(id: Str, ballots: [Ballot]) {
+  for (name, ratings) in ballots { rate(name, id, ratings) }
+}
+
 pub fn close_now(admin: TestClient, id: Str) { admin.send(Server.surveys.close(id)) }
 
+// Opens a survey, sends these replies and closes it. Returns its id.
+pub fn surveyed(admin: TestClient, plan: Plan, ballots: [Ballot]) -> Text {
+  id = opened(admin, plan)
+  send_ballots(id, ballots)
+  close_now(admin, id)
+  wait(1s)  // so that the next one closes later
+  id
+}
+
+pub fn turnout(admin: TestClient, id: Str) -> Turnout { admin.send(Server.surveys.turnout(id)) }
+
+// Each team's name in a manager's results, and its figure for the first question.
 pub fn figures_seen_by(name: Str, id: Str) -> List<(Text, Figure)> {
   signed_in(name).send(Server.results.one(id)).teams.map(it => (copy it.name, it.figures[0]))
 }
 
 // ## A small company, built by hand
 
-// Acme has Sales (3 people) and Tech, which has Lab (1) and Web (3). The managers are in no team.
+// "chief" manages Acme, and "boss" manages Tech. `staff` has the teams' members, by name.
 pub data Acme {
   admin: TestClient,
   chief: TestClient,
@@ -133,21 +164,29 @@ pub data Acme {
   staff: Map<Text, TestClient>,
 }
 
-pub fn Acme.new() -> Acme {
+// A team's name, its parent's, and its own members'.
+pub type StaffedTeam = (Text, Text, List<Text>)
+
+const acme_teams: List<StaffedTeam> = [
+  ("Acme", "", []),
+  ("Sales", "Acme", ["sales1", "sales2", "sales3"]),
+  ("Tech", "Acme", []),
+  ("Lab", "Tech", ["lab1"]),
+  ("Web", "Tech", ["web1", "web2", "web3"]),
+]
+
+// The two managers are in no team, unless one lists them.
+pub fn Acme.new(teams: [StaffedTeam] = acme_teams) -> Acme {
   admin = signed_in("admin")
   var team_ids = Map<Text, Text>(), staff = Map<Text, TestClient>()
-  for (name, parent, size) in [
-    ("Acme", "", 0), ("Sales", "Acme", 3), ("Tech", "Acme", 0), ("Lab", "Tech", 1),
-    ("Web", "Tech", 3),
-  ] {
+  for (name, parent, members) in teams {
     team_ids[name] = add_team(admin, team_ids.get(parent), name)
-    for n in 1..=size {
-      person = "{name.lower_ascii()}{n}"
-      staff[person] = hired(person, team_ids[name])
-    }
+    for person in members { staff[person] = hired(person, team_ids[name]) }
   }
 
-  acme = Acme { admin, chief: invited("chief").0, tech_boss: invited("boss").0, team_ids, staff }
+  (chief, tech_boss) =
+    (staff.get("chief") else joined("chief"), staff.get("boss") else joined("boss"))
+  acme = Acme { admin, chief, tech_boss, team_ids, staff }
   acme.set_manager("Acme", "chief", true)
   acme.set_manager("Tech", "boss", true)
   acme
@@ -157,25 +196,12 @@ pub fn Acme.set_manager(self, team: Str, name: Str, is_manager: Bool) {
   @admin.send(Server.teams.set_manager(@team_ids[team], id_of(@admin, name), is_manager))
 }
 
-// Lab's one person skips the second question, so Web is a shield only for the first.
-pub fn Acme.reply_to(self, id: Str) {
-  for (person, first, second) in [
-    ("sales1", 1, 2), ("sales2", 2, 2), ("sales3", 2, 3), ("web1", 5, 4), ("web2", 5, 4),
-    ("web3", 4, 5),
-  ] {
-    @staff[person].send(Server.replies.send(id, [first, second]))
-  }
-
-  @staff["lab1"].send(Server.replies.send(id, [1, none]))
-}
-
-// Returns the id of a survey that everyone has replied to, and that has closed.
-pub fn Acme.surveyed(self) -> Text {
-  id = opened(@admin, spring)
-  @reply_to(id)
-  close_now(@admin, id)
-  id
-}
+// Everyone's reply to `spring`. Lab's one person skips the second question, so Web is a shield only
+// for the first.
+pub const acme_ballots: List<Ballot> = [
+  ("sales1", [1, 2]), ("sales2", [2, 2]), ("sales3", [2, 3]), ("web1", [5, 4]), ("web2", [5, 4]),
+  ("web3", [4, 5]), ("lab1", [1, none]),
+]
 
 // ## HR's sheet
 
@@ -258,9 +284,7 @@ pub fn applying(admin: TestClient, file: Str) -> Call {
 pub fn with_sheet(file: Str, accepting: [Str]) -> TestClient {
   (admin, since) = (signed_in("admin"), checkpoint())
   _ = load(admin, file)
-  for name in accepting {
-    anonymous().send(Server.reset.set_password(mailed_code(name, since), "a-password"))
-  }
+  for name in accepting { accept_invitation(name, since) }
 
   admin
 }

@@ -1,18 +1,17 @@
 // The numbered tests are the ticket's cases.
 import test_tabs { BrowserTab, css, role }
-import server/scenarios { TestClient, anonymous, checkpoint, kill, start, wait }
+import server/scenarios { TestClient, checkpoint, kill, start, wait }
 import ./account
 import ./helpers {
-  applying, chart_lines, close_now, everyone_in_a, figures_seen_by, headings, id_of, invitation,
-  invited, load, mailed_code, one_question, opened, previewed_by, sheet_a, signed_in,
-  with_di_in_sales, with_sheet, with_sheet_a, without_ed_and_gus,
+  Ballot, applying, chart_lines, choose_password, everyone_in_a, figures_seen_by, headings, id_of,
+  invitation, invited, load, mailed_code, one_question, opened, previewed_by, sheet_a, signed_in,
+  surveyed, turnout, with_di_in_sales, with_sheet, with_sheet_a, without_ed_and_gus,
 }
 import ./main { play, race }
 import ./replies
 import ./report { Figure }
-import ./reset
 import ./results
-import ./surveys
+import ./surveys { Turnout }
 import ./tally { Rating }
 
 test "1 and 2. a first sheet sets up everything, and saving it another way changes nothing"
@@ -48,22 +47,14 @@ test "1 and 2. a first sheet sets up everything, and saving it another way chang
   })
 }
 
-// Only Web's three people reply, and they average 3.3.
-fn surveyed(admin: TestClient) -> Text {
-  id = opened(admin, one_question)
-  ratings: [(Str, Rating)] = [("cy", 2), ("di", 3), ("ed", 5)]
-  for (name, rating) in ratings { signed_in(name).send(Server.replies.send(id, [rating])) }
-  close_now(admin, id)
-  wait(1s)
-  id
-}
-
+// Only Web's three people reply.
+const webs_ballots: List<Ballot> = [("cy", [2]), ("di", [3]), ("ed", [5])]
 const webs_figure = Figure.published(3.3, 3)
 
 test "3. a team that moves keeps its past results, and leaves its old managers'" with scenarios {
   play(() => {
     admin = with_sheet_a()
-    id = surveyed(admin)
+    id = surveyed(admin, one_question, webs_ballots)
     moved = sheet_a.replace("Tech / Web", "Sales / Web").replace("tech / web", "Sales / Web")
     expect load(admin, moved) == ["drag Acme / Tech / Web to Acme / Sales / Web"]
     expect figures_seen_by("cy", id) == [("Web", webs_figure)]
@@ -71,7 +62,7 @@ test "3. a team that moves keeps its past results, and leaves its old managers'"
     expect figures_seen_by("flo", id) == [("Sales", :too_few), ("UI/UX", :too_few)]
 
     // The page compares teams by their ids.
-    (cy, next) = (signed_in("cy"), surveyed(admin))
+    (cy, next) = (signed_in("cy"), surveyed(admin, one_question, webs_ballots))
     earlier = cy.send(Server.results.previous(next))?.teams else []
     expect earlier.map(it => (copy it.id, it.figures[0]))
       == [(copy cy.send(Server.results.one(next)).teams[0].id, webs_figure)]
@@ -81,7 +72,7 @@ test "3. a team that moves keeps its past results, and leaves its old managers'"
 test "4. a renamed team starts afresh" with scenarios {
   play(() => {
     admin = with_sheet_a()
-    id = surveyed(admin)
+    id = surveyed(admin, one_question, webs_ballots)
     expect load(admin, sheet_a.replace("Web", "Online").replace("web", "Online")) == [
       "Cy stops managing Acme / Tech / Web", "delete Acme / Tech / Web",
       "move Cy to Acme / Tech / Online", "move Di to Acme / Tech / Online",
@@ -93,18 +84,13 @@ test "4. a renamed team starts afresh" with scenarios {
   })
 }
 
-fn turnout(admin: TestClient, id: Str) -> (Int, Int) {
-  found = admin.send(Server.surveys.turnout(id))
-  (found.replied, found.asked)
-}
-
 test "5. an open survey loses only a withdrawn invitation, and asks nobody new" with scenarios {
   play(() => {
     admin = with_sheet_a(accepting: 6)
     (id, ed) = (opened(admin, one_question), signed_in("ed"))
     before_reply = admin.send(Server.loading.preview(without_ed_and_gus()))
     ed.send(Server.replies.send(id, [4]))
-    expect turnout(admin, id) == (1, 7)
+    expect turnout(admin, id) is Turnout { replied: 1, asked: 7, .. }
     expect admin.send(Server.loading.preview(without_ed_and_gus())) == before_reply
 
     wait(1m)
@@ -119,9 +105,9 @@ test "5. an open survey loses only a withdrawn invitation, and asks nobody new" 
     wait(1m)
     expect since.outgoing_calls("MAIL").size == 1 and mailed_code("hal", since) != ""
     expect ed.send(Server.replies.mine()) fails e and e.kind is :signed_out
-    expect turnout(admin, id) == (1, 6)
+    expect turnout(admin, id) is Turnout { replied: 1, asked: 6, .. }
     admin.send(Server.surveys.ask_newcomers(id))
-    expect turnout(admin, id) == (1, 7)
+    expect turnout(admin, id) is Turnout { replied: 1, asked: 7, .. }
 
     lines = load(admin, sheet_a)
     expect lines.has("enable Ed") and lines.has("move Ed to Acme / Tech / Web")
@@ -217,7 +203,7 @@ test "an invitation is withdrawn even if it's disabled, but never an administrat
     code = mailed_code("ivy", since)
     admin.send(Server.people.set_disabled(id_of(admin, "gus"), true))
     expect load(admin, without_ed_and_gus()).has("withdraw Gus")
-    anonymous().send(Server.reset.set_password(code, "a-password"))
+    choose_password(code)
     expect signed_in("ivy").send(Server.account.is_admin())
   })
 }
@@ -238,7 +224,7 @@ test "a server that can't send mail applies only a sheet that invites nobody" wi
 
 test "a path that ends in blank levels, or has hard spaces, makes no stray team" with scenarios {
   play(() => {
-    raters: [(Str, Str, Rating)] = [
+    raters: [(Str, Str, Rating?)] = [
       ("cy", "Acme / Tech / ", 1),
       ("di", "Acme / Tech /", 1),
       ("ed", "Acme / Tech /  / ", 1),
@@ -251,9 +237,8 @@ test "a path that ends in blank levels, or has hard spaces, makes no stray team"
     admin = with_sheet(file, ["bo", "cy", "di", "ed", "flo", "gus", "hal"])
     expect chart_lines(admin) == ["Acme 7", "-Tech 6", "--Web 3"]
 
-    id = opened(admin, one_question)
-    for (name, _, rating) in raters { signed_in(name).send(Server.replies.send(id, [rating])) }
-    close_now(admin, id)
+    ballots: List<Ballot> = raters.map(((name, _, rating)) => (Text(name), [rating]))
+    id = surveyed(admin, one_question, ballots)
     expect figures_seen_by("bo", id) == [("Tech", :published(3.0, 6)), ("Web", :published(5.0, 3))]
     expect signed_in("bo").send(Server.results.one(id)).teams[0].everyone_else
       == some([:figure(:published(1.0, 3))])
@@ -334,7 +319,8 @@ test "a leaver's reply is counted just if it was accepted before the sheet" with
     replying = signed_in("ed").new_call(Server.replies.send(id, [4]))
     sent = race([applying(admin, without_ed_and_gus()), replying])
     expect sent[0].status() == 200
-    expect turnout(admin, id) == (if sent[1].status() == 200 { 1 } else { 0 }, 7)
+    counts = turnout(admin, id)
+    expect counts.asked == 7 and counts.replied == if sent[1].status() == 200 { 1 } else { 0 }
   })
 }
 

@@ -1,8 +1,7 @@
 import test_tabs { css, role }
-import server/scenarios { anonymous, checkpoint }
-import ./helpers { id_of, invitation, invited, mailed_code, signed_in }
+import server/scenarios { checkpoint }
+import ./helpers { accept_invitation, id_of, invitation, invited, signed_in }
 import ./main { play, race }
-import ./reset
 
 test "an admin invites another, demotes them, and disables them" with scenarios, test_tabs {
   play(() => {
@@ -12,7 +11,7 @@ test "an admin invites another, demotes them, and disables them" with scenarios,
     office.type("Their name", "ann")
     office.type("Their email", "ann@example.com")
     office.click("Invite")
-    anonymous().send(Server.reset.set_password(mailed_code("ann", since), "a-password"))
+    accept_invitation("ann", since)
 
     ann = signed_in("ann")
     for label in ["Change ann@example.com", "Make an administrator", "OK"] { office.click(label) }

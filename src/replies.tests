@@ -1,10 +1,10 @@
 import calls { Edit, Seen }
 import test_tabs { in_row }
 import server/scenarios { TestClient, anonymous, kill, start, wait }
-import ./helpers { add_team, hired, id_of, invitation, joined, opened, signed_in, spring }
+import ./helpers { add_team, hired, id_of, invitation, joined, opened, signed_in, spring, turnout }
 import ./main { play, race }
 import ./people
-import ./surveys
+import ./surveys { Turnout }
 import ./teams
 
 // Returns the administrator, Ann, who is the only person in Acme, and an open survey's id.
@@ -14,17 +14,12 @@ fn ann_is_asked(deadline: Moment? = none) -> (TestClient, TestClient, Text) {
   (copy admin, ann, opened(admin, spring, deadline))
 }
 
-fn turnout(admin: TestClient, id: Str) -> (Int, Int) {
-  found = admin.send(Server.surveys.turnout(id))
-  (found.replied, found.asked)
-}
-
 test "of three replies that one person sends at once, one counts" with scenarios {
   play(() => {
     (admin, ann, id) = ann_is_asked()
     sent = race(List.filled_by(3, _ => ann.new_call(Server.replies.send(id, [4, none]))))
     expect sent.count(reply => reply.contains("already replied")) == 2
-    expect turnout(admin, id) == (1, 1)
+    expect turnout(admin, id) is Turnout { replied: 1, asked: 1, .. }
   })
 }
 
@@ -38,7 +33,8 @@ test "a newcomer who is added as the survey closes is asked, or else that's refu
       admin.new_call(Server.surveys.close(id)),
     ]) else never
     expect closing.status() == 200 and (asking.status() == 200) != asking.contains("isn't open")
-    expect turnout(admin, id) == (0, if asking.status() == 200 { 2 } else { 1 })
+    counts = turnout(admin, id)
+    expect counts.replied == 0 and counts.asked == if asking.status() == 200 { 2 } else { 1 }
   })
 }
 
@@ -87,10 +83,11 @@ test "someone who wasn't asked can't see or answer a survey, until they're added
     (bo, stranger) = (hired("bo", add_team(admin, acme, "New team")), joined("cy"))
     expect anonymous().send(replying) fails e and e.kind is :signed_out
     expect bo.send(replying) fails e and e.kind is :not_found
-    expect admin.send(Server.surveys.turnout(id)).newcomers == 1
+    expect turnout(admin, id).newcomers == 1
 
     admin.send(Server.surveys.ask_newcomers(id))
-    expect bo.send(Server.replies.one(id)).team == "Acme" and turnout(admin, id) == (1, 2)
+    expect bo.send(Server.replies.one(id)).team == "Acme"
+    expect turnout(admin, id) is Turnout { replied: 1, asked: 2, .. }
     expect stranger.send(Server.replies.one(id)) fails e and e.kind is :not_found
     expect stranger.send(Server.replies.mine()).is_empty()
   })
@@ -102,9 +99,9 @@ test "someone whose invitation is withdrawn is no longer waited for" with scenar
     admin.send(invitation("bo", "bo@example.com"))
     admin.send(Server.teams.place([id_of(admin, "bo")], admin.send(Server.teams.list())[0].unit.id))
     admin.send(Server.surveys.ask_newcomers(id))
-    expect turnout(admin, id) == (0, 2)
+    expect turnout(admin, id) is Turnout { replied: 0, asked: 2, .. }
     admin.send(Server.people.withdraw(id_of(admin, "bo")))
-    expect turnout(admin, id) == (0, 1)
+    expect turnout(admin, id) is Turnout { replied: 0, asked: 1, .. }
   })
 }
 
@@ -140,7 +137,7 @@ test "an employee rates, clears and sends, whatever the network does" with scena
     tab.click("Send")
     wait(45s)
     expect tab.is_visible("Thank you") and not tab.screen().contains("already replied")
-    expect turnout(admin, id) == (1, 1)
+    expect turnout(admin, id) is Turnout { replied: 1, asked: 1, .. }
     tab.click("Back to your surveys")
     expect tab.is_visible("You replied") and not tab.is_visible("Answer Spring")
   })

@@ -2,8 +2,8 @@ import calls { Edit, Seen }
 import test_tabs { BoundingBox, BrowserTab, css, role }
 import server/scenarios { TestClient, anonymous, checkpoint, kill, start, stored_rows, wait }
 import ./helpers {
-  Acme, add_team, close_now, headings, hired, id_of, mailed_code, opened, signed_in, spring,
-  with_sheet,
+  Acme, Ballot, acme_ballots, add_team, choose_password, close_now, headings, hired, id_of,
+  mailed_code, opened, send_ballots, signed_in, spring, surveyed, turnout, with_sheet,
 }
 import ./main { play, play_from, race }
 import ./replies
@@ -22,7 +22,7 @@ test "results come only after closing, and only to the managers of each branch" 
   play(() => {
     acme = Acme()
     id = opened(acme.admin, spring)
-    acme.reply_to(id)
+    send_ballots(id, acme_ballots)
     expect acme.chief.send(Server.results.one(id)) fails e and e.kind is :not_found
 
     close_now(acme.admin, id)
@@ -39,7 +39,7 @@ test "a shield is withheld from its own manager too" with scenarios {
   play(() => {
     acme = Acme()
     acme.set_manager("Web", "web1", true)
-    found = acme.staff["web1"].send(Server.results.one(acme.surveyed()))
+    found = acme.staff["web1"].send(Server.results.one(surveyed(acme.admin, spring, acme_ballots)))
     expect found.teams.size == 1 and found.teams[0].figures == [:shielding, :published(4.3, 3)]
   })
 }
@@ -47,12 +47,12 @@ test "a shield is withheld from its own manager too" with scenarios {
 test "a reorganization changes no figure, and a former manager loses the branch" with scenarios {
   play(() => {
     acme = Acme()
-    before = acme.chief.send(Server.results.one(acme.surveyed()))
+    before = acme.chief.send(Server.results.one(surveyed(acme.admin, spring, acme_ballots)))
     id = opened(acme.admin, spring)
     acme.admin.send(Server.teams.move(acme.team_ids["Sales"], acme.team_ids["Tech"]))
     acme.admin.send(Server.teams.place([id_of(acme.admin, "lab1")], acme.team_ids["Sales"]))
     acme.admin.send(Server.teams.remove(acme.team_ids["Lab"]))
-    acme.reply_to(id)
+    send_ballots(id, acme_ballots)
     close_now(acme.admin, id)
     expect acme.chief.send(Server.results.one(before.id)) == before
     expect acme.chief.send(Server.results.one(id)).teams == before.teams
@@ -69,9 +69,9 @@ test "a team that moves out of a branch is no longer shown to that branch's mana
     with scenarios {
   play(() => {
     acme = Acme()
-    (earlier, id) = (acme.surveyed(), opened(acme.admin, spring))
+    (earlier, id) = (surveyed(acme.admin, spring, acme_ballots), opened(acme.admin, spring))
     acme.admin.send(Server.teams.move(acme.team_ids["Web"], acme.team_ids["Sales"]))
-    acme.reply_to(id)
+    send_ballots(id, acme_ballots)
     close_now(acme.admin, id)
 
     // Web has never been under this manager.
@@ -92,7 +92,7 @@ test "a deleted team follows the one that it was under, and a team that returns 
     acme = Acme()
     (lab, web) = (acme.team_ids["Lab"], acme.team_ids["Web"])
     acme.admin.send(Server.teams.move(lab, web))
-    id = acme.surveyed()
+    id = surveyed(acme.admin, spring, acme_ballots)
     acme.admin.send(Server.teams.move(web, acme.team_ids["Sales"]))
     expect teams_seen_by(acme.tech_boss, id) == ["Tech"]
     acme.admin.send(Server.teams.move(lab, acme.team_ids["Tech"]))
@@ -110,7 +110,7 @@ test "a survey closes at its deadline, even after a restart" with scenarios {
   play(() => {
     acme = Acme()
     id = opened(acme.admin, spring, Clock.now() + 1h)
-    acme.reply_to(id)
+    send_ballots(id, acme_ballots)
     acme.admin.send(Server.surveys.set_deadline(id, Clock.now() + 3h))
     kill()
     start([])
@@ -150,7 +150,7 @@ test "a survey closes whole, even if the server crashes or its disk fails" with 
   play(() => {
     acme = Acme()
     id = opened(acme.admin, spring)
-    acme.reply_to(id)
+    send_ballots(id, acme_ballots)
     expect stored_rows("tallies").size == 3
     (same_call, closing) =
       (acme.admin.with_header("idempotency-key", "k1"), Server.surveys.close(id))
@@ -180,7 +180,7 @@ test "surveys that close at one moment are listed newest first, and compared wit
     with scenarios {
   play(() => {
     acme = Acme()
-    (earlier, deadline) = (acme.surveyed(), Clock.now() + 1h)
+    (earlier, deadline) = (surveyed(acme.admin, spring, acme_ballots), Clock.now() + 1h)
     (first, second) = (opened(acme.admin, spring, deadline), opened(acme.admin, spring, deadline))
     _ = opened(acme.admin, spring, deadline + 24h * 365 * 5_000)
     wait(61m)
@@ -196,11 +196,11 @@ test "surveys that close at one moment are listed newest first, and compared wit
 test "a deleted survey leaves nothing to see" with scenarios {
   play(() => {
     acme = Acme()
-    id = acme.surveyed()
+    id = surveyed(acme.admin, spring, acme_ballots)
     acme.admin.send(Server.surveys.remove(Seen.of(acme.admin.send(Server.surveys.one(id)))))
     expect acme.chief.send(Server.results.mine()).is_empty()
     expect acme.staff["web1"].send(Server.replies.mine()).is_empty()
-    expect acme.admin.send(Server.surveys.turnout(id)).asked == 0
+    expect turnout(acme.admin, id).asked == 0
   })
 }
 
@@ -209,7 +209,7 @@ test "a deleted survey leaves nothing to see" with scenarios {
 test "the chief reads each team's figures, bars and reasons" with scenarios, test_tabs {
   play(() => {
     acme = Acme()
-    _ = acme.surveyed()
+    _ = surveyed(acme.admin, spring, acme_ballots)
     tab = acme.chief.open_tab("/")
     expect tab.texts(css(".heat")) == ["2.9", "3.3"]
     tab.click("Results of Spring")
@@ -242,7 +242,7 @@ test "the chief reads each team's figures, bars and reasons" with scenarios, tes
 test "nothing from outside a manager's branch reaches their browser" with scenarios, test_tabs {
   play(() => {
     acme = Acme()
-    tab = acme.tech_boss.open_tab("/results/{acme.surveyed()}")
+    tab = acme.tech_boss.open_tab("/results/{surveyed(acme.admin, spring, acme_ballots)}")
     expect tab.texts(role(:treeitem)) == ["Tech", "Lab", "Web"]
     expect tab.texts(css(".facts span")) == ["4 replies", "3 replies"]
     for name in ["Acme", "Sales"] {
@@ -276,19 +276,13 @@ test "what people tick is what's averaged" with scenarios, test_tabs {
 test "a figure is compared with the last one for the same statement" with scenarios, test_tabs {
   play(() => {
     acme = Acme()
-    close_now(acme.admin, opened(acme.admin, Plan { ..spring, title: "Older" }))
-    _ = acme.surveyed()
+    _ = surveyed(acme.admin, Plan { ..spring, title: "Older" }, [])
+    _ = surveyed(acme.admin, spring, acme_ballots)
     other = Question { id: 3, text: "I like the food." }
-    close_now(acme.admin, opened(acme.admin, Plan { title: "Unrelated", questions: [other] }))
-    id = opened(acme.admin, Plan {
-      ..spring,
-      title: "Fall",
-      questions: spring.questions.reversed(),
-    })
-
-    acme.reply_to(id)
-    close_now(acme.admin, id)
-    close_now(acme.admin, opened(acme.admin, Plan { ..spring, title: "Newer" }))
+    _ = surveyed(acme.admin, Plan { title: "Unrelated", questions: [other] }, [])
+    fall = Plan { ..spring, title: "Fall", questions: spring.questions.reversed() }
+    id = surveyed(acme.admin, fall, acme_ballots)
+    _ = surveyed(acme.admin, Plan { ..spring, title: "Newer" }, [])
 
     tab = acme.tech_boss.open_tab("/results/{id}")
     expect tab.texts(css(".facts span"))
@@ -300,7 +294,7 @@ test "the spreadsheet has the manager's branch, and withholds the same figures"
     with scenarios, test_tabs {
   play(() => {
     acme = Acme()
-    tab = acme.tech_boss.open_tab("/results/{acme.surveyed()}")
+    tab = acme.tech_boss.open_tab("/results/{surveyed(acme.admin, spring, acme_ballots)}")
     tab.click("Download CSV")
     expect tab.downloads()[0].text().lines()[1..] == [
       "Tech,I like my work.,3.8,4,",
@@ -320,7 +314,7 @@ test "the spreadsheet says that it's UTF-8, so that Excel keeps its accents"
   play(() => {
     acme = Acme()
     _ = acme.admin.send(Server.teams.rename(acme.team_ids["Tech"], Edit.of("Tech", "Zürich")))
-    tab = acme.tech_boss.open_tab("/results/{acme.surveyed()}")
+    tab = acme.tech_boss.open_tab("/results/{surveyed(acme.admin, spring, acme_ballots)}")
     tab.click("Download CSV")
     sheet = copy tab.downloads()[0].body
     expect sheet.starts_with("\u{feff}Team,") and sheet.contains("Zürich / Web,")
@@ -330,21 +324,13 @@ test "the spreadsheet says that it's UTF-8, so that Excel keeps its accents"
 // ## Everyone else
 // The numbered tests are the ticket's cases.
 
-// Acme has Sales and Tech, which has Lab, Ops and Web. Ann manages Acme, Bo Tech and Cy Web.
+// Each manager is a member of their own team, and Cy manages Web.
 fn six_teams() -> Acme {
-  admin = signed_in("admin")
-  var team_ids = Map<Text, Text>(), staff = Map<Text, TestClient>()
-  for (name, parent) in [
-    ("Acme", ""), ("Sales", "Acme"), ("Tech", "Acme"), ("Lab", "Tech"), ("Ops", "Tech"),
-    ("Web", "Tech"),
-  ] {
-    team_ids[name] = add_team(admin, team_ids.get(parent), name)
-  }
-
-  managers = [("ann", "Acme"), ("bo", "Tech"), ("cy", "Web")]
-  for (name, team) in managers { staff[name] = hired(name, team_ids[team]) }
-  acme = Acme { admin, chief: staff["ann"], tech_boss: staff["bo"], team_ids, staff }
-  for (name, team) in managers { acme.set_manager(team, name, true) }
+  acme = Acme(teams: [
+    ("Acme", "", ["chief"]), ("Sales", "Acme", []), ("Tech", "Acme", ["boss"]), ("Lab", "Tech", []),
+    ("Ops", "Tech", []), ("Web", "Tech", ["cy"]),
+  ])
+  acme.set_manager("Web", "cy", true)
   acme
 }
 
@@ -353,27 +339,21 @@ type Given = (Str, [Rating])
 
 // Hires enough people to give these ratings, and returns the survey's id once it has closed.
 // There's a list for each question, and anyone past the end of their team's ratings skips that one.
-fn Acme.rated(self, questions: [[Given]]) -> Text {
-  var sent = Map<(Text, Int), List<Rating?>>()
+fn hire_and_survey(acme: Acme, questions: [[Given]]) -> Text {
+  var ballots = Map<Text, List<Rating?>>()
   for question, teams in questions {
     for (team, ratings) in teams {
       for n, rating in ratings {
-        edit reply = sent.get_or_insert((Text(team), n), List.filled(questions.size, none))
-        reply[question] = rating
+        name: Text = if team == "Tech" and n == 0 { "boss" } else { "{team.lower_ascii()}{n}" }
+        if name != "boss" and not ballots.has(name) { _ = hired(name, acme.team_ids[team]) }
+        ballots.get_or_insert(name, List.filled(questions.size, none))[question] = rating
       }
     }
   }
 
-  people = sent.keys().map(((team, n)) => {
-    if team == "Tech" and n == 0 { return copy @tech_boss }
-    hired("{team.lower_ascii()}{n}", @team_ids[team])
-  })
-
   admin = signed_in("admin")  // Each hire signs in again, and only the last 20 sessions are kept.
-  id = opened(admin, Plan { ..spring, questions: spring.questions[..questions.size] })
-  for at, ratings in sent.values() { people[at].send(Server.replies.send(id, ratings)) }
-  close_now(admin, id)
-  id
+  plan = Plan { ..spring, questions: spring.questions[..questions.size] }
+  surveyed(admin, plan, ballots.map((name, ratings) => (copy name, copy ratings)))
 }
 
 fn compared(tab: BrowserTab) -> List<Text> { tab.texts(css("tbody tr:has(.heat)")) }
@@ -396,7 +376,7 @@ const rows_of_case_1: List<Text> = [
 test "1. everyone else follows each branch, and isn't a team" with scenarios, test_tabs {
   play(() => {
     acme = six_teams()
-    tab = acme.chief.open_tab("/results/{acme.rated([case_1])}")
+    tab = acme.chief.open_tab("/results/{hire_and_survey(acme, [case_1])}")
     expect compared(tab) == rows_of_case_1
     expect tab.texts(role(:treeitem)) == ["Acme", "Sales", "Tech", "Lab", "Ops", "Web"]
 
@@ -416,7 +396,7 @@ test "2. each manager has their own branch's rows, in the spreadsheet too"
     with scenarios, test_tabs {
   play(() => {
     acme = six_teams()
-    address = "/results/{acme.rated([case_1])}"
+    address = "/results/{hire_and_survey(acme, [case_1])}"
     expect downloaded(acme.chief.open_tab(address)) == [
       "Acme,3.1,10,",
       "Acme / Sales,3.3,3,",
@@ -447,7 +427,7 @@ test "3. each question is pooled by itself" with scenarios, test_tabs {
       ("Web", [4, 4, 5, 5, 5]),
       ("Sales", [3, 3, 4]),
     ]
-    id = acme.rated([both + [("Tech", [2])], both])
+    id = hire_and_survey(acme, [both + [("Tech", [2])], both])
     expect compared(acme.tech_boss.open_tab("/results/{id}")) == [
       "Tech 3.4 (13) 3.5 (12)",
       "Lab Shield 1.7 (3)",
@@ -461,7 +441,7 @@ test "3. each question is pooled by itself" with scenarios, test_tabs {
 test "4. the row above doesn't pool a reply again" with scenarios, test_tabs {
   play(() => {
     acme = six_teams()
-    id = acme.rated([tech_in_case_1 + [("Sales", [1, 1]), ("Acme", [4, 5, 5])]])
+    id = hire_and_survey(acme, [tech_in_case_1 + [("Sales", [1, 1]), ("Acme", [4, 5, 5])]])
     rows = compared(acme.chief.open_tab("/results/{id}"))
     expect rows[..2] == ["Acme 3.1 (12)", "Sales Too few"]
     expect rows[6..] == ["Everyone else in Tech 2.0 (4)", "Everyone else in Acme 3.2 (5)"]
@@ -474,7 +454,9 @@ test "5. the average comes from the ratings, and not from rounded figures"
     acme = six_teams()
     _ = hired("ops", acme.team_ids["Ops"])
     web = List.filled(39, Rating(4)) + [5, 5]
-    id = acme.rated([[("Tech", [1]), ("Lab", [2, 2]), ("Sales", [3, 3, 4]), ("Web", web)]])
+    id = hire_and_survey(acme, [
+      [("Tech", [1]), ("Lab", [2, 2]), ("Sales", [3, 3, 4]), ("Web", web)],
+    ])
     expect compared(acme.tech_boss.open_tab("/results/{id}")) == [
       "Tech 3.9 (44)",
       "Lab Too few",
@@ -493,7 +475,7 @@ const earlier_data = embed "../test/support/earlier_data/"
 fn with_new_password(name: Str) -> TestClient {
   since = checkpoint()
   anonymous().send(Server.reset.send_link("{name}@example.com"))
-  anonymous().send(Server.reset.set_password(mailed_code(name, since), "a-password"))
+  choose_password(mailed_code(name, since))
   signed_in(name)
 }
 
@@ -521,7 +503,7 @@ test "a shield's row is withheld from every manager, and pooled in the row above
     with scenarios, test_tabs {
   play(() => {
     acme = six_teams()
-    address = "/results/{acme.rated([tech_in_case_1 + [("Acme", [1])]])}"
+    address = "/results/{hire_and_survey(acme, [tech_in_case_1 + [("Acme", [1])]])}"
     techs = [
       "Tech Shield",
       "Lab Too few",
@@ -544,7 +526,7 @@ test "a branch's row comes before the next branch, and stays as it was when a te
     var acme = six_teams()
     acme.team_ids["Zoo"] = add_team(acme.admin, acme.team_ids["Acme"], "Zoo")
     _ = add_team(acme.admin, acme.team_ids["Zoo"], "Nobody asked")
-    id = acme.rated([tech_in_case_1 + [("Zoo", [5, 5, 5])]])
+    id = hire_and_survey(acme, [tech_in_case_1 + [("Zoo", [5, 5, 5])]])
     expect compared(acme.chief.open_tab("/results/{id}"))[4..] == [
       "Web 4.3 (3)",
       "Everyone else in Tech 2.0 (4)",
@@ -573,32 +555,32 @@ fn asking(title: Str, wordings: [Str]) -> Plan {
   Plan { ..spring, title, questions }
 }
 
-// Returns the administrator and Acme's three people, of whom the first manages it.
-fn one_team() -> (TestClient, List<TestClient>) {
+// Ann manages Acme, which is just her, Bo and Cy. Returns the administrator.
+fn one_team() -> TestClient {
   file = "{headings}Ann,ann@example.com,Acme,Acme\nBo,bo@example.com,Acme,\nCy,cy@example.com,Acme,"
-  (with_sheet(file, ["ann", "bo", "cy"]), ["ann", "bo", "cy"].map(signed_in))
+  with_sheet(file, ["ann", "bo", "cy"])
 }
 
-// Everyone gives this rating to a survey of one question. Returns its results' address.
-fn all_rate(admin: TestClient, staff: [TestClient], plan: Plan, rating: Rating) -> Text {
-  id = opened(admin, plan)
-  for person in staff { person.send(Server.replies.send(id, [rating])) }
-  close_now(admin, id)
-  wait(1s)
-  "/results/{id}"
+fn from_all_three(ratings: [Rating?]) -> List<Ballot> {
+  [("ann", ratings), ("bo", ratings), ("cy", ratings)]
+}
+
+// What Ann reads under the questions in a survey's results.
+fn facts(id: Str) -> List<Text> {
+  signed_in("ann").open_tab("/results/{id}").texts(css(".facts span"))
 }
 
 test "neither a space after a question nor its letter case loses the comparison with last time"
     with scenarios, test_tabs {
   play(() => {
-    (admin, staff) = one_team()
-    _ = all_rate(admin, staff, asking("Spring", ["I feel safe."]), 2)
+    admin = one_team()
+    _ = surveyed(admin, asking("Spring", ["I feel safe."]), from_all_three([2]))
     later = [
       ("Autumn", "I feel safe. "),
       ("Winter", "i feel SAFE."),
       ("Summer", "I feel safe at work."),
-    ].map(((title, statement)) => all_rate(admin, staff, asking(title, [statement]), 4))
-    expect later.map(address => staff[0].open_tab(address).texts(css(".facts span")).join("; "))
+    ].map(((title, statement)) => surveyed(admin, asking(title, [statement]), from_all_three([4])))
+    expect later.map(id => facts(id).join("; "))
       == ["3 replies; ▲ Up 2.0 since Spring", "3 replies; No change since Autumn", "3 replies"]
   })
 }
@@ -616,15 +598,15 @@ test "two surveys' questions are compared just when one survey would refuse them
   (first, second) = (spellings[each(0..spellings.size)], spellings[each(0..spellings.size)])
   is_same = first.1 == second.1
   play(() => {
-    (admin, staff) = one_team()
+    admin = one_team()
     both = admin.post_call(Server.surveys.add(asking("Both", [first.0, second.0])))
     expect both.contains("Two of the questions are the same.") == is_same
 
     // Passing over Spring, or finding it and not its question, would each show.
-    _ = all_rate(admin, staff, asking("Older", [second.0]), 1)
-    _ = all_rate(admin, staff, asking("Spring", [first.0]), 2)
-    tab = staff[0].open_tab(all_rate(admin, staff, asking("Autumn", [second.0]), 4))
-    expect tab.texts(css(".facts span"))
+    _ = surveyed(admin, asking("Older", [second.0]), from_all_three([1]))
+    _ = surveyed(admin, asking("Spring", [first.0]), from_all_three([2]))
+    autumn = surveyed(admin, asking("Autumn", [second.0]), from_all_three([4]))
+    expect facts(autumn)
       == ["3 replies", if is_same { "▲ Up 2.0 since Spring" } else { "▲ Up 3.0 since Older" }]
   })
 }
@@ -685,13 +667,12 @@ test "teams whose names begin alike can be told apart, on a phone too" with scen
     }
 
     admin = with_sheet(file, ["ann"] + people[..6].map(it => it[..]))
-    id = opened(admin, with_questions(questions))
-    for at, name in people[..6] {
+    ballots = List.filled_by(6, at => {
       rating: Rating = if at < 3 { 1 } else { 5 }
-      signed_in(name).send(Server.replies.send(id, List.filled(questions, some(rating))))
-    }
+      (copy people[at], List.filled(questions, some(rating)))
+    })
 
-    close_now(admin, id)
+    id = surveyed(admin, with_questions(questions), ballots)
     tab = signed_in("ann").open_tab("/results/{id}")
     for width in [390, 1280] {
       tab.resize(width, 1600)
@@ -721,8 +702,7 @@ fn numbered_name(number: Int) -> Text {
 fn results_of_teams(top: Str, paths: [Text], plan: Plan) -> BrowserTab {
   rows = List.filled_by(paths.size, at => "P,p{at}@example.com,{paths[at]},\n")
   admin = with_sheet("{headings}Ann,ann@example.com,,{top}\n{rows.join("")}", ["ann"])
-  id = opened(admin, plan)
-  close_now(admin, id)
+  id = surveyed(admin, plan, [])
   signed_in("ann").open_tab("/results/{id}")
 }
 

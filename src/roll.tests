@@ -1,15 +1,12 @@
 import test_tabs { BrowserTab, css }
-import server/scenarios { TestClient, anonymous, checkpoint, wait }
+import server/scenarios { checkpoint, wait }
 import ./helpers {
-  add_team, applying, close_now, figures_seen_by, headings, id_of, load, mailed_code, one_question,
-  opened, signed_in, teams_of, with_sheet,
+  accept_invitation, add_team, applying, close_now, figures_seen_by, headings, id_of, load,
+  one_question, opened, rate, teams_of, turnout, with_sheet,
 }
 import ./main { play, race }
 import ./people { Invitee }
-import ./replies
-import ./reset
 import ./surveys { Turnout }
-import ./tally { Rating }
 import ./teams
 
 test "a team that's newer than the survey counts toward the nearest older one" {
@@ -30,10 +27,6 @@ const di_and_ed = """
 
   """
 
-fn rate(name: Str, id: Str, rating: Rating) {
-  signed_in(name).send(Server.replies.send(id, [rating]))
-}
-
 // What an open survey's screen says about newcomers.
 fn notices(tab: BrowserTab) -> List<Text> {
   tab.texts(css("article:has(.turnout) p:not(.turnout)"))
@@ -47,13 +40,13 @@ test "someone whose address changes in a sheet isn't asked again, whether or not
   play(() => {
     admin = with_sheet(di_and_ed, ["ann", "di", "ed"])
     id = opened(admin, one_question)
-    if has_replied { rate("di", id, 1) }
-    rate("ed", id, 5)
+    if has_replied { rate("di", id, [1]) }
+    rate("ed", id, [5])
     _ = with_sheet(di_and_ed.replace("di@", "diana@"), ["diana"])
 
     since = checkpoint()
     admin.send(Server.surveys.ask_newcomers(id))
-    expect rate("diana", id, 1) fails e and e.kind is :not_found
+    expect rate("diana", id, [1]) fails e and e.kind is :not_found
     wait(1m)
     expect since.outgoing_calls("MAIL").is_empty()
     tab = admin.open_tab("/surveys/{id}")
@@ -62,8 +55,8 @@ test "someone whose address changes in a sheet isn't asked again, whether or not
     close_now(admin, id)
     expect figures_seen_by("ann", id) == [("Acme", :too_few), ("Web", :too_few)]
     next = opened(admin, one_question)
-    for name in ["diana", "ed"] { rate(name, next, 3) }
-    expect admin.send(Server.surveys.turnout(next)).asked == 2
+    for name in ["diana", "ed"] { rate(name, next, [3]) }
+    expect turnout(admin, next).asked == 2
   })
 }
 
@@ -72,8 +65,8 @@ test "a namesake who is invited by hand is held back too, and other newcomers ar
   play(() => {
     admin = with_sheet(di_and_ed, ["ann", "di", "ed"])
     (id, since) = (opened(admin, one_question), checkpoint())
-    rate("di", id, 1)
-    rate("ed", id, 5)
+    rate("di", id, [1])
+    rate("ed", id, [5])
     admin.send(Server.people.set_disabled(id_of(admin, "di"), true))
     [acme, web] = admin.send(Server.teams.list()).map(team => copy team.unit.id) else never
     for (name, box, team) in [
@@ -81,15 +74,15 @@ test "a namesake who is invited by hand is held back too, and other newcomers ar
       ("Flo", "flo", web),
     ] {
       admin.send(Server.people.invite([Invitee { name, email: "{box}@example.com" }], team))
-      anonymous().send(Server.reset.set_password(mailed_code(box, since), "a-password"))
+      accept_invitation(box, since)
     }
 
     tab = admin.open_tab("/surveys/{id}")
     expect notices(tab) == ["1 person joined the chart after this opened.", one_is_held_back]
     tab.click("Ask them too")
     expect notices(tab) == [one_is_held_back] and tab.is_visible("2 of 3 asked")
-    expect rate("diana", id, 1) fails e and e.kind is :not_found
-    rate("flo", id, 4)
+    expect rate("diana", id, [1]) fails e and e.kind is :not_found
+    rate("flo", id, [4])
     close_now(admin, id)
     expect figures_seen_by("ann", id) == [("Acme", :published(3.3, 3)), ("Web", :published(3.3, 3))]
   })
@@ -107,8 +100,8 @@ test "neither a withdrawn invitation nor a namesake who is still in a team holds
     tab = admin.open_tab("/surveys/{id}")
     expect notices(tab) == ["2 people joined the chart after this opened."]
     tab.click("Ask them too")
-    for name in ["gus", "edward"] { rate(name, id, 3) }
-    expect admin.send(Server.surveys.turnout(id)).asked == 3
+    for name in ["gus", "edward"] { rate(name, id, [3]) }
+    expect turnout(admin, id).asked == 3
   })
 }
 
@@ -122,8 +115,7 @@ test "asking newcomers just as a sheet changes an address doesn't ask its owner 
       admin.new_call(Server.surveys.ask_newcomers(id)),
     ])
     expect sent.all(reply => reply.status() == 200)
-    expect admin.send(Server.surveys.turnout(id))
-      == Turnout { asked: 2, replied: 0, newcomers: 0, held_back: 1 }
+    expect turnout(admin, id) == Turnout { asked: 2, replied: 0, newcomers: 0, held_back: 1 }
   })
 }
 
@@ -138,13 +130,9 @@ test "a namesake is held back only from a survey that asked the other, while the
 
     namesakes = "ZOË ÜNAL,z1@example.com,Acme,\nzoe\u{308} ünal,z2@example.com,Acme,"
     _ = load(admin, zoe.replace("zoe@example.com,Acme / Web", "zoe@example.com,") + namesakes)
-    expect unasked(admin, with_her) == (0, 2) and unasked(admin, without_her) == (2, 0)
+    expect turnout(admin, with_her) is Turnout { newcomers: 0, held_back: 2, .. }
+    expect turnout(admin, without_her) is Turnout { newcomers: 2, held_back: 0, .. }
     _ = load(admin, zoe + namesakes)
-    expect unasked(admin, with_her) == (2, 0)
+    expect turnout(admin, with_her) is Turnout { newcomers: 2, held_back: 0, .. }
   })
-}
-
-fn unasked(admin: TestClient, id: Str) -> (Int, Int) {
-  found = admin.send(Server.surveys.turnout(id))
-  (found.newcomers, found.held_back)
 }
