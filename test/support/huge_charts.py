@@ -1,5 +1,5 @@
 """Surveys charts that are large enough to strain a request's memory."""
-from server import call, sign_in, with_new_server
+from server import call, open_survey, sign_in, with_new_server
 
 
 def add_team(admin, parent, number):
@@ -16,13 +16,6 @@ def add_chain(admin, levels):
     for number in range(1, levels):
         team = add_team(admin, team, number)
     return team
-
-
-def open_survey(admin):
-    questions = [{"id": n, "text": f"Statement {n}"} for n in range(20)]
-    survey = call(admin, "surveys/add", plan={"title": "Huge", "questions": questions})
-    call(admin, "surveys/open", seen=call(admin, "surveys/one", id=survey))
-    return survey
 
 
 def deep_chart_is_refused_or_closes(_log_path):

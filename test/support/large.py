@@ -3,9 +3,9 @@ import random, re, time
 from collections import Counter
 from concurrent.futures import ThreadPoolExecutor
 
-from server import PASSWORD, call, sign_in, wait_for, with_new_server
+from server import PASSWORD, QUESTIONS, call, open_survey, sign_in, wait_for, with_new_server
 
-PEOPLE, TEAMS, QUESTIONS, MINIMUM = 1000, 200, 20, 5
+PEOPLE, TEAMS, MINIMUM = 1000, 200, 5
 rng = random.Random(1)
 
 
@@ -26,13 +26,6 @@ def mailed_codes(log_path):
     with open(log_path) as log:
         codes = set(re.findall(r"/reset#([\w.-]+)", log.read()))
     return codes if len(codes) == PEOPLE else None
-
-
-def open_survey(admin):
-    questions = [{"id": n, "text": f"Statement {n}"} for n in range(QUESTIONS)]
-    survey = call(admin, "surveys/add", plan={"title": "Large", "minimum": MINIMUM, "questions": questions})
-    call(admin, "surveys/open", seen=call(admin, "surveys/one", id=survey))
-    return survey
 
 
 def check_figure(figure, ratings):
@@ -68,7 +61,7 @@ def run_survey(log_path):
     placed = build_chart(admin)
     ratings = [[rng.choice([None, 1, 2, 3, 3, 4, 4, 5]) for _ in range(QUESTIONS)] for _ in placed]
     codes = wait_for("the invitations", lambda: mailed_codes(log_path))
-    survey = open_survey(admin)
+    survey = open_survey(admin, MINIMUM)
     with ThreadPoolExecutor(4) as pool:
         list(pool.map(lambda code: call("", "reset/set_password", code=code, password=PASSWORD), codes))
         list(pool.map(lambda n: call(sign_in(f"p{n}"), "replies/send", id=survey, ratings=ratings[n]), range(PEOPLE)))

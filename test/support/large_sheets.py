@@ -1,7 +1,7 @@
 """Loads the largest sheets, in the shapes that are likeliest to be slow. A second argument pads each name."""
 import sys, time
 
-from server import call, sign_in, with_new_server
+from server import add_draft, call, open_survey, sign_in, with_new_server
 
 PEOPLE = TEAMS = 10_000
 LEVELS = 30
@@ -51,13 +51,13 @@ def load_sheets(_log_path):
     load(admin, "its managers leave it", [(n, top if n == 0 else "", [top]) for n in range(PEOPLE)], moved=PEOPLE - 1)
     load(admin, "its managers rejoin it", own_teams([top] * PEOPLE), moved=PEOPLE - 1)
 
-    questions = [{"id": n, "text": f"Statement {n}"} for n in range(20)]
-    surveys = [call(admin, "surveys/add", plan={"title": "Large", "questions": questions}) for _ in range(50)]
-    call(admin, "surveys/open", seen=call(admin, "surveys/one", id=surveys[0]))
+    survey = open_survey(admin)
+    for _ in range(49):  # Withdrawing an invitation looks at every survey.
+        add_draft(admin)
     load(admin, "everyone is replaced", own_teams([top] * PEOPLE, first=PEOPLE),
          withdrawn=PEOPLE, invited=PEOPLE, removed_managers=PEOPLE, added_managers=PEOPLE)
-    assert call(admin, "surveys/turnout", id=surveys[0]) == {"asked": 0, "replied": 0, "newcomers": PEOPLE, "held_back": 0}
-    hold_back_everyone(admin, surveys[0])
+    assert call(admin, "surveys/turnout", id=survey) == {"asked": 0, "replied": 0, "newcomers": PEOPLE, "held_back": 0}
+    hold_back_everyone(admin, survey)
 
 
 def hold_back_everyone(admin, survey):

@@ -3,6 +3,7 @@ import json, os, socket, subprocess, sys, tempfile, time
 from http.client import HTTPConnection
 
 PASSWORD = "a-long-password"
+QUESTIONS = 20
 
 with socket.socket() as probe:
     probe.bind(("127.0.0.1", 0))
@@ -26,6 +27,18 @@ def call(cookie, route, **args):
 def sign_in(name):
     reply, _ = post("", "account/sign_in", {"email": f"{name}@example.com", "password": PASSWORD})
     return reply.getheader("set-cookie").split(";")[0]
+
+
+def add_draft(admin, minimum=5):
+    """Returns the id of a new draft, which has the most questions that a survey can."""
+    questions = [{"id": n, "text": f"Statement {n}"} for n in range(QUESTIONS)]
+    return call(admin, "surveys/add", plan={"title": "Large", "minimum": minimum, "questions": questions})
+
+
+def open_survey(admin, minimum=5):
+    survey = add_draft(admin, minimum)
+    call(admin, "surveys/open", seen=call(admin, "surveys/one", id=survey))
+    return survey
 
 
 def wait_for(what, attempt):
