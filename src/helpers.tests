@@ -4,7 +4,7 @@
 // `Server.FILE.NAME(…)` makes the call that the page would. A client's `send` sends it and returns
 // the result, or fails as it would on the page. `post_call` returns the whole reply.
 import calls { ExportCall, Seen }
-import test_tabs { BrowserTab }
+import test_tabs { BrowserTab, css }
 import server/scenarios {
   Call, Checkpoint, TestClient, anonymous, as_user, becomes_true, checkpoint, last_as_reply, wait,
 }
@@ -117,6 +117,11 @@ pub const spring = Plan {
 
 pub const one_question = Plan { ..spring, questions: [Question { id: 1, text: "I like my work." }] }
 
+pub fn asking(title: Str, wordings: [Str]) -> Plan {
+  questions = List.filled_by(wordings.size, id => Question { id, text: wordings[id] })
+  Plan { ..spring, title, questions }
+}
+
 // Returns the id of a survey that has just been opened.
 pub fn opened(admin: TestClient, plan: Plan, deadline: Moment? = none) -> Text {
   id = admin.send(Server.surveys.add(plan))
@@ -152,6 +157,9 @@ pub fn turnout(admin: TestClient, id: Str) -> Turnout { admin.send(Server.survey
 pub fn figures_seen_by(name: Str, id: Str) -> List<(Text, Figure)> {
   signed_in(name).send(Server.results.one(id)).teams.map(it => (copy it.name, it.figures[0]))
 }
+
+// The rows of "Compare teams".
+pub fn table_rows(tab: BrowserTab) -> List<Text> { tab.texts(css("tbody tr:has(.heat)")) }
 
 // ## A small company, built by hand
 
