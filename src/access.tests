@@ -4,9 +4,9 @@ import server/request_search
 import server/scenarios { Reply, TestClient, anonymous, checkpoint, wait }
 import server/two_worlds
 import ./helpers {
-  Acme, acme_ballots, close_now, headings, hired, id_of, invitation, invited, joined, load,
-  mailed_code, opened, sheet_a, signed_in, spring, surveyed, turnout, with_di_in_sales,
-  with_sheet_a, without_ed_and_gus,
+  Acme, acme_ballots, acme_sheet, close_now, headings, hired, id_of, invitation, invited, joined,
+  load, mailed_code, opened, signed_in, spring, surveyed, turnout, with_acme_sheet,
+  with_di_in_sales, without_ed_and_gus,
 }
 import ./main { play }
 import ./people
@@ -173,7 +173,7 @@ test "an administrator who manages everyone can't tell who replied, or what they
 test "loading a sheet doesn't show who replied" with scenarios {
   set_time_limit(5m)
   two_worlds.run(play, worlds => {
-    admin = with_sheet_a(accepting: 6)
+    admin = with_acme_sheet(still_invited: ["gus"])
     (id, di, ed) = (opened(admin, spring), signed_in("di"), signed_in("ed"))
     _ = worlds.secretly_either(
       owner: di,
@@ -192,7 +192,7 @@ test "loading a sheet doesn't show who replied" with scenarios {
 test "holding someone back doesn't show who replied" with scenarios {
   set_time_limit(5m)
   two_worlds.run(play, worlds => {
-    admin = with_sheet_a(accepting: 6)
+    admin = with_acme_sheet(still_invited: ["gus"])
     (id, di, ed) = (opened(admin, spring), signed_in("di"), signed_in("ed"))
     _ = worlds.secretly_either(
       owner: ed,
@@ -201,7 +201,7 @@ test "holding someone back doesn't show who replied" with scenarios {
       () => post_rating(ed, id, 5),
     )
 
-    _ = load(admin, sheet_a.replace("di@", "diana@"))
+    _ = load(admin, acme_sheet.replace("di@", "diana@"))
     admin.send(Server.surveys.ask_newcomers(id))
     expect turnout(admin, id).held_back == 1
     admin.send(Server.people.withdraw(id_of(admin, "gus")))

@@ -1,8 +1,8 @@
 import random
 import server/scenarios { TestClient, checkpoint, wait }
 import ./helpers {
-  change_lines, choose_password, code_mailed_to, employee, empty_organization, headings, invitation,
-  load, sheet_a, signed_in, teams_of,
+  acme_sheet, change_lines, choose_password, code_mailed_to, employee, empty_organization, headings,
+  invitation, load, signed_in, teams_of,
 }
 import ./loading
 import ./main { play }
@@ -15,7 +15,7 @@ fn changes_by(file: Str, today: Organization) -> Changes {
 }
 
 test "a first sheet invites everyone, adds each team and appoints its managers" {
-  found = changes_by(sheet_a, empty_organization)
+  found = changes_by(acme_sheet, empty_organization)
   expect (found.invited.size, found.added_teams.size, found.added_managers.size) == (7, 5, 5)
   expect change_lines(found).size == 17
     and change_lines(found).has("invite Ed to Acme / Tech / Web")
@@ -91,8 +91,8 @@ test "a renamed team starts afresh, and so does one whose name is in doubt" {
 }
 
 // ## A plain model
-// This loads generated sheets into the server, one after another. It's written from the ticket's
-// words, and only looks at the People and Chart screens' lists before and after each.
+// This loads generated sheets into the server, one after another. It's written from NOTES.md's
+// rules, and only looks at the People and Chart screens' lists before and after each.
 
 type ByHand = accept | disable | promote
 

@@ -215,8 +215,8 @@ pub const acme_ballots: List<Ballot> = [
 
 pub const headings = "Name,Email,Team,Manages\n"
 
-// The ticket's sheet A.
-pub const sheet_a = """
+// This has a path in other letters, a quoted name, a slash in a name and a manager of two teams.
+pub const acme_sheet = """
   Name,Email,Team,Manages
   Ann,ann@example.com,Acme,Acme
   Bo,bo@example.com,Acme / Tech,Acme / Tech
@@ -228,15 +228,17 @@ pub const sheet_a = """
 
   """
 
-pub const everyone_in_a: [Str] = ["ann", "bo", "cy", "di", "ed", "flo", "gus"]
+pub const on_acme_sheet: [Str] = ["ann", "bo", "cy", "di", "ed", "flo", "gus"]
 
+// Gus's team goes with him, and Hal joins.
 pub fn without_ed_and_gus() -> Text {
-  kept = sheet_a.lines().filter(line => not line.starts_with("Ed") and not line.starts_with("Gus"))
+  kept =
+    acme_sheet.lines().filter(line => not line.starts_with("Ed") and not line.starts_with("Gus"))
   kept.join("\n").replace("; Acme / Sales / UI/UX", "") + "\nHal,hal@example.com,Acme / Tech / Web,"
 }
 
 pub fn with_di_in_sales() -> Text {
-  sheet_a.replace("di@example.com,Acme / Tech / Web", "di@example.com,Acme / Sales")
+  acme_sheet.replace("di@example.com,Acme / Tech / Web", "di@example.com,Acme / Sales")
 }
 
 pub const empty_organization = Organization { people: [], teams: Map() }
@@ -297,6 +299,7 @@ pub fn with_sheet(file: Str, accepting: [Str]) -> TestClient {
   admin
 }
 
-pub fn with_sheet_a(accepting: Size = 7) -> TestClient {
-  with_sheet(sheet_a, everyone_in_a[..accepting])
+// Everyone on the sheet accepts their invitation, apart from `still_invited`.
+pub fn with_acme_sheet(still_invited: [Str] = []) -> TestClient {
+  with_sheet(acme_sheet, on_acme_sheet.filter(name => not still_invited.has(name)))
 }

@@ -1,11 +1,11 @@
-// The numbered tests are the ticket's cases.
+// Previewing and applying a sheet, through the server and the page.
 import test_tabs { BrowserTab, css, role }
 import server/scenarios { TestClient, checkpoint, kill, start, wait }
 import ./account
 import ./helpers {
-  Ballot, applying, chart_lines, choose_password, everyone_in_a, figures_seen_by, headings, id_of,
-  invitation, invited, load, mailed_code, one_question, opened, previewed_by, sheet_a, signed_in,
-  surveyed, turnout, with_di_in_sales, with_sheet, with_sheet_a, without_ed_and_gus,
+  Ballot, acme_sheet, applying, chart_lines, choose_password, figures_seen_by, headings, id_of,
+  invitation, invited, load, mailed_code, on_acme_sheet, one_question, opened, previewed_by,
+  signed_in, surveyed, turnout, with_acme_sheet, with_di_in_sales, with_sheet, without_ed_and_gus,
 }
 import ./main { play, race }
 import ./replies
@@ -14,17 +14,27 @@ import ./results
 import ./surveys { Turnout }
 import ./tally { Rating }
 
-test "1 and 2. a first sheet sets up everything, and saving it another way changes nothing"
-    with scenarios {
+// This follows `acme_sheet`, with Gus still invited and Di disabled.
+const every_kind_of_change = """
+  Name,Email,Team,Manages
+  Ann Lee,ann@example.com,Acme,Acme
+  Bo,bo@example.com,,
+  Cy,cy@example.com,Acme / Sales / Web,Acme / Sales / Web
+  Di,di@example.com,Acme / Tech / Lab,Acme / Tech
+  "Fox, Flo",flo@example.com,Acme / Sales,Acme / Sales
+  Hal,hal@example.com,Acme / Sales / Web,
+  """
+
+test "a first sheet sets up everything, and saving it another way changes nothing" with scenarios {
   play(() => {
     (admin, since) = (signed_in("admin"), checkpoint())
-    (lines, _) = previewed_by(admin, sheet_a)
+    (lines, _) = previewed_by(admin, acme_sheet)
     wait(1m)
     expect chart_lines(admin).is_empty() and since.outgoing_calls("MAIL").is_empty()
 
-    expect load(admin, sheet_a) == lines
+    expect load(admin, acme_sheet) == lines
     wait(1m)
-    for name in everyone_in_a {
+    for name in on_acme_sheet {
       expect since.outgoing_calls("MAIL {name}@example.com").size == 1
     }
 
@@ -51,11 +61,11 @@ test "1 and 2. a first sheet sets up everything, and saving it another way chang
 const webs_ballots: List<Ballot> = [("cy", [2]), ("di", [3]), ("ed", [5])]
 const webs_figure = Figure.published(3.3, 3)
 
-test "3. a team that moves keeps its past results, and leaves its old managers'" with scenarios {
+test "a team that moves keeps its past results, and leaves its old managers'" with scenarios {
   play(() => {
-    admin = with_sheet_a()
+    admin = with_acme_sheet()
     id = surveyed(admin, one_question, webs_ballots)
-    moved = sheet_a.replace("Tech / Web", "Sales / Web").replace("tech / web", "Sales / Web")
+    moved = acme_sheet.replace("Tech / Web", "Sales / Web").replace("tech / web", "Sales / Web")
     expect load(admin, moved) == ["drag Acme / Tech / Web to Acme / Sales / Web"]
     expect figures_seen_by("cy", id) == [("Web", webs_figure)]
     expect figures_seen_by("bo", id) == [("Tech", webs_figure)]
@@ -69,11 +79,11 @@ test "3. a team that moves keeps its past results, and leaves its old managers'"
   })
 }
 
-test "4. a renamed team starts afresh" with scenarios {
+test "a renamed team starts afresh" with scenarios {
   play(() => {
-    admin = with_sheet_a()
+    admin = with_acme_sheet()
     id = surveyed(admin, one_question, webs_ballots)
-    expect load(admin, sheet_a.replace("Web", "Online").replace("web", "Online")) == [
+    expect load(admin, acme_sheet.replace("Web", "Online").replace("web", "Online")) == [
       "Cy stops managing Acme / Tech / Web", "delete Acme / Tech / Web",
       "move Cy to Acme / Tech / Online", "move Di to Acme / Tech / Online",
       "move Ed to Acme / Tech / Online", "add Acme / Tech / Online",
@@ -84,9 +94,9 @@ test "4. a renamed team starts afresh" with scenarios {
   })
 }
 
-test "5. an open survey loses only a withdrawn invitation, and asks nobody new" with scenarios {
+test "an open survey loses only a withdrawn invitation, and asks nobody new" with scenarios {
   play(() => {
-    admin = with_sheet_a(accepting: 6)
+    admin = with_acme_sheet(still_invited: ["gus"])
     (id, ed) = (opened(admin, one_question), signed_in("ed"))
     before_reply = admin.send(Server.loading.preview(without_ed_and_gus()))
     ed.send(Server.replies.send(id, [4]))
@@ -109,7 +119,7 @@ test "5. an open survey loses only a withdrawn invitation, and asks nobody new" 
     admin.send(Server.surveys.ask_newcomers(id))
     expect turnout(admin, id) is Turnout { replied: 1, asked: 7, .. }
 
-    lines = load(admin, sheet_a)
+    lines = load(admin, acme_sheet)
     expect lines.has("enable Ed") and lines.has("move Ed to Acme / Tech / Web")
     expect signed_in("ed").send(Server.replies.send(id, [1])) fails e
       and e.message == "You've already replied to this survey."
@@ -126,18 +136,18 @@ fn faulty_rows(admin: TestClient, file: Str) -> List<Int> {
   faults.map(fault => fault.row)
 }
 
-test "6. an unlisted administrator only leaves the chart, and a manager can't load a sheet"
+test "an unlisted administrator only leaves the chart, and a manager can't load a sheet"
     with scenarios {
   play(() => {
-    admin = with_sheet_a()
+    admin = with_acme_sheet()
     ((ivy, ivy_id), sales) = (invited("ivy", :admin), team_id(admin, "Sales"))
     admin.send(Server.teams.place([ivy_id], sales))
     admin.send(Server.teams.set_manager(sales, ivy_id, true))
-    expect load(admin, sheet_a) == ["ivy stops managing Acme / Sales", "move ivy to no team"]
+    expect load(admin, acme_sheet) == ["ivy stops managing Acme / Sales", "move ivy to no team"]
     for session in [ivy, signed_in("ivy")] { expect session.send(Server.account.is_admin()) }
 
     // A sheet that was sound when it was previewed is checked again as it's applied.
-    with_ivy = "{sheet_a}Ivy,ivy@example.com,Acme,"
+    with_ivy = "{acme_sheet}Ivy,ivy@example.com,Acme,"
     (_, fingerprint) = previewed_by(admin, with_ivy)
     ann = signed_in("ann")
     expect ann.send(Server.loading.preview(with_ivy)) fails e and e.kind is :forbidden
@@ -153,31 +163,31 @@ fn faulty_sheet() -> Text {
     "Nan,ANN@example.com,Acme,", "", "Hal,hal@example.com,Globex / Ops,",
     "Ivy,ivy@example.com,Acme,Acme / Tehc", "{"J".repeat(101)},jo@example.com,Acme,",
   ]
-  sheet_a + more.join("\n")
+  acme_sheet + more.join("\n")
 }
 
-test "7. a faulty sheet is refused whole" with scenarios {
+test "a faulty sheet is refused whole" with scenarios {
   play(() => {
-    admin = with_sheet_a()
+    admin = with_acme_sheet()
     (since, before) = (checkpoint(), admin.send(Server.people.list()))
     expect faulty_rows(admin, faulty_sheet()) == [9, 11, 12, 13]
     expect admin.send(Server.loading.preview(headings))
       == :bad_file("The sheet places nobody in a team.")
 
-    (_, fingerprint) = previewed_by(admin, sheet_a)
+    (_, fingerprint) = previewed_by(admin, acme_sheet)
     for file in [faulty_sheet(), Text(headings)] {
       expect admin.send(Server.loading.apply(file, fingerprint)) fails e and e.kind is :invalid
     }
 
     wait(1m)
     expect admin.send(Server.people.list()) == before and since.outgoing_calls("MAIL").is_empty()
-    expect previewed_by(admin, sheet_a).0.is_empty()
+    expect previewed_by(admin, acme_sheet).0.is_empty()
   })
 }
 
-test "8. a preview that's out of date can't be applied" with scenarios {
+test "a preview that's out of date can't be applied" with scenarios {
   play(() => {
-    admin = with_sheet_a()
+    admin = with_acme_sheet()
     (lines, fingerprint) = previewed_by(admin, with_di_in_sales())
     expect lines == ["move Di to Acme / Sales"]
 
@@ -198,7 +208,7 @@ test "8. a preview that's out of date can't be applied" with scenarios {
 test "an invitation is withdrawn even if it's disabled, but never an administrator's"
     with scenarios {
   play(() => {
-    (admin, since) = (with_sheet_a(accepting: 6), checkpoint())
+    (admin, since) = (with_acme_sheet(still_invited: ["gus"]), checkpoint())
     admin.send(invitation("Ivy", "ivy@example.com", is_admin: true))
     code = mailed_code("ivy", since)
     admin.send(Server.people.set_disabled(id_of(admin, "gus"), true))
@@ -214,7 +224,7 @@ test "a server that can't send mail applies only a sheet that invites nobody" wi
   ]
   scenarios.run(main.main, settings: settings, () => {
     admin = signed_in("admin")
-    expect load(admin, sheet_a) fails e and e.message == "This site can't send email yet."
+    expect load(admin, acme_sheet) fails e and e.message == "This site can't send email yet."
     expect chart_lines(admin).is_empty()
     expect load(admin, "{headings}Ada,admin@example.com,Acme,").has("rename Admin to Ada")
   })
@@ -293,7 +303,7 @@ test "of two administrators who apply a sheet at once, one does" with scenarios 
   play(() => {
     admins = [signed_in("admin"), invited("ivy", :admin).0]
     since = checkpoint()
-    statuses = race(admins.map(admin => applying(admin, sheet_a))).map(reply => reply.status())
+    statuses = race(admins.map(admin => applying(admin, acme_sheet))).map(reply => reply.status())
     expect statuses.sorted() == [200, 400]
     wait(1m)
     expect since.outgoing_calls("MAIL").size == 7 and chart_lines(admins[0]).size == 5
@@ -303,7 +313,7 @@ test "of two administrators who apply a sheet at once, one does" with scenarios 
 test "a leaver who is made an administrator as a sheet is applied isn't disabled as one"
     with scenarios {
   play(() => {
-    (admin, (ivy, _)) = (with_sheet_a(), invited("ivy", :admin))
+    (admin, (ivy, _)) = (with_acme_sheet(), invited("ivy", :admin))
     promoting = ivy.new_call(Server.people.set_role(id_of(ivy, "ed"), :admin))
     (applied, ed_id) =
       (race([applying(admin, without_ed_and_gus()), promoting])[0], id_of(admin, "ed"))
@@ -314,7 +324,7 @@ test "a leaver who is made an administrator as a sheet is applied isn't disabled
 
 test "a leaver's reply is counted just if it was accepted before the sheet" with scenarios {
   play(() => {
-    admin = with_sheet_a()
+    admin = with_acme_sheet()
     id = opened(admin, one_question)
     replying = signed_in("ed").new_call(Server.replies.send(id, [4]))
     sent = race([applying(admin, without_ed_and_gus()), replying])
@@ -326,7 +336,7 @@ test "a leaver's reply is counted just if it was accepted before the sheet" with
 
 test "a crash leaves all of a sheet's changes or none" with scenarios {
   play(() => {
-    admin = with_sheet_a(accepting: 6)
+    admin = with_acme_sheet(still_invited: ["gus"])
     (lines, call) =
       (previewed_by(admin, every_kind_of_change).0, applying(admin, every_kind_of_change))
     reply = simulate(() => call.send())
@@ -348,7 +358,7 @@ test "the first steps lead to a sheet, which is previewed and applied" with scen
   play(() => {
     tab = signed_in("admin").open_tab("/")
     tab.click("load an HR sheet")
-    choose(tab, sheet_a)
+    choose(tab, acme_sheet)
     expect tab.texts(css(".stats dt")) == ["People invited", "Teams added", "Managers appointed"]
     expect tab.texts(css(".stats dd")) == ["7", "5", "5"]
     tab.click("Apply 17 changes")
@@ -356,27 +366,16 @@ test "the first steps lead to a sheet, which is previewed and applied" with scen
       == ["Acme 7 people", "Sales 2 people", "UI/UX 1 person", "Tech 4 people", "Web 3 people"]
 
     tab.click("Load an HR sheet")
-    choose(tab, sheet_a)
+    choose(tab, acme_sheet)
     expect tab.is_visible("There are no changes. The app already matches this sheet.")
     expect tab.count(css("button.primary")) == 0
   })
 }
 
-// With `with_sheet_a(accepting: 6)` and Di disabled, this makes every kind of change.
-const every_kind_of_change = """
-  Name,Email,Team,Manages
-  Ann Lee,ann@example.com,Acme,Acme
-  Bo,bo@example.com,,
-  Cy,cy@example.com,Acme / Sales / Web,Acme / Sales / Web
-  Di,di@example.com,Acme / Tech / Lab,Acme / Tech
-  "Fox, Flo",flo@example.com,Acme / Sales,Acme / Sales
-  Hal,hal@example.com,Acme / Sales / Web,
-  """
-
 test "a preview counts and names each kind of change, with losses of access first"
     with scenarios, test_tabs {
   play(() => {
-    admin = with_sheet_a(accepting: 6)
+    admin = with_acme_sheet(still_invited: ["gus"])
     admin.send(Server.people.set_disabled(id_of(admin, "di"), true))
     tab = admin.open_tab("/chart/sheet")
     choose(tab, every_kind_of_change)
@@ -405,7 +404,7 @@ test "a preview counts and names each kind of change, with losses of access firs
 
 test "a preview of thousands comes in pages, and can be searched" with scenarios, test_tabs {
   play(() => {
-    tab = with_sheet_a().open_tab("/chart/sheet")
+    tab = with_acme_sheet().open_tab("/chart/sheet")
     choose(
       tab,
       without_ed_and_gus() + List.filled_by(2_000, n => "\nP,p{n}@example.com,,").join(""),
@@ -420,7 +419,7 @@ test "a preview of thousands comes in pages, and can be searched" with scenarios
 test "a refusal lists the faulty rows, or says what's wrong with the file"
     with scenarios, test_tabs {
   play(() => {
-    tab = with_sheet_a().open_tab("/chart/sheet")
+    tab = with_acme_sheet().open_tab("/chart/sheet")
     choose(tab, faulty_sheet())
     expect tab.texts(css("tbody tr")) == [
       "9 Email: ANN@example.com is already on row 2.",
@@ -432,7 +431,7 @@ test "a refusal lists the faulty rows, or says what's wrong with the file"
 
     choose(tab, headings)
     expect tab.is_visible("The sheet places nobody in a team.")
-    choose(tab, concat([sheet_a, "Zo", [u8(0xeb)], ",zoe@example.com,Acme,"]))
+    choose(tab, concat([acme_sheet, "Zo", [u8(0xeb)], ",zoe@example.com,Acme,"]))
     expect tab.is_visible("The file can't be read. Save it as CSV in UTF-8.")
     expect signed_in("ann").open_tab("/chart/sheet").count(css(".drop-zone")) == 0
   })
@@ -440,7 +439,7 @@ test "a refusal lists the faulty rows, or says what's wrong with the file"
 
 test "a preview that has gone out of date is replaced when it's applied" with scenarios, test_tabs {
   play(() => {
-    (admin, (ivy, _)) = (with_sheet_a(), invited("ivy", :admin))
+    (admin, (ivy, _)) = (with_acme_sheet(), invited("ivy", :admin))
     tab = admin.open_tab("/chart/sheet")
     choose(tab, with_di_in_sales())
     ivy.send(Server.teams.place([id_of(ivy, "ed")], team_id(ivy, "Sales")))

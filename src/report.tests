@@ -2,6 +2,8 @@ import ./audit
 import ./chart { TeamName }
 import ./helpers { teams_of }
 
+// audit.tests spoils the reports that the `pub` helpers here make.
+
 // The outline is Acme, Legal, Sales, Tech, Apps, Web.
 pub fn acme() -> List<Unit> {
   chart.outline(teams_of([
@@ -145,8 +147,8 @@ test "the row of a team with too few replies doesn't show whether it had any" {
   expect pooled_in(report_on([("Web", replies, replies)])) == [:figure(:too_few), :figure(:too_few)]
 }
 
-// A plain model, from the ticket's words. It has a row for each reply, and each published figure is
-// the set of those that it covers.
+// A plain model, from the rules in NOTES.md. It has a row for each reply, and each published figure
+// is the set of those that it covers.
 data Rated { unit: Unit, rating: Int }
 data Shown { team: Unit, covers: List<Int> }
 

@@ -1,5 +1,5 @@
 import server/account
-import ./helpers { employee, empty_organization, headings, sheet_a, teams_of }
+import ./helpers { acme_sheet, employee, empty_organization, headings, teams_of }
 
 fn faults_in(file: Str, today: Organization = empty_organization) -> List<Text> {
   _ = from_rows(sheet.rows(file), today) catch FaultyRows(refusal) {
@@ -10,7 +10,7 @@ fn faults_in(file: Str, today: Organization = empty_organization) -> List<Text> 
 }
 
 test "the teams are those on the paths, each with its first spelling" {
-  found = from_rows(sheet.rows(sheet_a), empty_organization)
+  found = from_rows(sheet.rows(acme_sheet), empty_organization)
   expect found.teams.map(team => "{team.name} {team.parent else -1}")
     == ["Acme -1", "Tech 0", "Web 1", "Sales 0", "UI/UX 3"]
   expect found.people.map(person => person.team else -1) == [0, 1, 2, 2, 2, 3, 4]
@@ -28,7 +28,7 @@ test "every faulty row is listed, with each of its reasons" {
     ",,Acme / / Web,",
     "Lu,lu@example,,Globex",
   ]
-  expect faults_in(sheet_a + more.join("\n")) == [
+  expect faults_in(acme_sheet + more.join("\n")) == [
     "9. Email: ANN@example.com is already on row 2.",
     "11. Team: “Globex / Ops” doesn't start at the top team, Acme.",
     "12. Manages: “Acme / Tehc” is on nobody's Team path.",
@@ -65,7 +65,7 @@ test "a disabled administrator can't be listed, but one with an unusual address 
   ivy = Person { ..employee("Ivy"), role: :admin, is_disabled: true }
   jo = Person { ..employee("Jo"), role: :admin, email: "jo@müller.de" }
   today = Organization { people: [ivy, jo], teams: Map() }
-  expect faults_in("{sheet_a}Ivy,IVY@example.com,,\nJo,JO@MÜLLER.de,,", today)
+  expect faults_in("{acme_sheet}Ivy,IVY@example.com,,\nJo,JO@MÜLLER.de,,", today)
     == ["9. Email: IVY@example.com is a disabled administrator, who has to be enabled by hand."]
 }
 
