@@ -87,12 +87,9 @@ fn set_up_search(name: Str) -> Customer {
   admin.send(Server.surveys.set_deadline(asking, Clock.now() + 50h))
 
   since = checkpoint()
-  for guest in ["late-{name}", "gone-{name}"] {
-    admin.send(invitation(guest, "{guest}@example.com"))
-  }
-
-  admin.send(Server.people.withdraw(id_of(admin, "gone-{name}")))
-  load_as_it_is(admin)
+  admin.send(invitation("late-{name}", "late-{name}@example.com"))
+  reach_withdraw_route(admin, invitee: "gone-{name}")
+  reach_apply_route(admin)
 
   // The search reads no mail, so this shows it a code without using the code up.
   expect anonymous()
@@ -111,8 +108,18 @@ fn ask_alone(admin: TestClient, name: Str, team: Str) -> Text {
   id
 }
 
+// ## Reaching every route
+// These tests can't make up an invitee's id or a sheet's fingerprint. If `stet test` lists either
+// route as not tested, a leak there would go unnoticed, so the scene calls one of these to show
+// how.
+
+fn reach_withdraw_route(admin: TestClient, invitee: Str = "cy") {
+  admin.send(invitation(invitee, "{invitee}@example.com"))
+  admin.send(Server.people.withdraw(id_of(admin, invitee)))
+}
+
 // Loads a sheet of the organization as it is, with a newcomer in each team that would otherwise go.
-fn load_as_it_is(admin: TestClient) {
+fn reach_apply_route(admin: TestClient) {
   var file = Text(headings), paths = Map<Text?, Text>()
   listed = admin.send(Server.teams.list())
   for team in listed {
@@ -159,14 +166,13 @@ test "an administrator who manages everyone can't tell who replied, or what they
     close_now(admin, closing)
 
     // Dropping someone who hadn't replied, and not someone who had, would show in the turnout.
-    admin.send(invitation("cy", "cy@example.com"))
-    admin.send(Server.people.withdraw(id_of(admin, "cy")))
     for name in ["ann", "bo"] {
       expect admin.send(Server.people.withdraw(id_of(admin, name))) fails e and e.kind is :invalid
     }
 
     admin.send(Server.people.set_disabled(id_of(admin, "bo"), true))
-    load_as_it_is(admin)
+    reach_withdraw_route(admin)
+    reach_apply_route(admin)
   })
 }
 
@@ -185,7 +191,7 @@ test "loading a sheet doesn't show who replied" with scenarios {
     // Ed leaves, and then comes back as the teams are rearranged.
     for file in [without_ed_and_gus(), with_di_in_sales()] { _ = load(admin, file) }
 
-    admin.send(Server.people.withdraw(id_of(admin, "gus")))
+    reach_withdraw_route(admin, invitee: "gus")
   })
 }
 
@@ -204,7 +210,7 @@ test "holding someone back doesn't show who replied" with scenarios {
     _ = load(admin, acme_sheet.replace("di@", "diana@"))
     admin.send(Server.surveys.ask_newcomers(id))
     expect turnout(admin, id).held_back == 1
-    admin.send(Server.people.withdraw(id_of(admin, "gus")))
+    reach_withdraw_route(admin, invitee: "gus")
   })
 }
 
@@ -221,10 +227,8 @@ test "nobody can tell how an open survey is going, even once it has enough repli
       () => post_ratings(acme, id, [("web1", 5), ("web2", 5), ("lab1", 5)]),
     )
 
-    // The test can't find arguments for these routes by itself.
-    load_as_it_is(acme.admin)
-    acme.admin.send(invitation("cy", "cy@example.com"))
-    acme.admin.send(Server.people.withdraw(id_of(acme.admin, "cy")))
+    reach_apply_route(acme.admin)
+    reach_withdraw_route(acme.admin)
   })
 }
 
@@ -377,7 +381,7 @@ test "only an administrator can tell what someone's email address is" with scena
   two_worlds.run(play, worlds => {
     (admin, (bo, _)) = (signed_in("admin"), invited("bo"))
     _ = admin.send(Server.teams.add(none, "Acme"))
-    load_as_it_is(admin)
+    reach_apply_route(admin)
     _ = worlds.secretly_either(
       owner: admin,
       outsiders: [bo, anonymous()],
