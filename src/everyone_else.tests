@@ -233,3 +233,22 @@ test "a branch's row comes before the next branch, and stays as it was when a te
     expect acme.tech_boss.send(Server.results.one(id)).teams[0].everyone_else is none
   })
 }
+
+test "a row still says Nobody after one of the teams that covered everyone has left"
+    with scenarios, test_tabs {
+  play(() => {
+    acme = Acme(teams: [
+      ("Acme", "", []),
+      ("Tech", "Acme", []),
+      ("Ops", "Tech", []),
+      ("Web", "Tech", []),
+    ])
+    address = "/results/{hire_and_survey(acme, [[("Web", [4, 4, 5]), ("Ops", [1, 1, 2])]])}"
+    expect table_rows(acme.tech_boss.open_tab(address))
+      == ["Tech 2.8 (6)", "Ops 1.3 (3)", "Web 4.3 (3)", "Everyone else in Tech Nobody"]
+
+    acme.admin.send(Server.teams.move(acme.team_ids["Ops"], acme.team_ids["Acme"]))
+    expect table_rows(acme.tech_boss.open_tab(address))
+      == ["Tech 2.8 (6)", "Web 4.3 (3)", "Everyone else in Tech Nobody"]
+  })
+}

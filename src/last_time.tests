@@ -10,6 +10,21 @@ import ./survey { Plan, Question }
 import ./surveys
 import ./tally { Rating }
 
+// Ann manages Acme, which is just her, Bo and Cy. Returns the administrator.
+fn one_team() -> TestClient {
+  file = "{headings}Ann,ann@example.com,Acme,Acme\nBo,bo@example.com,Acme,\nCy,cy@example.com,Acme,"
+  with_sheet(file, ["ann", "bo", "cy"])
+}
+
+fn from_all_three(ratings: [Rating?]) -> List<Ballot> {
+  [("ann", ratings), ("bo", ratings), ("cy", ratings)]
+}
+
+// What Ann reads under the questions in a survey's results.
+fn facts(id: Str) -> List<Text> {
+  signed_in("ann").open_tab("/results/{id}").texts(css(".facts span"))
+}
+
 test "surveys that close at one moment are listed newest first, and compared with an earlier one"
     with scenarios {
   play(() => {
@@ -44,22 +59,19 @@ test "a figure is compared with the last one for the same statement" with scenar
   })
 }
 
+test "a short survey in between leaves the other questions with no comparison"
+    with scenarios, test_tabs {
+  play(() => {
+    admin = one_team()
+    both: [Str] = ["I feel safe.", "I feel heard."]
+    _ = surveyed(admin, asking("Spring", both), from_all_three([2, 2]))
+    _ = surveyed(admin, asking("Pulse", both[..1]), from_all_three([3]))
+    autumn = surveyed(admin, asking("Autumn", both), from_all_three([4, 4]))
+    expect facts(autumn) == ["3 replies", "▲ Up 1.0 since Pulse", "3 replies"]
+  })
+}
+
 // ## Which questions are the same
-
-// Ann manages Acme, which is just her, Bo and Cy. Returns the administrator.
-fn one_team() -> TestClient {
-  file = "{headings}Ann,ann@example.com,Acme,Acme\nBo,bo@example.com,Acme,\nCy,cy@example.com,Acme,"
-  with_sheet(file, ["ann", "bo", "cy"])
-}
-
-fn from_all_three(ratings: [Rating?]) -> List<Ballot> {
-  [("ann", ratings), ("bo", ratings), ("cy", ratings)]
-}
-
-// What Ann reads under the questions in a survey's results.
-fn facts(id: Str) -> List<Text> {
-  signed_in("ann").open_tab("/results/{id}").texts(css(".facts span"))
-}
 
 test "neither a space after a question nor its letter case loses the comparison with last time"
     with scenarios, test_tabs {

@@ -3,7 +3,8 @@ import calls { Edit, Seen }
 import test_tabs { css, role }
 import server/scenarios { TestClient }
 import ./helpers {
-  Acme, acme_ballots, close_now, id_of, opened, send_ballots, spring, surveyed, table_rows, turnout,
+  Acme, acme_ballots, add_team, close_now, figures_seen_by, hired, id_of, one_question, opened,
+  send_ballots, signed_in, spring, surveyed, table_rows, turnout,
 }
 import ./main { play }
 import ./replies
@@ -158,6 +159,30 @@ test "nothing from outside a manager's branch reaches their browser" with scenar
       expect not tab.received_text().contains(name)
         and not tab.received_text().contains(acme.team_ids[name])
     }
+  })
+}
+
+test "a team in which nobody was asked is in no results, not even its own manager's"
+    with scenarios, test_tabs {
+  play(() => {
+    admin = signed_in("admin")
+    acme = add_team(admin, none, "Acme")
+    (ann, bo, _) = (hired("ann", acme), hired("bo", acme), hired("cy", acme))
+    for (team, name) in [(copy acme, "ann"), (add_team(admin, acme, "Lab"), "bo")] {
+      admin.send(Server.teams.set_manager(team, id_of(admin, name), true))
+    }
+
+    id = surveyed(admin, one_question, [("ann", [3]), ("bo", [4]), ("cy", [4])])
+    expect figures_seen_by("ann", id) == [("Acme", :published(3.7, 3))]
+    expect ann.send(Server.results.one(id)).teams[0].everyone_else is none
+    tab = ann.open_tab("/results/{id}")
+    expect tab.texts(css(".average")) == ["3.7"] and not tab.screen().contains("Everyone else")
+
+    home = bo.open_tab("/")
+    expect home.is_visible("Hello, bo") and not home.is_visible("Results for your teams")
+    expect bo.send(Server.results.mine()).is_empty()
+    expect bo.send(Server.results.one(id)) fails e
+      and e.message == "There are no results for you here."
   })
 }
 

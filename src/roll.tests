@@ -1,3 +1,4 @@
+import calls { Edit }
 import test_tabs { BrowserTab, css }
 import server/scenarios { checkpoint, wait }
 import ./helpers {
@@ -102,6 +103,20 @@ test "neither a withdrawn invitation nor a namesake who is still in a team holds
     tab.click("Ask them too")
     for name in ["gus", "edward"] { rate(name, id, [3]) }
     expect turnout(admin, id).asked == 3
+  })
+}
+
+test "someone who is held back can be asked once they're renamed" with scenarios, test_tabs {
+  play(() => {
+    admin = with_sheet(di_and_ed, ["di", "ed"])
+    id = opened(admin, one_question)
+    _ = load(admin, di_and_ed.replace("di@", "diana@"))
+    expect turnout(admin, id) == Turnout { asked: 2, replied: 0, newcomers: 0, held_back: 1 }
+
+    _ = admin.send(Server.people.rename(id_of(admin, "diana"), Edit.of("Di", "Di Ng")))
+    expect turnout(admin, id) == Turnout { asked: 2, replied: 0, newcomers: 1, held_back: 0 }
+    admin.open_tab("/surveys/{id}").click("Ask them too")
+    expect turnout(admin, id) == Turnout { asked: 3, replied: 0, newcomers: 0, held_back: 0 }
   })
 }
 

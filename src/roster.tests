@@ -38,6 +38,11 @@ test "every faulty row is listed, with each of its reasons" {
   ]
 }
 
+test "a faulty address on the first row is that row's fault, whatever the separator" {
+  file = "{headings}Ann,ann,Acme,\nBo,bo@example.com,Acme,\n".replace(",", each(",", ";", "\t"))
+  expect faults_in(file) == ["2. Email: “ann” isn't an email address."]
+}
+
 test "a row isn't blamed for managing a team that's only on a faulty row's path" {
   faulty = each(",bo@example.com,A / B,", "Bo,bo@example.com,A / B / {"x".repeat(61)},")
   faults = faults_in("{headings}Ann,ann@example.com,,a / b\n{faulty}")

@@ -67,6 +67,44 @@ test "the server refuses a minimum below 3, and a repeated question" with scenar
   })
 }
 
+// A Plan can't hold too much, so this writes the request's JSON itself. Each "é" takes two bytes.
+fn draft_of_size(
+  title: Size = 80,
+  intro: Size = 1_000,
+  questions: Size = 20,
+  statement: Size = 200,
+  minimum: Int = 1_000,
+) -> Text {
+  rows = List.filled_by(questions, id => {
+    "\{\"id\":{id},\"text\":\"{id.zero_pad(2)}{"é".repeat(statement - 2)}\"}"
+  })
+
+  texts = "\"title\":\"{"é".repeat(title)}\",\"intro\":\"{"é".repeat(intro)}\""
+  "\{\"plan\":\{{texts},\"minimum\":{minimum},\"questions\":[{rows.join(",")}]}}"
+}
+
+test "a draft is saved at each of its limits, and refused just past any" with scenarios {
+  play(() => {
+    admin = signed_in("admin")
+    expect admin.post("/_calls/surveys/add", draft_of_size()).status() == 200
+    for (body, reason) in [
+      (draft_of_size(title: 81), "Enter a title of up to 80 characters."),
+      (draft_of_size(intro: 1_001), "Keep the message to 1,000 characters."),
+      (draft_of_size(questions: 21), "Ask from 1 to 20 questions."),
+      (draft_of_size(statement: 201), "Enter a statement of up to 200 characters."),
+      (draft_of_size(minimum: 1_001), "Choose a minimum from 3 to 1,000."),
+    ] {
+      refusal = admin.post("/_calls/surveys/add", body)
+      expect refusal.status() == 400 and refusal.contains(reason)
+    }
+
+    [saved] = admin.send(Server.surveys.list()) else panic("just the first was saved")
+    expect (saved.plan.title.char_count(), saved.plan.intro.char_count()) == (80, 1_000)
+    expect saved.plan.questions.map(it => it.text.char_count()) == List.filled(20, 200)
+    expect saved.plan.minimum == 1_000
+  })
+}
+
 // ## Through the page
 
 test "an administrator writes a draft, edits it and deletes it" with scenarios, test_tabs {

@@ -47,6 +47,23 @@ test "a change that would spoil the chart is refused, with the reason" with scen
   })
 }
 
+test "moving or renaming a team can't give two neighbors one name, in any letter case"
+    with scenarios {
+  play(() => {
+    admin = signed_in("admin")
+    acme = add_team(admin, none, "Acme")
+    (tech, sales) = (add_team(admin, acme, "Tech"), add_team(admin, acme, "Sales"))
+    (_, ops) = (add_team(admin, tech, "Ops"), add_team(admin, sales, "OPS"))
+
+    taken = "There's already a team of that name there."
+    expect admin.send(Server.teams.move(ops, tech)) fails e and e.message == taken
+    expect admin.send(Server.teams.rename(sales, Edit.of("Sales", "tech"))) fails e
+      and e.message == taken
+    expect admin.send(Server.teams.rename(sales, Edit.of("Sales", "SALES"))) == "SALES"
+    expect chart_lines(admin) == ["Acme 0", "-SALES 0", "--OPS 0", "-Tech 0", "--Ops 0"]
+  })
+}
+
 test "of two teams that are moved under each other at once, one moves" with scenarios {
   play(() => {
     admins = [signed_in("admin"), invited("ann", :admin).0]
