@@ -5,6 +5,7 @@ import ./chart { Team, TeamName, max_levels, max_teams }
 import ./people { Person }
 import ./sheet { BadFile, Row }
 import ./state { UserName }
+import ./team_path { TeamPath }
 
 // All that a sheet is compared with. It has nothing about surveys, so a preview can't either.
 pub data Organization { people: List<Person>, teams: Map<Text, Team> }
@@ -87,7 +88,7 @@ fn person_faults(row: Row, account: Person?, first_row: Int) -> List<Text> {
 fn top_name(rows: [Row], today: Organization) -> Text {
   if today.teams.values().first_where(team => team.parent is none) is some(top) { return top.name }
   for row in rows {
-    if sheet.names_on(row.team).first() is some(name) and name != "" { return name }
+    if row.team.names.first() is some(name) and name != "" { return name }
   }
 
   ""
@@ -108,15 +109,14 @@ fn Destination.faults(self, column: Str) -> List<Text> {
 type Tree { top: Text, teams: List<ListedTeam> = [], places: Map<(Size?, Text), Size> = Map() }
 
 // The teams that come before a fault are still added, so that their managers' rows aren't blamed.
-fn Tree.add_path(edit self, path: Str) -> Destination {
+fn Tree.add_path(edit self, path: TeamPath) -> Destination {
   var parent: Size? = none
-  for level, spelling in sheet.names_on(path) {
-    if level == max_levels { return :fault(path, "has over {max_levels} levels") }
+  for level, spelling in path.names {
     name = TeamName.of(spelling)
-      else return :fault(path, "has a team name that's blank or over 60 characters")
+      else return :fault(path.text, "has a team name that's blank or over 60 characters")
     key = unicode.name_key(name)
     if level == 0 and key != unicode.name_key(@top) {
-      return :fault(path, "doesn't start at the top team, {@top}")
+      return :fault(path.text, "doesn't start at the top team, {@top}")
     }
 
     at = copy @places.get_or_insert((parent, key), @teams.size)
@@ -124,16 +124,21 @@ fn Tree.add_path(edit self, path: Str) -> Destination {
     parent = at
   }
 
-  :found(parent else return :no_team)
+  end_of(path, parent)
 }
 
-fn Tree.find_path(self, path: Str) -> Destination {
+fn Tree.find_path(self, path: TeamPath) -> Destination {
   var found: Size? = none
-  for level, name in sheet.names_on(path) {
-    if level == max_levels { return :fault(path, "has over {max_levels} levels") }
+  for name in path.names {
     found = @places.get((found, unicode.name_key(name)))
-    if found is none { return :fault(path, "is on nobody's Team path") }
+    if found is none { return :fault(path.text, "is on nobody's Team path") }
   }
 
-  :found(found else return :no_team)
+  end_of(path, found)
+}
+
+// `lowest` is the team that the path's names have led to.
+fn end_of(path: TeamPath, lowest: Size?) -> Destination {
+  if path.is_too_deep { return :fault(path.text, "has over {max_levels} levels") }
+  :found(lowest else return :no_team)
 }

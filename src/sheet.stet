@@ -2,11 +2,28 @@
 import csv
 import email { Email }
 import unicode
+import ./team_path { TeamPath }
 
 pub const max_people = 10_000
 
 // `number` is the one that a spreadsheet shows beside the row. The cells are trimmed.
-pub data Row { number: Int, name: Text, email: Text, team: Text, manages: Text }
+pub data Row { number: Int, name: Text, email: Text, team: TeamPath, manages: Text }
+
+// Each row may list thousands of these, so they're read a row at a time and aren't kept.
+pub fn Row.managed_paths(self) -> List<TeamPath> {
+  var paths = List<TeamPath>()
+  for written in @manages.split(';') {
+    path = TeamPath(written)
+    if not path.is_blank() { paths.push(path) }
+  }
+
+  paths
+}
+
+// A formula that joins level columns may run on past the last person.
+fn Row.is_blank(self) -> Bool {
+  @name == "" and @email == "" and @team.is_blank() and @managed_paths().is_empty()
+}
 
 // What's wrong with the file as a whole.
 pub data BadFile { message: Text }
@@ -25,7 +42,7 @@ pub fn rows(file: Str) -> List<Row> {
       number: reader.row_number,
       name: cell(reader.row, name),
       email: cell(reader.row, address),
-      team: cell(reader.row, team),
+      team: TeamPath(cell(reader.row, team)),
       manages: cell(reader.row, manages),
     }
 
@@ -89,43 +106,4 @@ fn column(names: [Text], heading: Str) -> Size {
 // A spreadsheet may leave the blank cells off the end of a row.
 fn cell(cells: [Text], column_number: Size) -> Text {
   unicode.trim(cells.get(column_number) else "")
-}
-
-// A formula that joins level columns may run on past the last person.
-fn Row.is_blank(self) -> Bool {
-  @name == ""
-    and @email == ""
-    and names_on(@team).is_empty()
-    and @managed_paths().all(path => names_on(path).is_empty())
-}
-
-const hard_spaces: [Str] = ["\u{a0}", "\u{2007}", "\u{202f}"]
-
-// The names on a path, from the top down to the last that isn't blank. Only a slash with a space on
-// each side divides them.
-pub fn names_on(path: Str) -> List<Text> {
-  var spaced = " {path} "  // Trimming took the outer space from a slash at either end.
-  for space in hard_spaces {
-    spaced = spaced.replace("{space}/", " /").replace("/{space}", "/ ")
-  }
-
-  var names = List<Text>(), rest: Str = spaced
-  while rest.cut_text(" / ") is (name, some(after)) {
-    names.push(unicode.trim(name))
-    rest = after
-
-    // Two slashes may share the space between them.
-    while rest.strip_prefix("/ ") is some(later) {
-      names.push("")
-      rest = later
-    }
-  }
-
-  names.push(unicode.trim(rest))
-  while names.last() == "" { _ = names.pop() }
-  names
-}
-
-pub fn Row.managed_paths(self) -> List<Text> {
-  @manages.split(';').list().map(path => Text(unicode.trim(path))).filter(path => path != "")
 }

@@ -1,5 +1,15 @@
 import ./helpers { headings }
 
+fn flos_row() -> Row {
+  Row {
+    number: 2,
+    name: "Fox, Flo",
+    email: "flo@example.com",
+    team: TeamPath("A"),
+    manages: "A; B",
+  }
+}
+
 test "a row is read the same however a spreadsheet saves it" {
   file = each(
     "Name,Email,Team,Manages\n\"Fox, Flo\",flo@example.com,A,A; B",
@@ -10,8 +20,7 @@ test "a row is read the same however a spreadsheet saves it" {
     "Name|Email|Team|Manages\nFox, Flo|flo@example.com|A|A; B\n",
     "Name,Email,Team,Manages,Note,Note,,\n \"Fox, Flo\" ,\u{a0}flo@example.com, A ,A; B ,x,y,,,z\n",
   )
-  expect rows(file)
-    == [Row { number: 2, name: "Fox, Flo", email: "flo@example.com", team: "A", manages: "A; B" }]
+  expect rows(file) == [flos_row()]
 }
 
 test "rows are numbered as in a spreadsheet, and blank ones are skipped" {
@@ -43,11 +52,9 @@ test "a sheet may list 10,000 people, and no more" {
   expect rows("{full}Bo") fails e and e.message == "The sheet lists over 10,000 people."
 }
 
-test "only a slash with a space on each side divides a path" {
-  expect names_on("Acme  /  UI/UX / R /D / A/ B") == ["Acme", "UI/UX", "R /D", "A/ B"]
-  expect names_on(each("Acme / / Web", "Acme /  / Web")) == ["Acme", "", "Web"]
-  expect names_on("A/ / R\u{a0}/D / B//") == ["A/", "R /D", "B//"]
-  expect rows("{headings}Ann,,,A / B ;; C;")[0].managed_paths() == ["A / B", "C"]
+test "semicolons divide the paths under Manages, and blank ones are skipped" {
+  expect rows("{headings}Ann,,,A / B ;; C; / ;")[0].managed_paths().map(path => copy path.text)
+    == ["A / B", "C"]
 }
 
 // ## Other columns
@@ -94,8 +101,7 @@ test "no other column changes what's read, or which heading is missed" (others: 
   }
 
   file = [saved_row(top, separator), saved_row(flo, separator)].join(line_end)
-  expect rows(file)
-    == [Row { number: 2, name: "Fox, Flo", email: "flo@example.com", team: "A", manages: "A; B" }]
+  expect rows(file) == [flos_row()]
 
   without_team = top.map(heading => if heading == "Team" { "Tame" } else { copy heading })
   expect rows(
