@@ -6,6 +6,13 @@ import ./team_path { TeamPath }
 
 pub const max_people = 10_000
 
+table Heading | title: Str {
+  person      | "Name"
+  address     | "Email"
+  team        | "Team"
+  manages     | "Manages"
+}
+
 // `number` is the one that a spreadsheet shows beside the row. The cells are trimmed.
 pub data Row { number: Int, name: Text, email: Text, team: TeamPath, manages: Text }
 
@@ -31,12 +38,14 @@ pub data BadFile { message: Text }
 // Refuses a file that's unreadable, has the wrong headings or lists too many people.
 pub fn rows(file: Str) -> List<Row> {
   separator = separators.max_by(it => fit(file, it)) else panic("there are some")
-  text = strict_csv(file, separator)
-  var reader = csv.reader(text, separator), found = List<Row>()
-  names = heading_keys(edit reader)
-  (name, address) = (column(names, "Name"), column(names, "Email"))
-  (team, manages) = (column(names, "Team"), column(names, "Manages"))
+  read_with(file, separator, (edit reader, top) => rows_under(top, edit reader))
+}
 
+fn rows_under(top: TopRow, edit reader: csv.Reader) -> List<Row> {
+  (name, address) = (top.only_column(:person), top.only_column(:address))
+  (team, manages) = (top.only_column(:team), top.only_column(:manages))
+
+  var found = List<Row>()
   while next_row(edit reader) {
     row = Row {
       number: reader.row_number,
@@ -57,27 +66,63 @@ pub fn rows(file: Str) -> List<Row> {
   found
 }
 
+// ## Choosing the separator
+
 // A spreadsheet writes semicolons in countries that have a decimal comma. Each is tried, since
 // another column's heading would mislead `csv.guess_separator`.
 const separators: [csv.Separator] = [',', ';', '\t', '|']
 
-// Whether this separator finds an address under Email, and how many of the four headings it finds.
-// Those alone aren't enough, since another heading could list them with another separator.
-fn fit(file: Str, separator: csv.Separator) -> (Bool, Int) {
-  text = strict_csv(file, separator)
+// How well a separator suits a file. An earlier field outweighs the later ones.
+data Fit {
+  can_read_top_row: Bool,
+
+  // The headings alone aren't enough, since another could list them with another separator.
+  finds_address: Bool = false,
+  headings_found: Int = 0,
+}
+
+Fit is Ordered
+
+fn fit(file: Str, separator: csv.Separator) -> Fit {
+  read_with(file, separator, (edit reader, top) => {
+    first = next_filled_row(edit reader) catch _ { [] }
+    Fit {
+      can_read_top_row: true,
+      finds_address: top.column(:address) is some(at) and Email.read(cell(first, at)) is not none,
+      headings_found: Heading.all.count(heading => top.column(heading) is not none),
+    }
+  }) catch _ {
+    Fit { can_read_top_row: false }
+  }
+}
+
+// ## Reading CSV
+
+// The first row that isn't blank, with each cell in the form that headings are compared in.
+type TopRow { keys: List<Text> }
+
+fn TopRow.column(self, heading: Heading) -> Size? { @keys.find(unicode.name_key(heading.title)) }
+
+fn TopRow.only_column(self, heading: Heading) -> Size {
+  at = @column(heading)
+    else fail BadFile { message: "The sheet lacks the heading {heading.title}." }
+  if @keys[at + 1..].has(@keys[at]) {
+    fail BadFile { message: "The sheet repeats the heading {heading.title}." }
+  }
+
+  at
+}
+
+// Reads the top row, and gives `read_rest` the reader for those below it.
+fn read_with<T: Owned>(
+  file: Str,
+  separator: csv.Separator,
+  read_rest: fn(edit csv.Reader, TopRow) -> T fails BadFile,
+) -> T {
+  text = csv.repair(file, separator, csv.Leniency { trim_around_quotes: true })
   var reader = csv.reader(text, separator)
-  names = heading_keys(edit reader) catch _ { return (false, -1) }
-  found = ["name", "email", "team", "manages"].count(key => names.has(key))
-  first = next_filled_row(edit reader) catch _ { return (false, found) }
-  (names.find("email") is some(at) and Email.read(cell(first, at)) is not none, found)
-}
-
-fn strict_csv(file: Str, separator: csv.Separator) -> Text {
-  csv.repair(file, separator, csv.Leniency { trim_around_quotes: true })
-}
-
-fn heading_keys(edit reader: csv.Reader) -> List<Text> {
-  next_filled_row(edit reader).map(heading => unicode.name_key(heading))
+  top = TopRow { keys: next_filled_row(edit reader).map(heading => unicode.name_key(heading)) }
+  read_rest(edit reader, top)
 }
 
 fn next_filled_row(edit reader: csv.Reader) -> List<Text> {
@@ -92,15 +137,6 @@ fn next_row(edit reader: csv.Reader) -> Bool {
   reader.next() catch e {
     fail BadFile { message: "The file can't be read as CSV: on line {e.line}, {e.kind.message()}." }
   }
-}
-
-fn column(names: [Text], heading: Str) -> Size {
-  wanted = unicode.name_key(heading)
-  if names.count(name => name == wanted) > 1 {
-    fail BadFile { message: "The sheet repeats the heading {heading}." }
-  }
-
-  names.find(wanted) else fail BadFile { message: "The sheet lacks the heading {heading}." }
 }
 
 // A spreadsheet may leave the blank cells off the end of a row.
