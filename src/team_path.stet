@@ -28,18 +28,23 @@ const hard_spaces: [Str] = ["\u{a0}", "\u{2007}", "\u{202f}"]
 fn with_plain_spaces(path: Str) -> Text {
   var plain = Text(path)
   for space in hard_spaces {
-    plain = plain.replace("{space}/", " /").replace("/{space}", "/ ")
+    if path.contains(space) {
+      plain = plain.replace("{space}/", " /").replace("/{space}", "/ ")
+    }
   }
 
   plain
 }
 
+// Only a slash that stands alone divides a path, so "UI/UX" is one name.
 fn levels_of(path: Str) -> List<Str> {
-  var levels = List<Str>(), start = 0
-  for at in 0..path.size {
-    if is_divider(path, at) {
-      levels.push(unicode.trim(path[start..at]))
-      start = at + 1
+  var levels = List<Str>(), start = 0, searched = 0
+  while path[searched..].find('/') is some(offset) {
+    slash = searched + offset
+    searched = slash + 1
+    if stands_alone(path, slash) {
+      levels.push(unicode.trim(path[start..slash]))
+      start = slash + 1
     }
   }
 
@@ -47,9 +52,6 @@ fn levels_of(path: Str) -> List<Str> {
   levels
 }
 
-// Only a slash that stands alone divides a path, so "UI/UX" is one name.
-fn is_divider(path: Str, at: Int) -> Bool {
-  path[at] == '/'
-    and (at == 0 or path[at - 1] == ' ')
-    and (at + 1 == path.size or path[at + 1] == ' ')
+fn stands_alone(path: Str, slash: Int) -> Bool {
+  (slash == 0 or path[slash - 1] == ' ') and (slash + 1 == path.size or path[slash + 1] == ' ')
 }
