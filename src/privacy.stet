@@ -1,7 +1,7 @@
 // Proves that a manager's results depend only on the surveys and on their own branch of each
 // report. So neither a reply nor a refusal can give away a tally, another branch, or who replied.
-// It also proves that what a sheet is compared with has nothing from a survey, and that holding a
-// newcomer back doesn't depend on any reply.
+// It also proves that what a sheet is compared with has nothing from a survey, and that holding
+// someone back doesn't depend on any reply.
 // Nothing calls this code. Add any new query of results.stet here.
 import server/backend { User }
 import server/members { Member }
@@ -55,19 +55,21 @@ pub fn sheets_keep_secrets(
 
   first = loading.organization(db, accounts, caller_id)
   second = loading.organization(other, accounts, caller_id)
-  proof_only(not have_one_chart(db, other) or identical(first, second))
+  proof_only(not have_same_names_and_chart(db, other) or identical(first, second))
 }
 
 // Who is held back from a survey, and who can be asked, is the same whoever has replied.
-pub fn newcomers_keep_secrets(db: State, other: State, id: Text, person: Text) -> ProofOnly<Bool>
+pub fn unasked_keeps_secrets(db: State, other: State, id: Text, person: Text) -> ProofOnly<Bool>
     fails nothing {
   claim result
 
-  (first, second) = (roll.newcomers(db, id), roll.newcomers(other, id))
+  (first, second) = (roll.unasked(db, id), roll.unasked(other, id))
   is_same = first.held_back.has(person) == second.held_back.has(person)
-    and first.to_ask.has(person) == second.to_ask.has(person)
+    and first.newcomers.has(person) == second.newcomers.has(person)
   proof_only(
-    not (have_one_chart(db, other) and has_seats_of(db, other) and has_seats_of(other, db))
+    not (have_same_names_and_chart(db, other)
+        and has_seats_of(db, other)
+        and has_seats_of(other, db))
       or is_same
   )
 }
@@ -76,7 +78,7 @@ spec fn has_seats_of(one: State, other: State) -> Bool {
   every key, _ in other.seats.contents() { one.seats.contents().has(key) }
 }
 
-spec fn have_one_chart(one: State, other: State) -> Bool {
+spec fn have_same_names_and_chart(one: State, other: State) -> Bool {
   identical(one.names, other.names)
     and identical(one.teams, other.teams)
     and identical(one.placements, other.placements)

@@ -1,85 +1,51 @@
 // Who is asked a survey, and which team each of them counts toward.
-import unicode
 import server/saved_state { Tx }
 import ./chart { Unit }
-import ./state { State, UserName }
+import ./namesakes
+import ./state { State }
 import ./survey { Seat }
 import ./survey_mail
 import ./survey_rules
 
-// The people on the chart who have no seat in a survey.
-pub data Newcomers { to_ask: Set<Text>, held_back: Set<Text> }
+// The people who are in a team, and have no seat in a survey. Only the newcomers can be given one.
+pub data Unasked { newcomers: Set<Text>, held_back: Set<Text> }
 
-// The app can't tell a namesake from someone who is back with a new address, so it holds back both.
-pub fn newcomers(db: State, survey_id: Str) -> Newcomers {
+pub fn unasked(db: State, survey_id: Str) -> Unasked {
   claim every person: Text {
     if db.placements.row(person) is none or db.seats.row((survey_id, person)) is not none {
-      not result.to_ask.has(person) and not result.held_back.has(person)
+      not result.newcomers.has(person) and not result.held_back.has(person)
     } else {
-      result.held_back.has(person) == has_namesake_in_no_team(db, survey_id, person)
-        and result.to_ask.has(person) != result.held_back.has(person)
+      result.held_back.has(person) == namesakes.is_held_back(db, survey_id, person)
+        and result.newcomers.has(person) != result.held_back.has(person)
     }
   }
 
-  taken = names_in_no_team(db, survey_id)
-  unasked = db.placements.all().keys().filter(person => not db.seats.has((survey_id, person)))
-  held_back = Set.of(unasked.filter(person => {
-    key_of(db.names.get(person)) is some(name) and taken.has(name)
-  }))
-
-  Newcomers { to_ask: Set.of(unasked.filter(person => not held_back.has(person))), held_back }
+  seatless = db.placements.all().keys().filter(person => not db.seats.has((survey_id, person)))
+  held_back = namesakes.held_back_among(db, survey_id, seatless)
+  Unasked { newcomers: Set.of(seatless.filter(person => not held_back.has(person))), held_back }
 }
 
-// The keys of the names of those who were asked, and are now in no team.
-fn names_in_no_team(db: State, survey_id: Str) -> Set<Text> {
-  claim every name: Text { result.has(name) == is_in_no_team(db, survey_id, name) }
-
-  var names = Set<Text>()
-  keys = db.seats.keys_in(:under(survey_id))
-  for at, key in keys {
-    invariant every name: Text {
-      names.has(name) == any done in keys[..at] {
-        db.placements.row(done.1) is none and key_of(db.names.row(done.1)) == name
-      }
-    }
-
-    if not db.placements.has(key.1) and key_of(db.names.get(key.1)) is some(name) {
-      _ = names.add(name)
-    }
-  }
-
-  names
-}
-
-pub fn key_of(name: UserName?) -> Text? { unicode.name_key(try name) }
-
-pub fn ask_everyone(edit db: State, edit tx: Tx, survey_id: Str) {
+// As a survey opens, everyone who is in a team is a newcomer.
+pub fn ask_newcomers(edit db: State, edit tx: Tx, survey_id: Str) {
   claim if succeeds {
     every person: Text { is_asked(old db, db, survey_id, person) }
   }
 
   claim survey_rules.nobody_is_asked_again(old db, db)
 
-  to_ask = newcomers(db, survey_id).to_ask
-  survey_mail.queue(edit tx, survey_id, to_ask.keys())
+  newcomers = unasked(db, survey_id).newcomers
+  survey_mail.queue(edit tx, survey_id, newcomers.keys())
   counted_in = nearest_teams(db.outline(), db.chart_of(survey_id))
-  placed = db.placements.all().to_map()
-  for person, team in placed {
+  for person in newcomers {
     invariant every key: (Text, Text) {
-      if key.0 != survey_id or (old db).seats.row(key) is not none {
+      if key.0 == survey_id and newcomers.has(key.1) and not _rest.has(key.1) {
+        is_asked(old db, db, survey_id, key.1)
+      } else {
         db.seats.row(key) == (old db).seats.row(key)
       }
     }
 
-    invariant every other: Text {
-      if _rest.has(other) {
-        db.seats.row((survey_id, other)) == (old db).seats.row((survey_id, other))
-      } else {
-        is_asked(old db, db, survey_id, other)
-      }
-    }
-
-    if not to_ask.has(person) { continue }
+    team = db.placements.get(person) else panic("a newcomer is in a team")
     db.seats.insert((survey_id, person), Seat { team: counted_in[team] })
   }
 }
@@ -146,17 +112,6 @@ pub spec fn only_lets_off(before: State, after: State) -> Bool {
   }
 }
 
-// Someone of this person's name was asked the survey, and is in no team.
-spec fn has_namesake_in_no_team(db: State, survey_id: Str, person: Str) -> Bool {
-  key_of(db.names.row(person)) is some(name) and is_in_no_team(db, survey_id, name)
-}
-
-spec fn is_in_no_team(db: State, survey_id: Str, name: Text) -> Bool {
-  any key, _ in db.seats.contents() {
-    key.0 == survey_id and db.placements.row(key.1) is none and key_of(db.names.row(key.1)) == name
-  }
-}
-
 spec fn has_seat(db: State, survey_id: Str, team: Str) -> Bool {
   any key, seat in db.seats.contents() { key.0 == survey_id and seat.team == team }
 }
@@ -166,7 +121,7 @@ spec fn is_asked(before: State, after: State, survey_id: Str, person: Str) -> Bo
   if before.seats.row((survey_id, person)) is not none { return true }
   seat = after.seats.row((survey_id, person))
   team = before.placements.row(person) else return seat is none
-  if has_namesake_in_no_team(before, survey_id, person) { return seat is none }
+  if namesakes.is_held_back(before, survey_id, person) { return seat is none }
   seat is some(given)
     and not given.has_replied
     and counts_toward(team, given.team, before.chart_of(survey_id))

@@ -3,7 +3,7 @@ import server/private_rows { Reader }
 import ./audit
 import ./ballot_box
 import ./chart
-import ./roll
+import ./namesakes
 import ./state { State }
 import ./survey { Seat }
 import ./tally { Tally }
@@ -79,8 +79,8 @@ pub spec fn nobody_is_asked_again(before: State, after: State) -> Bool {
       if before.seats.row(added) is none
           and asked.0 == added.0
           and after.placements.row(asked.1) is none
-          and roll.key_of(after.names.row(asked.1)) returns some(name)
-          and roll.key_of(after.names.row(added.1)) returns some(new_name) {
+          and namesakes.name_key(after.names.row(asked.1)) returns some(name)
+          and namesakes.name_key(after.names.row(added.1)) returns some(new_name) {
         new_name != name
       }
     }

@@ -20,16 +20,15 @@ export query list(_: Staff, db: State) -> List<ListedSurvey> {
 
 export query one(_: Staff, db: State, id: Text) -> ListedSurvey { listed(db, id) }
 
-// These are totals for the whole organization. `newcomers` and `held_back` are on the chart, and
-// weren't asked. Only the first can be.
+// These are totals for the whole organization. The last two count those in `roll.Unasked`.
 pub data Turnout { asked: Int, replied: Int, newcomers: Int, held_back: Int }
 
 export query turnout(_: Staff, db: State, id: Text) -> Turnout {
-  unasked = roll.newcomers(db, id)
+  unasked = roll.unasked(db, id)
   Turnout {
     asked: db.seats.count_under(id),
     replied: db.seats.count_by(it => it.replied_to, id),
-    newcomers: unasked.to_ask.size,
+    newcomers: unasked.newcomers.size,
     held_back: unasked.held_back.size,
   }
 }
@@ -89,12 +88,12 @@ export mutation open(
 
   db.surveys.put(id, Survey { plan, stage: :open(deadline) })
   db.charts.put(id, units)
-  roll.ask_everyone(edit db, edit tx, id)
+  roll.ask_newcomers(edit db, edit tx, id)
 }
 
 export mutation ask_newcomers(_: Staff, edit db: State, edit tx: Tx, id: Text) {
   _ = saved_open(db, id, tx.now)
-  roll.ask_everyone(edit db, edit tx, id)
+  roll.ask_newcomers(edit db, edit tx, id)
 }
 
 export mutation set_deadline(_: Staff, edit db: State, edit tx: Tx, id: Text, deadline: Moment?) {
