@@ -2,10 +2,10 @@
 import server/saved_state { Tx }
 import ./chart { Unit }
 import ./namesakes
+import ./rules/seat_rules
 import ./state { State }
 import ./survey { Seat }
 import ./survey_mail
-import ./survey_rules
 
 // The people who are in a team, and have no seat in a survey. Only the newcomers can be given one.
 pub data Unasked { newcomers: Set<Text>, held_back: Set<Text> }
@@ -31,7 +31,7 @@ pub fn ask_newcomers(edit db: State, edit tx: Tx, survey_id: Str) {
     every person: Text { is_asked(old db, db, survey_id, person) }
   }
 
-  claim survey_rules.nobody_is_asked_again(old db, db)
+  claim seat_rules.nobody_is_asked_again(old db, db)
 
   newcomers = unasked(db, survey_id).newcomers
   survey_mail.queue(edit tx, survey_id, newcomers.keys())

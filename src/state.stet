@@ -8,9 +8,13 @@ import ./ballot_box
 import ./chart { Team, Unit }
 import ./report { TeamFigures }
 import ./roles { Role }
+import ./rules/admin_rules
+import ./rules/report_rules
+import ./rules/seat_rules
+import ./rules/stage_invariants
+import ./rules/stage_rules
+import ./rules/tally_rules
 import ./survey { Seat, Stage, Survey }
-import ./survey_rows
-import ./survey_rules
 import ./tally { Tally }
 
 // A form shows the message that follows each `where`.
@@ -117,100 +121,38 @@ pub State is saved_state.Stored {
   keeps_jobs = true
   staff_role = Role.admin.rank()  // The lowest rank for an export that takes `Staff`.
 
-  // This runs after every change, whichever mutation or job made it. If a rule is broken, nothing
-  // is saved. A rule that has a `proved require` is also proved for every mutation.
+  // Each `enforce` runs after every change, whichever mutation or job made it. If a rule is broken,
+  // nothing is saved. One that has a `proved require` is also proved for every mutation and job.
   fn rules(before: State, after: State, edit tx: saved_state.Tx) {
-    State { names, teams, placements, surveys: _, seats: _, charts: _, tallies: _, reports: _ } =
-      after
-    is_admin = tx.role >= Role.admin.rank()
-
-    // A proof can't tell that the first administrator is added by a change of their own.
-    is_same_names = names.all_changes(before.names, (_, _, _) => false)
-    tx.guard_rule("only an administrator names people", is_admin or is_same_names)
-
-    is_same_chart = teams.all_changes(before.teams, (_, _, _) => false)
-      and placements.all_changes(before.placements, (_, _, _) => false)
-    kept_chart = tx.keeps_rule("only an administrator changes the chart", is_admin or is_same_chart)
-    proved require kept_chart
-
-    kept_surveys = tx.keeps_rule(
-      "only an administrator changes a survey",
-      is_admin or survey_rules.needs_no_admin(before, after, tx.now),
-    )
-    proved require kept_surveys
-
-    kept_order = tx.keeps_rule(
-      "a survey never goes back, and is fixed once it's open",
-      survey_rules.stages_go_forward(before, after)
-        and survey_rules.charts_stay_fixed(before, after),
-    )
-    proved require kept_order
-
-    kept_once = tx.keeps_rule(
-      "each person replies once, for themselves, while the survey is open",
-      survey_rules.each_replies_once(before, after, tx.user_id, tx.now),
-    )
-    proved require kept_once
-
-    kept_copy = tx.keeps_rule(
-      "a survey opens with the chart as it is then",
-      survey_rules.charts_are_todays(before, after),
-    )
-    proved require kept_copy
-
-    kept_size = tx.keeps_rule(
-      "a survey only opens with a chart that's small enough to count",
-      survey_rules.charts_can_be_counted(before, after),
-    )
-    proved require kept_size
-
-    kept_seats = tx.keeps_rule(
-      "people are only asked while a survey is open, and stay in their teams",
-      survey_rules.seats_stay_put(before, after),
-    )
-    proved require kept_seats
-
-    if not tx.skips_proof {
-      proved require survey_rules.nobody_is_asked_again(before, after)
-    }
+    // A new table won't compile until it's listed here, as a reminder to give it rules.
+    State {
+      names: _,
+      teams: _,
+      placements: _,
+      surveys: _,
+      seats: _,
+      charts: _,
+      tallies: _,
+      reports: _,
+    } = after
 
     reader = private_rows.read_as(ballot_box.owner)
-    kept_tallies = tx.keeps_rule(
-      "a reply adds at most one rating to each question, in its author's team",
-      survey_rules.tallies_follow_replies(before, after, tx.user_id, reader),
-    )
-    proved require kept_tallies
+    admin_rules.enforce(before, after, edit tx)
+    stage_rules.enforce(before, after, edit tx)
+    seat_rules.enforce(before, after, edit tx)
+    tally_rules.enforce(before, after, edit tx, reader)
+    report_rules.enforce(before, after, edit tx, reader)
 
-    kept_replies = tx.keeps_rule(
-      "every reply is counted",
-      survey_rules.replies_reach_tallies(before, after, reader),
-    )
-    proved require kept_replies
-
-    kept_reports = tx.keeps_rule(
-      "a report is written at closing, and never changes",
-      survey_rules.reports_stay_fixed(before, after),
-    )
-    proved require kept_reports
-
-    // However a survey closes, its report is all that `report.write` claims. The audit below checks
-    // the same as the server runs, so the two would have to be wrong together.
+    // These are only proved: they never run, so no test can break them. The `if` lets off the tests
+    // that break the other rules on purpose, and package.stet keeps any other code from skipping.
     if not tx.skips_proof {
-      proved require survey_rules.closings_are_counted(before, after)
-      proved require survey_rules.reports_keep_to_charts(before, after)
+      proved require seat_rules.nobody_is_asked_again(before, after)
+      proved require report_rules.closings_are_counted(before, after)
+      proved require report_rules.reports_keep_to_charts(before, after)
     }
-
-    tx.guard_rule(
-      "no figure or remainder covers too few people",
-      survey_rules.reports_pass_audit(before, after, reader),
-    )
-    tx.guard_rule(
-      "a report is true to its survey's chart and tallies",
-      survey_rules.reports_follow_replies(before, after, reader),
-    )
   }
 
-  // These are also tested on all the stored rows when a new release starts.
+  // These run after every change too, and on all the stored rows when a new release starts.
   fn invariants(before: State, after: State, edit checks: saved_state.Checks) {
     State { teams, placements, .. } = after
 
@@ -228,28 +170,6 @@ pub State is saved_state.Stored {
     kept_teams = checks.keeps_rule("everyone's team exists", teams_exist)
     proved require kept_teams
 
-    kept_reports = checks.keeps_rule(
-      "a survey has a report just when it's closed",
-      survey_rows.reports_match_stages(before, after),
-    )
-    proved require kept_reports
-
-    kept_tallies = checks.keeps_rule(
-      "only an open survey has tallies",
-      survey_rows.tallies_match_stages(before, after),
-    )
-    proved require kept_tallies
-
-    kept_charts = checks.keeps_rule(
-      "a survey has a chart just when it has been opened",
-      survey_rows.charts_match_stages(before, after),
-    )
-    proved require kept_charts
-
-    kept_seats = checks.keeps_rule(
-      "nobody is asked a draft or a deleted survey",
-      survey_rows.seats_match_stages(before, after),
-    )
-    proved require kept_seats
+    stage_invariants.enforce(before, after, edit checks)
   }
 }

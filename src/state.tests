@@ -1,5 +1,5 @@
-// These tests break each rule in `State.rules` on purpose. The mutations never do, so nothing else
-// would notice if a rule were weakened or removed.
+// These tests break on purpose each rule in rules/ that runs on a change. The mutations never do,
+// so nothing else would notice if one were weakened or removed.
 
 import ./helpers { spring }
 import ./tally { Rating }

@@ -1,9 +1,34 @@
-// Which rows a survey has at each stage. Each of these can be broken by a change to the survey or
-// by one to the rows, so it looks at both.
-import ./state { State }
-import ./survey { Stage }
+// Which rows a survey has at each stage, whoever saved them. Each invariant can be broken by a
+// change to the survey or by one to the rows, so it looks at both.
+import server/saved_state { Checks }
+import ../state { State }
+import ../survey { Stage }
 
-pub fn reports_match_stages(before: State, after: State) -> Bool {
+pub fn enforce(before: State, after: State, edit checks: Checks) {
+  kept_reports = checks.keeps_rule(
+    "a survey has a report just when it's closed",
+    reports_match_stages(before, after),
+  )
+  proved require kept_reports
+
+  kept_tallies =
+    checks.keeps_rule("only an open survey has tallies", tallies_match_stages(before, after))
+  proved require kept_tallies
+
+  kept_charts = checks.keeps_rule(
+    "a survey has a chart just when it has been opened",
+    charts_match_stages(before, after),
+  )
+  proved require kept_charts
+
+  kept_seats = checks.keeps_rule(
+    "nobody is asked a draft or a deleted survey",
+    seats_match_stages(before, after),
+  )
+  proved require kept_seats
+}
+
+fn reports_match_stages(before: State, after: State) -> Bool {
   after.surveys.all_changes(before.surveys, (id, was, now) => {
     is_closed(was?.stage) == is_closed(now?.stage) or after.reports.has(id) == is_closed(now?.stage)
   })
@@ -12,7 +37,7 @@ pub fn reports_match_stages(before: State, after: State) -> Bool {
     })
 }
 
-pub fn tallies_match_stages(before: State, after: State) -> Bool {
+fn tallies_match_stages(before: State, after: State) -> Bool {
   after.surveys.all_changes(before.surveys, (id, was, now) => {
     not is_open(was?.stage) or is_open(now?.stage) or after.tallies.count_under(id) == 0
   })
@@ -21,7 +46,7 @@ pub fn tallies_match_stages(before: State, after: State) -> Bool {
     })
 }
 
-pub fn charts_match_stages(before: State, after: State) -> Bool {
+fn charts_match_stages(before: State, after: State) -> Bool {
   after.surveys.all_changes(before.surveys, (id, was, now) => {
     has_opened(was?.stage) == has_opened(now?.stage)
       or after.charts.has(id) == has_opened(now?.stage)
@@ -31,7 +56,7 @@ pub fn charts_match_stages(before: State, after: State) -> Bool {
     })
 }
 
-pub fn seats_match_stages(before: State, after: State) -> Bool {
+fn seats_match_stages(before: State, after: State) -> Bool {
   after.surveys.all_changes(before.surveys, (id, was, now) => {
     not has_opened(was?.stage) or has_opened(now?.stage) or after.seats.count_under(id) == 0
   })
