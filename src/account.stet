@@ -1,9 +1,7 @@
 // Signing in, and a user's own account.
 import server/backend { Password, Session, User }
 import ./roles { Role }
-import ./state { database, State }
-
-pub type UserName = state.UserName
+import ./state { database, State, UserName }
 
 pub fn name_of(db: State, user_id: Str) -> UserName { db.names.get(user_id) else "Unnamed" }
 

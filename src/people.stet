@@ -10,12 +10,11 @@ import server/backend { After, Staff, Tx }
 import server/members
 import server/password_reset
 import ./account
-import ./account { UserName }
 import ./account_mail
 import ./roles
 import ./roles { Role }
 import ./roll
-import ./state { database, State }
+import ./state { database, State, UserName }
 import ./teams
 
 // If the role went to whoever joined first, a stranger could take over a new server. If no admin

@@ -2,9 +2,9 @@
 import widgets/dialog
 import widgets/tabs
 import widgets/toasts
-import ../../src/account { UserName }
 import ../../src/chart { Unit }
 import ../../src/people { Invitee }
+import ../../src/state { UserName }
 import ./invitee_list
 import ./layout { Field }
 import ./team_names { TeamOptions }

@@ -2,8 +2,8 @@
 import calls
 import email { Email }
 import unicode
-import ../../src/account { UserName }
 import ../../src/people { Invitee }
+import ../../src/state { UserName }
 
 pub fn parse(text: Str) -> List<Invitee> {
   var invitees = List<Invitee>()
