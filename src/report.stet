@@ -184,8 +184,8 @@ spec fn is_rounded(average: Average, points: Int, replies: Int) -> Bool {
   (2 * average.units - 1) * replies <= 20 * points < (2 * average.units + 1) * replies
 }
 
-// Whichever published teams are taken out of a published team, nobody is left, or at least the
-// minimum.
+// A curious manager needn't subtract all of a published team's published teams, or the nearest
+// ones. Whichever they pick, at any depth, they're left with nobody or with at least the minimum.
 spec fn resist_subtraction(
   figures: [Figure],
   units: [Unit],

@@ -116,7 +116,7 @@ fn top_groups(units: [Unit], own_replies: fn(Str) -> Size) -> List<Group> {
 
     proof chart.children_come_later(units, at)
     subgroups = by_parent.swap_remove(unit.id) else []
-    proof subgroups_add_up(subgroups, units, at, own_replies)
+    proof subgroups_add_up(subgroups, it => it.team, it => it.replies, units, at, own_replies)
     group = Group(unit.id, own_replies(unit.id), subgroups)
     by_parent.get_or_insert(unit.above.last(), []).insert(0, group)
   }

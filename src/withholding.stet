@@ -1,5 +1,6 @@
 // Decides which teams' figures may be published for one question. It's given only how many people
-// replied, so what it withholds says nothing about how they rated.
+// replied, so what it withholds says nothing about how they rated. That no subtraction
+// then uncovers a few is claimed of the report itself, by `resist_subtraction` in report.stet.
 
 // A team. Its `replies` are those of its own members, and of all the teams under it.
 pub type Group {
@@ -118,44 +119,5 @@ pub spec fn published_in(ruling: Ruling) -> Int {
     ruling.replies
   } else {
     ruling.subgroups.sum(it => published_in(it))
-  }
-}
-
-// ## The harm
-
-// A curious manager needn't subtract all the published subgroups, or the nearest ones. Whichever
-// they pick, at any depth, they're left with nobody or with at least the minimum.
-pub proof fn no_subtraction_uncovers_a_few(ruling: Ruling, minimum: Size, picked: Set<Text>) {
-  require is_safe(ruling, minimum)
-
-  spec left = published_in(ruling) - ruling.subgroups.sum(it => subtracted(it, picked))
-  claim left == 0 or left >= minimum
-
-  prove every subgroup in ruling.subgroups { leaves_a_crowd(subgroup, minimum, picked) } by {
-    no_subtraction_uncovers_a_few(subgroup, minimum, picked)
-  }
-
-  crowds_add_up(ruling.subgroups, minimum, picked)
-}
-
-proof fn crowds_add_up(rulings: [Ruling], minimum: Size, picked: Set<Text>) {
-  require every ruling in rulings { leaves_a_crowd(ruling, minimum, picked) }
-
-  spec left = rulings.sum(it => published_in(it)) - rulings.sum(it => subtracted(it, picked))
-  claim left == 0 or left >= minimum
-
-  if rulings.size > 0 { crowds_add_up(rulings[1..], minimum, picked) }
-}
-
-spec fn leaves_a_crowd(ruling: Ruling, minimum: Int, picked: Set<Text>) -> Bool {
-  left = published_in(ruling) - subtracted(ruling, picked)
-  left == 0 or left >= minimum
-}
-
-spec fn subtracted(ruling: Ruling, picked: Set<Text>) -> Int {
-  if ruling.verdict is :published and picked.has(ruling.team) {
-    ruling.replies
-  } else {
-    ruling.subgroups.sum(it => subtracted(it, picked))
   }
 }

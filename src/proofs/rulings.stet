@@ -51,16 +51,28 @@ pub spec fn rules_on_each(
   }
 }
 
-proof fn subgroups_add_up(subgroups: [Group], units: [Unit], at: Int, own: fn(Str) -> Size) {
+// A team's own replies and its subgroups' are its branch's. The subgroups are Groups or Rulings.
+proof fn subgroups_add_up<T>(
+  subgroups: [T],
+  team_of: fn(T) -> Text,
+  replies_of: fn(T) -> Int,
+  units: [Unit],
+  at: Int,
+  own: fn(Str) -> Size,
+) {
   require chart.is_outline(units) and 0 <= at < units.size
-  require subgroups.map(it => it.team) == chart.children_of(units, units[at].id)
-  require every subgroup in subgroups { group_fits(subgroup, units, own) }
-  claim own(units[at].id) + subgroups.sum(it => it.replies)
+  require subgroups.map(it => team_of(it)) == chart.children_of(units, units[at].id)
+  require every subgroup in subgroups {
+    replies_of(subgroup) == chart.branch_total(units, team_of(subgroup), it => own(it.id))
+  }
+
+  claim own(units[at].id) + subgroups.sum(it => replies_of(it))
     == chart.branch_total(units, units[at].id, it => own(it.id))
 
   chart.branch_is_team_and_children(units, at, it => own(it.id))
-  prove subgroups.sum(it => it.replies)
-    == subgroups.map(it => it.team).sum(team => chart.branch_total(units, team, it => own(it.id)))
+  prove subgroups.sum(it => replies_of(it)) == subgroups
+    .map(it => team_of(it))
+    .sum(team => chart.branch_total(units, team, it => own(it.id)))
 }
 
 proof fn fits_as_its_group(

@@ -107,7 +107,7 @@ proof fn each_branch_leaves_a_crowd(
     == (if is_gone { 0 } else { own(ruling.team) })
       + ruling.subgroups.map(it => it.team).sum(team => left_in(units, team, picked, own))
   crowds_add_up(ruling.subgroups, is_gone, units, minimum, picked, own)
-  replies_add_up(ruling.subgroups, units, at, minimum, own)
+  subgroups_add_up(ruling.subgroups, it => it.team, it => it.replies, units, at, own)
   prove ruling.replies == own(ruling.team) + ruling.subgroups.sum(it => it.replies)
   prove withholding.is_safe(ruling, minimum)
   prove is_crowd(
@@ -139,22 +139,4 @@ proof fn crowds_add_up(
   if rulings.size > 0 {
     crowds_add_up(rulings[1..], is_gone, units, minimum, picked, own)
   }
-}
-
-proof fn replies_add_up(
-  subgroups: [Ruling],
-  units: [Unit],
-  at: Int,
-  minimum: Int,
-  own: fn(Str) -> Size,
-) {
-  require chart.is_outline(units) and 0 <= at < units.size
-  require subgroups.map(it => it.team) == chart.children_of(units, units[at].id)
-  require every subgroup in subgroups { ruling_fits(subgroup, units, minimum, own) }
-  claim own(units[at].id) + subgroups.sum(it => it.replies)
-    == chart.branch_total(units, units[at].id, it => own(it.id))
-
-  chart.branch_is_team_and_children(units, at, it => own(it.id))
-  prove subgroups.sum(it => it.replies)
-    == subgroups.map(it => it.team).sum(team => chart.branch_total(units, team, it => own(it.id)))
 }
