@@ -1,121 +1,102 @@
 # Anonymous staff survey
 
-A staff survey that reports ratings down an organization chart. It withholds small teams, and any figure that would expose them by subtraction.
+This web app runs a staff survey in which a manager can't tell who said what. An administrator arranges the teams and writes a few statements, and each employee rates them once, from 1 to 5. When the survey closes, each manager sees the averages of their own *branch*, which is their team and all those under it. They can compare those with last time, and download them as a spreadsheet.
 
-- **Administrators** arrange the teams and invite people into them, by hand or from HR's sheet, and write the questions. Before they open a survey, they see which teams would be withheld.
-- **Employees** get a link, and rate each statement once, from 1 to 5.
-- **Managers** see their own branch once it has closed: each team's averages, a heat map, the change since last time, and a spreadsheet. Under each department, an "Everyone else" row pools the replies that no figure further down covers.
+A team with fewer replies than the survey's minimum is withheld. If subtracting one figure from another would uncover that team, a larger one is withheld too, and is called a *shield*. A row called "Everyone else" pools the replies that no figure further down covers. [NOTES.md](NOTES.md) has the detailed rules.
 
-[NOTES.md](NOTES.md) has the rules, and the owner's decisions on what the spec left open.
+## A first survey
 
-## Starting it
+You need Stet, and Node 22.15 or later. Start the app from this folder. It saves its data in data/, and prints its mail instead of sending it.
 
-    ADMIN_EMAIL=you@example.com ADMIN_PASSWORD=a-long-password stet run --watch
+    ADMIN_EMAIL=you@example.com ADMIN_PASSWORD=a-long-password stet run
 
-Open http://127.0.0.1:8081 and sign in, and the home screen leads you through the rest. `stet run` prints the mail that it would send, with each invitation's link. It needs Node 22.15 or later.
-
-To check a change, run `stet prove --thorough` and `stet test --thorough --scripts`. The tests also need Chromium and Python 3. If you change how a survey is counted, run `stet build` and slow/huge_charts.sh too, or slow/longest_sheets.sh if you change how a sheet is loaded.
-
-## Loading HR's sheet
-
-Choose **Load an HR sheet** on the Chart screen or in the first steps. The sheet is a CSV file in UTF-8 that lists the whole organization, up to 10,000 people and 10,000 teams:
+Save this sheet as staff.csv.
 
     Name,Email,Team,Manages
     Ann,ann@example.com,Acme,Acme
-    Bo,bo@example.com,Acme / Tech,Acme / Tech
-    Cy,cy@example.com,Acme / Tech / Web,Acme / Tech / Web
-    Di,di@example.com,Acme / Tech / Web,
-    "Fox, Flo",flo@example.com,Acme / Sales,Acme / Sales; Acme / Sales / UI/UX
-    Gus,gus@example.com,Acme / Sales / UI/UX,
+    Bo,bo@example.com,Acme,
+    Cy,cy@example.com,Acme / Lab,
+    Di,di@example.com,Acme / Web,
+    Ed,ed@example.com,Acme / Web,
+    Flo,flo@example.com,Acme / Web,
 
-Team is a path from the top, or blank for no team, and only a slash with a space on each side divides it. Blank levels at its end are ignored, so `Acme / Tech / ` is Tech. Manages is blank, or paths divided by semicolons. The headings can come in any order, and other columns are ignored.
+1. Open http://127.0.0.1:8080, and sign in with the address and password above.
+2. Follow **load an HR sheet**, choose staff.csv, and press **Apply 10 changes**. The terminal prints an invitation to each of the six people.
+3. Go to **Surveys**, and then **New survey**. Enter the title "Spring", the question "I feel heard." and a minimum group size of 3. Press **Save draft**, then **Open to 6 people**, and confirm.
+4. Now play each person in turn. Open the link in their invitation, set a password, sign in with it, and answer the survey. Ann, Ed and Flo choose Agree (4), Bo Neutral (3), Cy Strongly disagree (1) and Di Strongly agree (5).
+5. Sign in as the administrator again, and choose Spring under **Surveys**. Press **Close now**, and confirm.
+6. Sign in as Ann, who manages Acme, and choose Spring under **Results for your teams**.
 
-You see every change before you apply it. New addresses are invited, and anyone who isn't listed loses their access, unless they're an administrator. The teams become just those on the Team paths.
+Under "Compare teams", Ann sees each average with its number of replies.
 
-**A team that's renamed in the sheet starts afresh.** It's deleted and another is added, so its managers lose its past results, and its next figures aren't compared with them. To keep those, rename it on the chart first. A team that moves keeps them, unless another of the same name is moved, added or deleted by the same sheet. In that case, drag it on the chart first.
+| Team | I feel heard. |
+|-|-|
+| Acme | 3.5 (6) |
+| Lab | Too few |
+| Web | 4.3 (3) |
+| Everyone else in Acme | 2.7 (3) |
 
-**Leave changes of address until a survey has closed.** A new address is a new account, so its owner could reply twice. To stop that, a newcomer is held back from an open survey if someone of the same name was asked it and is now in no team, whether by sheet or by hand. That goes by name alone. It holds back a real namesake too, and misses someone whose name also changes, or whose old account is still in a team.
+Lab is withheld, and Cy's rating is pooled with Ann's and Bo's. If those two hadn't replied, Acme less Web would be Cy alone, so Web would say "Shield".
 
-## What's proved, and what's tested
+## Loading your own sheet
 
-A team's *branch* is that team and all those under it. A *tally* is one team's running total for a question, and a *report* is the figures that are saved when a survey closes. A *shield* is a team that has enough replies, but is withheld so that a smaller group can't be worked out.
+The sheet is a CSV file in UTF-8 that lists the whole organization, up to 10,000 people and 10,000 teams. Its four headings can come in any order, and other columns are ignored. Team is blank, or a path from the top that's divided by slashes with a space on each side. Manages is blank, or paths divided by semicolons. You can also arrange teams and invite people by hand. Near those limits some screens take many seconds, and the largest spreadsheet of results can fail to download.
 
-**Proved about the figures,** however a survey closes, and for each question by itself
-- A team's published count and average are those of its whole branch, from that survey's tallies, rounded half up to a tenth.
-- No published figure covers fewer people than the survey's minimum. Taking any selection of published teams out of a published team leaves nobody, or at least the minimum.
-- A team's figure says that it had too few replies just when it did. The top team is published whenever it has enough.
-- The report's teams are those of the survey's saved chart, in the same places, less the branches in which nobody was asked.
-- A team is chosen as a shield only if publishing it would uncover fewer people than the minimum. That the saved report has no other shields isn't proved, but is checked at each closing.
+You see every change before you apply it, and there are three to watch for.
+- **Anyone who isn't listed loses their access,** unless they're an administrator.
+- **A renamed team starts afresh,** without its past results. To keep them, rename it on the chart first. Do the same for a move, if another team of that name is also moved, added or deleted.
+- **A new address is a new account,** so leave changes of address until a survey has closed. The app guards against a second reply by name alone, so it misses someone whose name changes too, or whose old account is still in a team.
 
-**Proved about "Everyone else",** in the same way
-- The report has the row for just the teams that have a team under them.
-- A published count and average are those of just the replies in that branch that no figure further down covers, and there are at least the minimum.
-- A published team's cell is a figure, or "Nobody" if it pools no replies. A withheld team's cell is never a figure, and one with too few replies doesn't show whether it had any.
-- No adding or subtracting of published figures, this row's included, singles out fewer people than the minimum.
-- Working out the row changes no team's own figure.
+## What's proved, and what's only tested
 
-**Proved about who sees them**
-- A manager gets a team's figures only if they manage it, or it was under a team of theirs when the survey opened. They get none for a team that has since moved out of their branch. That holds for a survey's results, the home screen's list and the comparison with last time. That they get every team that they should is only tested.
-- The figures that they get are the report's. A team comes with its "Everyone else" just when they also get a team under it.
-- What those three views return or refuse depends only on the surveys' wording, settings and stages, and on the manager's own part of each report.
-- Nothing else can read a tally or a report, apart from adding a reply, closing a survey and the checks on saved data. Other code could still see who replied, or test a guess at a tally. That none gives those away is only tested.
-
-**Proved about replies**
-- A reply is accepted just when its sender's account was asked and hasn't replied, the survey takes replies, and it has a place for each question and at least one rating. Exactly those ratings are added to their team's tallies.
-- No route or job marks someone as having replied without counting a rating, or adds to a tally without marking the sender. Only they can make the mark, and it stays until the survey is deleted.
-- No route or job adds someone to a survey that asked someone of their name who is now in no team. That letter case makes no difference to a name is only tested.
-- Who is held back in that way doesn't depend on who has replied.
-- The step that asks people leaves out nobody else who is in a team. Each counts toward a team on the survey's chart, which is their own if it's there, and that never changes. That opening a survey or adding newcomers takes this step is only tested.
-
-**Proved about loading a sheet**
-- Applying one changes no survey, saved chart, tally or report. It asks nobody, and whoever has replied stays marked. The most that it does is stop asking someone who hasn't replied to an open survey. That it does so only for a withdrawn invitation is tested.
-- It sets no role. Anyone whom it plans to disable, or whose invitation it plans to withdraw, is an employee who was matched with no row. The matching is only tested.
-- It goes ahead only if its changes have the same fingerprint as the preview's. That different changes get different fingerprints is only tested. That it then makes just those changes is tested, and partly checked as below.
-- What a sheet is compared with depends only on the accounts, the names and the chart, and not on any survey or reply.
-
-**Proved about saved data,** for every route and job, and also checked on every change
-- A survey never goes back a stage. It opens with the chart as it is then, which is within the limits on its size, and from then on its questions, minimum and chart are fixed.
-- It has a report just when it's closed, and that's never edited. It has tallies only while it's open, and people are only asked then. Deleting it leaves none of its chart, report or list of who was asked.
-- Only an administrator changes the teams, who is in them, or a survey, apart from its closing at its deadline. Nobody is left in a team that doesn't exist.
+**These are proved.** The proofs about figures take one survey and one question at a time.
+- **The figures are true.** Each published count and rounded average is that of just the replies that it covers, on the chart as it was when the survey opened. "Everyone else" changes no team's own figure.
+- **No figure singles out a few people.** None covers fewer than the minimum, and no adding or subtracting of published figures does either. A team says "Too few" just when it had too few, and the top team is otherwise published. A team is only chosen as a shield if publishing it would uncover a few, but that the saved report has no other shields is only checked, as below.
+- **Managers see only their own branch.** They get a team's figures only if they manage it, or it was under a team of theirs when the survey opened and hasn't left their branch. Their results depend on no other part of a report. Only those queries, replying, closing and the checks on saved data can read a total or a report.
+- **Each account replies once.** A valid reply from someone who was asked is accepted while the survey is open, and exactly its ratings are added to their team's totals. The step that asks people asks everyone in a team, except the namesakes of someone who was asked and is now in no team. No route or job adds one of those, and who they are doesn't depend on who replied.
+- **A sheet leaves the surveys alone,** except that it may stop asking someone who hasn't replied. It sets no role, plans to take access only from employees who matched no row, and is applied only if its changes have the preview's fingerprint. What it's compared with has nothing from a survey.
+- **Saved data keeps its rules.** A survey never goes back a stage, its questions, minimum and chart are fixed once it opens, and its report is never edited. Closing drops its totals, and deleting it drops the rest. Only an administrator changes the chart or a survey, apart from its closing at its deadline. These are also checked on every change.
 
 The proofs take Stet's word for its store, and for who is signed in. They end at what a query returns, and don't show that a call never panics.
 
-**Checked as the server runs,** and the change is refused if one fails
-- Each report is audited, by code that's separate from the code that wrote it. It has to pass the spec's subtraction, with and without "Everyone else", match the saved chart and the tallies, leave no tally out, and need each of its shields.
-- At closing, the saved chart lists each team once, after its parent, and each tally fits the questions. The proofs about the figures start from there.
+**These are checked as the server runs,** and a change that fails is refused.
+- Separate code audits each report against its chart and totals, tries the subtractions, and checks that nothing was withheld without need.
+- At closing, the saved chart and totals are well formed, which the proofs about figures assume.
 - The teams form one tree, and only an administrator names people.
-- Once a sheet is applied, loading it again would change nothing, and no administrator has been added, removed, enabled or disabled.
+- An applied sheet has nothing left to change, and has changed no administrator's role or sign-in.
 
-**Only tested**
-- That a fair report passes the audit, so that a survey can close. That's tried on every chart of five teams with up to three replies in each, and on generated ones. test/large.sh checks every published figure of a survey of 1,000 people, and slow/huge_charts.sh that the largest chart, with no replies, can be counted in a request's memory.
-- That a shield's "Everyone else" is only withheld when it has to be, which the audit checks too. Generated charts are compared with a plain model that publishes each row unless it would set a few apart.
-- That data from before that row still opens, and its closed surveys go without it. test/support/earlier_data is such a store.
-- Which earlier survey and question are compared, which older team a newer one counts toward, whose branch a deleted team is still in, and the forecast's headcounts.
-- That no other route gives away a rating, who replied, or how another branch rated. Scenes are played twice with different secrets, and the replies compared. They include two closed surveys, a reorganization and former managers.
-- Reading a sheet, finding its faults, matching its people and teams, and that only an administrator can preview one. Paths and other columns are generated in many spellings, generated sheets are compared with a plain model, and test/large_sheets.sh loads 10,000 people and teams.
-- Races, in every order of sending, and crashes during a reply, a closing or the applying of a sheet.
-- Accounts, mail, deadlines, and everything on the page, such as the order of the rows, the spreadsheet and the count of those held back. "Compare teams" is measured in Chromium, 390 and 1,280 wide, with the longest names and questions on up to 30 levels.
+**Everything else is only tested,** including these.
+- A fair report passes the audit, so that its survey can close, and the largest chart can be counted when it has no replies.
+- No other route gives away a rating or who replied. The proofs don't stop other code from seeing who replied, or from testing a guess at a total.
+- Managers get every team that they should, a deleted team stays in the right branch, and the right earlier survey and question are compared.
+- Opening a survey and adding newcomers do take the step that asks people. Namesakes match in any letter case, and a newer team counts toward the right older one.
+- Only an administrator can preview a sheet. It's read and matched rightly, different changes get different fingerprints, and applying it makes just those changes. It only stops asking those whose invitations it withdraws.
+- Races, crashes, older data, accounts, mail, deadlines, the forecast and everything on the page work as they should.
 
-**What it doesn't hide.** Replies are anonymous to the app's users, and not to whoever runs its server. The app keeps only teams' totals, and drops those at closing, but the store's files and backups record who made each change, and the server's log says who replied and when. Keep them away from managers. A count of replies or a shield can show who took part.
+## What it doesn't hide
 
-The proofs are about one survey at a time, and an average can still give away a rating in three ways. The owner has decided to allow each.
-- **Everyone agrees.** An average of 1.0 or 5.0 says what everyone who replied said, even someone whose own small team is withheld.
-- **An insider knows the other ratings.** A manager can take their own out of an average, and an administrator those of accounts that they made up. With two such accounts that rate 3, an average of 2.3 shows that the third person said 1.
-- **Two surveys differ by one person.** If three people average 5.0 in one survey and rate the same in another, an average of 4.3 there shows that a fourth said 2. That only takes someone joining, leaving or skipping the question, and an administrator can arrange it by opening two copies at once.
+Replies are anonymous to the app's users, but not to whoever runs its server. The store's files, its backups and the server's log record who made each change, so keep them away from managers. A count of replies or a shield can show who took part.
 
-## Reading the code
-
-Start with src/withholding.stet, which decides what's published, and src/report.stet, which turns that into figures. src/report_pools.stet then adds "Everyone else". src/state.stet has the saved data and its rules, and src/access.stet says who sees what. HR's sheet goes through src/sheet.stet, src/roster.stet, src/changes.stet and src/loading.stet, in that order. A file's claims are defined at its end, and src/proofs/ has only the steps between them. The screens are in site/src/.
-
-The page uses Stet's data table, tree view, sortable list, dialogs, menus, tabs, toasts, MultiSelect, file button and drop zone. It leaves out tooltips, since the reason for withholding a figure should show without a pointer, and the upload queue, since a sheet is read on the page and isn't kept. Stet has no part for charts, so the bars are drawn by hand.
+The owner has also accepted three ways in which an average, even that of "Everyone else", can give away a rating.
+- **Everyone agrees.** An average of 1.0 or 5.0 says what each person said, even someone whose own team is withheld.
+- **An insider knows the other ratings.** A manager can take their own out of an average, and an administrator those of accounts that they made up.
+- **Two surveys differ by one person.** If everyone else rates the same in both, the change shows that person's rating. An administrator could arrange that by opening two copies at once.
 
 ## Putting it online
-Stet's pages are experimental, and `stet doc KNOWN.pages` lists their known bugs.
 
-For a hosting service, run `stet release --verify --target x86_64-linux-gnu` and then `stet deploy docker`, which adds a Dockerfile and out/backup. Ship everything in out/, and give it these settings. `stet doc DEPLOY BACKUPS` has the rest.
-- HOST=0.0.0.0 serves other machines, and PORT is 8080 by default. HOSTS lists the names that people call it by, separated by commas, such as notes.example.com or a router's nas.lan or nas.fritz.box. The server refuses any other, apart from an address or a local name such as localhost.
-- STET_BEHIND_PROXY=https says that a proxy in front of it handles TLS. With no proxy, as on a local network, set it to `none`. Passwords and cookies then travel unencrypted.
-- DATA is the folder that it saves in, which has to be on a disk that lasts. After the first start, set DATA_THERE=1, so that it won't start empty if that disk is missing. Back it up with `out/backup --from FOLDER --to NEW_FOLDER`, and never with cp.
-- Take a backup before you upgrade from a release without "Everyone else". Once a survey has closed with that row, such a release refuses the data.
-- ADMIN_EMAIL and ADMIN_PASSWORD add an admin. Use an address that's yours, since its mail can reset the password. If no admin can sign in, a new address adds another. Admins can demote or disable each other.
+Stet's web pages are still experimental. Run `stet release --verify --target x86_64-linux-gnu` and then `stet deploy docker`, and ship everything in out/ with these settings.
+- HOST=0.0.0.0 serves other machines, and PORT is 8080 by default. HOSTS lists the names that people reach it by, separated by commas, such as survey.example.com.
+- STET_BEHIND_PROXY=https says that a proxy in front of it handles TLS. With no proxy, set it to `none`, and passwords and cookies then travel unencrypted.
+- DATA is the folder that it saves in, on a disk that lasts. After the first start, set DATA_THERE=1, so that it won't start empty if that disk is missing.
+- ADMIN_EMAIL and ADMIN_PASSWORD add an administrator. Use an address that's yours, since its mail can reset the password. If no administrator can sign in, a new address adds another.
 - SMTP is the mail relay's HOST:PORT, and SMTP_LOGIN is user:password@HOST if it needs a login. MAIL_FROM is the sender's address, and SITE_URL is where a mail's links lead.
+
+Back up with `out/backup --from FOLDER --to NEW_FOLDER`, and never with cp. Do that before you upgrade from a release without "Everyone else", since such a release refuses data that has the row.
+
+## Changing it
+
+Start with src/withholding.stet, which decides what's published, and src/report.stet, which turns that into figures and claims that no subtraction uncovers a few. [AGENTS.md](AGENTS.md) leads you through the rest.
+
+To check a change, run `stet prove --thorough` and `stet test --thorough --scripts`. The tests also need Chromium and Python 3. If you change how a survey is counted, run `stet build` and then slow/huge_charts.sh, which takes about 15 minutes. If you change how a sheet is loaded, run slow/longest_sheets.sh.
+
+The page leaves out two of Stet's parts. It has no tooltips, since the reason for withholding a figure should show without a pointer, and no upload queue, since a sheet isn't kept.

@@ -290,6 +290,12 @@ pub fn applying(admin: TestClient, file: Str) -> Call {
   admin.new_call(Server.loading.apply(file, previewed_by(admin, file).1))
 }
 
+// Drops it on the screen that loads a sheet.
+pub fn choose_file(tab: BrowserTab, file: [u8]) {
+  tab.add_file("hr.csv", "text/csv", file)
+  tab.drop_files(css(".drop-zone"), ["hr.csv"])
+}
+
 // Loads a sheet, and has these people accept their invitations. Returns the administrator.
 pub fn with_sheet(file: Str, accepting: [Str]) -> TestClient {
   (admin, since) = (signed_in("admin"), checkpoint())

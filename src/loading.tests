@@ -1,11 +1,12 @@
 // Previewing and applying a sheet, through the server and the page.
-import test_tabs { BrowserTab, css, role }
+import test_tabs { css, role }
 import server/scenarios { TestClient, checkpoint, kill, start, wait }
 import ./account
 import ./helpers {
-  Ballot, acme_sheet, applying, chart_lines, choose_password, figures_seen_by, headings, id_of,
-  invitation, invited, load, mailed_code, on_acme_sheet, one_question, opened, previewed_by,
-  signed_in, surveyed, turnout, with_acme_sheet, with_di_in_sales, with_sheet, without_ed_and_gus,
+  Ballot, acme_sheet, applying, chart_lines, choose_file, choose_password, figures_seen_by,
+  headings, id_of, invitation, invited, load, mailed_code, on_acme_sheet, one_question, opened,
+  previewed_by, signed_in, surveyed, turnout, with_acme_sheet, with_di_in_sales, with_sheet,
+  without_ed_and_gus,
 }
 import ./main { play, race }
 import ./replies
@@ -349,16 +350,11 @@ test "a crash leaves all of a sheet's changes or none" with scenarios {
 
 // ## Through the page
 
-fn choose(tab: BrowserTab, file: [u8]) {
-  tab.add_file("hr.csv", "text/csv", file)
-  tab.drop_files(css(".drop-zone"), ["hr.csv"])
-}
-
 test "the first steps lead to a sheet, which is previewed and applied" with scenarios, test_tabs {
   play(() => {
     tab = signed_in("admin").open_tab("/")
     tab.click("load an HR sheet")
-    choose(tab, acme_sheet)
+    choose_file(tab, acme_sheet)
     expect tab.texts(css(".stats dt")) == ["People invited", "Teams added", "Managers appointed"]
     expect tab.texts(css(".stats dd")) == ["7", "5", "5"]
     tab.click("Apply 17 changes")
@@ -366,7 +362,7 @@ test "the first steps lead to a sheet, which is previewed and applied" with scen
       == ["Acme 7 people", "Sales 2 people", "UI/UX 1 person", "Tech 4 people", "Web 3 people"]
 
     tab.click("Load an HR sheet")
-    choose(tab, acme_sheet)
+    choose_file(tab, acme_sheet)
     expect tab.is_visible("There are no changes. The app already matches this sheet.")
     expect tab.count(css("button.primary")) == 0
   })
@@ -378,7 +374,7 @@ test "a preview counts and names each kind of change, with losses of access firs
     admin = with_acme_sheet(still_invited: ["gus"])
     admin.send(Server.people.set_disabled(id_of(admin, "di"), true))
     tab = admin.open_tab("/chart/sheet")
-    choose(tab, every_kind_of_change)
+    choose_file(tab, every_kind_of_change)
     expect tab.texts(css(".stats div")) == [
       "People disabled 1", "Invitations withdrawn 1", "Managers removed 2", "Teams deleted 1",
       "Teams moved 1", "People left in no team 1", "People moved 1", "People renamed 1",
@@ -405,7 +401,7 @@ test "a preview counts and names each kind of change, with losses of access firs
 test "a preview of thousands comes in pages, and can be searched" with scenarios, test_tabs {
   play(() => {
     tab = with_acme_sheet().open_tab("/chart/sheet")
-    choose(
+    choose_file(
       tab,
       without_ed_and_gus() + List.filled_by(2_000, n => "\nP,p{n}@example.com,,").join(""),
     )
@@ -420,7 +416,7 @@ test "a refusal lists the faulty rows, or says what's wrong with the file"
     with scenarios, test_tabs {
   play(() => {
     tab = with_acme_sheet().open_tab("/chart/sheet")
-    choose(tab, faulty_sheet())
+    choose_file(tab, faulty_sheet())
     expect tab.texts(css("tbody tr")) == [
       "9 Email: ANN@example.com is already on row 2.",
       "11 Team: “Globex / Ops” doesn't start at the top team, Acme.",
@@ -429,9 +425,9 @@ test "a refusal lists the faulty rows, or says what's wrong with the file"
     ]
     expect tab.count(css("button.primary")) == 0
 
-    choose(tab, headings)
+    choose_file(tab, headings)
     expect tab.is_visible("The sheet places nobody in a team.")
-    choose(tab, concat([acme_sheet, "Zo", [u8(0xeb)], ",zoe@example.com,Acme,"]))
+    choose_file(tab, concat([acme_sheet, "Zo", [u8(0xeb)], ",zoe@example.com,Acme,"]))
     expect tab.is_visible("The file can't be read. Save it as CSV in UTF-8.")
     expect signed_in("ann").open_tab("/chart/sheet").count(css(".drop-zone")) == 0
   })
@@ -441,7 +437,7 @@ test "a preview that has gone out of date is replaced when it's applied" with sc
   play(() => {
     (admin, (ivy, _)) = (with_acme_sheet(), invited("ivy", :admin))
     tab = admin.open_tab("/chart/sheet")
-    choose(tab, with_di_in_sales())
+    choose_file(tab, with_di_in_sales())
     ivy.send(Server.teams.place([id_of(ivy, "ed")], team_id(ivy, "Sales")))
     wait(5s)
     tab.click("Apply 1 change")
