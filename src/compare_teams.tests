@@ -1,13 +1,13 @@
 // The layout of the table "Compare teams", measured in Chromium.
 import test_tabs { BoundingBox, BrowserTab, css }
 import server/scenarios
-import ./helpers { headings, signed_in, spring, surveyed, table_rows, with_sheet }
+import ./helpers { asking, headings, signed_in, surveyed, table_rows, with_sheet }
 import ./main { play }
-import ./survey { Plan, Question }
+import ./survey { Plan }
 import ./tally { Rating }
 
 fn with_questions(count: Int, wording: Str = "I like my work.") -> Plan {
-  Plan { ..spring, questions: List.filled_by(count, id => Question { id, text: "{id} {wording}" }) }
+  asking("Spring", List.filled_by(count, number => Text("{number} {wording}")))
 }
 
 const name_cells = "tbody tr:has(.heat) > :first-child"

@@ -28,6 +28,7 @@ type Given = (Str, [Rating])
 
 // Hires enough people to give these ratings, and returns the survey's id once it has closed.
 // There's a list for each question, and anyone past the end of their team's ratings skips that one.
+// Tech's first rating is its manager's.
 fn hire_and_survey(acme: Acme, questions: [[Given]]) -> Text {
   var ballots = Map<Text, List<Rating?>>()
   for question, teams in questions {

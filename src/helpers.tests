@@ -117,7 +117,7 @@ pub const spring = Plan {
 
 pub const one_question = Plan { ..spring, questions: [Question { id: 1, text: "I like my work." }] }
 
-pub fn asking(title: Str, wordings: [Str]) -> Plan {
+pub fn asking(title: Str, wordings: [Text]) -> Plan {
   questions = List.filled_by(wordings.size, id => Question { id, text: wordings[id] })
   Plan { ..spring, title, questions }
 }

@@ -63,7 +63,7 @@ test "a short survey in between leaves the other questions with no comparison"
     with scenarios, test_tabs {
   play(() => {
     admin = one_team()
-    both: [Str] = ["I feel safe.", "I feel heard."]
+    both: List<Text> = ["I feel safe.", "I feel heard."]
     _ = surveyed(admin, asking("Spring", both), from_all_three([2, 2]))
     _ = surveyed(admin, asking("Pulse", both[..1]), from_all_three([3]))
     autumn = surveyed(admin, asking("Autumn", both), from_all_three([4, 4]))
